@@ -1,0 +1,96 @@
+// All the cake that has fallen, whether it's still in the square or in a nest. Other modules can
+// only change it through these methods, so the rules here hold whatever the ants do.
+import shading { Vec2 }
+import ./species { Species }
+
+// Weights are whole milligrams, so nothing is lost to rounding.
+pub type Weight = Int where it >= 1
+pub type PieceId = Int
+pub type Flavor = vanilla | strawberry | chocolate
+
+// `lands_at` is the tick at which it reaches the ground. A leftover was broken off a larger piece.
+pub data Piece {
+  weight: Weight,
+  at: Vec2,
+  flavor: Flavor = :vanilla,
+  lands_at: Int = 0,
+  is_leftover: Bool = false,
+  is_carried: Bool = false,
+}
+
+pub type Crumbs {
+  pub readonly pieces: Map<PieceId, Piece> = Map(),
+  pub readonly fallen: Int = 0,
+  scores: [Int; 3] = [0; 3],
+  next_id: PieceId = 0,
+}
+  // Every milligram that has fallen is in the square or in exactly one colony's score.
+  claim @fallen
+    == @pieces.values().sum(piece => piece.weight) + @scores[0] + @scores[1] + @scores[2]
+  claim every id, _ in @pieces { id < @next_id }
+
+pub fn Crumbs.new() -> Crumbs {
+  claim result.pieces.is_empty() and result.fallen == 0
+  claim every species: Species { result.score(species) == 0 }
+
+  Crumbs {}
+}
+
+// The milligrams that a colony has brought home.
+pub fn Crumbs.score(self, species: Species) -> Int { @scores[Int(species)] }
+
+pub fn Crumbs.weight_of(self, id: PieceId) -> Int { @pieces.get(id)?.weight else 0 }
+
+pub fn Crumbs.drop(edit self, piece: Piece) -> ignorable PieceId {
+  claim not (old @pieces).has(result) and @weight_of(result) == piece.weight
+  claim @fallen == old @fallen + piece.weight and @scores == old @scores
+
+  @fallen += piece.weight
+  @pieces[@next_id] = piece
+  @next_id += 1
+  @next_id - 1
+}
+
+// Returns the new part, which lies at `at`. It's none unless some of the piece would be left.
+pub fn Crumbs.break_off(edit self, id: PieceId, weight: Weight, at: Vec2) -> PieceId? {
+  claim (result is not none) == (weight < old @weight_of(id))
+  claim if result is some(part) {
+    not (old @pieces).has(part)
+      and @weight_of(part) == weight
+      and @weight_of(id) + @weight_of(part) == old @weight_of(id)
+  }
+
+  claim every other, piece in old @pieces { other == id or @weight_of(other) == piece.weight }
+  claim @fallen == old @fallen and @scores == old @scores
+
+  whole = try @pieces.get(id)
+  if weight >= whole.weight { return none }
+  part = Piece { ..whole, weight, at, is_leftover: true, is_carried: false }
+  @pieces[id] = Piece { ..whole, weight: whole.weight - weight }
+  @pieces[@next_id] = part
+  @next_id += 1
+  @next_id - 1
+}
+
+pub fn Crumbs.move(edit self, id: PieceId, to: Vec2, is_carried: Bool) {
+  claim every other: PieceId { @weight_of(other) == old @weight_of(other) }
+  claim @fallen == old @fallen and @scores == old @scores
+
+  piece = @pieces.get(id) else return
+  @pieces[id] = Piece { ..piece, at: to, is_carried }
+}
+
+// Takes a piece into a colony's nest, and returns false if it isn't on that nest's doorstep.
+pub fn Crumbs.bring_home(edit self, id: PieceId, species: Species) -> ignorable Bool {
+  claim result == ((old @pieces).get(id) is some(piece) and species.is_home(piece.at))
+  claim @score(species) == old @score(species) + (if result { old @weight_of(id) } else { 0 })
+  claim every rival: Species { rival == species or @score(rival) == old @score(rival) }
+  claim if result { not @pieces.has(id) } else { identical(self, old self) }
+  claim @fallen == old @fallen
+
+  piece = @pieces.get(id) else return false
+  if not species.is_home(piece.at) { return false }
+  @scores[Int(species)] += piece.weight
+  _ = @pieces.swap_remove(id)
+  true
+}
