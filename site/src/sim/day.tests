@@ -1,0 +1,15 @@
+test "the page opens at eight, and a day lasts four minutes" {
+  expect Day.at(0).hour == 8
+  expect Day.at(60 * ticks_per_second).hour == 14
+  expect Day.at(240 * ticks_per_second).hour == 8
+}
+
+test "only stone that's in the sun gets hot, and only around noon" {
+  expect 60 < Day { hour: 13 }.temperature(1) < 65
+  expect Day { hour: 13 }.temperature(0) < 30
+  expect Day { hour: each(0, 8, 18, 23) }.temperature(1) < 35
+}
+
+test "shadows swing from one side to the other" {
+  expect Day { hour: 8 }.shadow().x > 0.5 and Day { hour: 18 }.shadow().x < -0.5
+}
