@@ -1,14 +1,29 @@
 // The page: the square, with the scores and the controls over it.
 import browser
+import widgets/shortcuts
+import widgets/tooltips
+import ./ui/controls
 import ./ui/play
 
 view Page() {
-  <main>
+  var keys = shortcuts.Listener()
+
+  <main
+    class="light"
+    on.keydown={if @keys.press(event, controls.commands) is some(chosen) { controls.run(chosen) }}
+  >
     <canvas
       role="img"
       aria-label="A cobbled square, where three colonies of ants compete for fallen cake."
+      class.grab={play.is_over_parasol}
       on.mount={play.show_on(element)}
+      on.pointerdown={play.press(event)}
+      on.pointermove={play.move(event)}
+      on.pointerup={play.lift(event)}
+      on.pointercancel={play.cancel(event)}
     ></canvas>
+    <footer><controls.Toolbar/></footer>
+    <tooltips.Tooltips/>
     if play.has_gpu == false {
       <p class="alert" role="alert">"This page needs a browser that has WebGPU."</p>
     }

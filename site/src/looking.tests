@@ -1,9 +1,13 @@
 // Helpers for the tests that look at the picture.
 import shading { Vec2, vec2 }
 import test_tabs { BrowserTab, TestColor, css, open_blank_tab, wait }
+import ./sim/day
+import ./sim/world { World }
+import ./ui/play
 
 // The window is just the shape of the square, at five pixels to the centimeter.
 const scale: F32 = 5
+const loading = 300ms
 
 pub fn open_square() -> BrowserTab {
   tab = open_blank_tab()
@@ -11,7 +15,7 @@ pub fn open_square() -> BrowserTab {
   tab.resize(880, 500)
   tab.set_frame_rate(10)
   tab.visit("/")
-  wait(300ms)
+  wait(loading)
   tab
 }
 
@@ -31,4 +35,25 @@ pub fn brightness(color: TestColor) -> Int { (color.r + color.g + color.b) / 3 }
 
 pub fn point_to(tab: BrowserTab, place: Vec2) {
   tab.point_at(css("canvas"), F64(place.x * scale), F64(place.y * scale))
+}
+
+// The world that an untouched page shows this long after `open_square`, which says where to look.
+pub fn world_after(time: Duration) -> World {
+  var world = World(play.seed)
+  for _ in 0..(loading + time).ms() * day.ticks_per_second / 1000 { world.step() }
+  world
+}
+
+pub fn tap(tab: BrowserTab, place: Vec2) {
+  point_to(tab, place)
+  tab.pointer_down()
+  tab.pointer_up()
+}
+
+// Looks at several places on a circle, since any one of them may be jam or icing.
+pub fn shows_sponge(tab: BrowserTab, center: Vec2, radius: F32) -> Bool {
+  List.filled_by(6, k => center + shading.direction(F32(k)) * radius).any(place => {
+    color = color_of(tab, place)
+    color.r > 200 and color.r > color.b + 50
+  })
 }

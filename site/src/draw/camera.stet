@@ -11,7 +11,7 @@ pub fn Camera.resize(edit self, window: Vec2) { @window = window.max(vec2(1, 1))
 // A tall window shows the square with x and y swapped, so that the square still fills it.
 pub fn Camera.is_turned(self) -> Bool { @window.y > @window.x }
 
-fn Camera.turn(self, v: Vec2) -> Vec2 {
+pub fn Camera.turn(self, v: Vec2) -> Vec2 {
   if @is_turned() { vec2(v.y, v.x) } else { v }
 }
 

@@ -1,13 +1,18 @@
 // Draws a frame, from the ground up.
 import browser
-import graphics { Frame, RenderPass }
+import gpu
+import graphics { Frame, RenderPass, Texture }
 import shading { Rgb, Vec2, black, exp, transparent, vec2 }
 import ../sim/day
 import ../sim/square
 import ../sim/world { World }
 import ./camera { Camera }
 import ./cobbles
+import ./ground_map
+import ./lace
 import ./light { Light }
+import ./sponge
+import ./trolley { Trolley }
 
 pub fn draw(canvas: HTMLCanvasElement, world: World, camera: Camera) {
   var frame = Frame.new(canvas)
@@ -17,9 +22,13 @@ pub fn draw(canvas: HTMLCanvasElement, world: World, camera: Camera) {
   // An F32 can't count ticks for long, so the shaders' clock starts again each day.
   time = F32(world.tick % day.ticks_per_day) * day.tick_seconds
   light = Light.new(world.day(), view.size.x / F32(width), time)
+  map = ground_map.draw(edit frame, world.ground)
   picture = frame.render_to_texture(width, height, transparent, (edit pass) => {
     pass.camera = view
-    draw_square(edit pass, light)
+    draw_ground(edit pass, map, light)
+    draw_cake(edit pass, world, light)
+    draw_daylight(edit pass, world, light)
+    draw_overhead(edit pass, world, light)
   })
 
   frame.render_to_screen(black, (edit pass) => pass.fill(pixel => {
@@ -28,11 +37,53 @@ pub fn draw(canvas: HTMLCanvasElement, world: World, camera: Camera) {
   }))
 }
 
-fn draw_square(edit pass: RenderPass, light: Light) {
+fn draw_ground(edit pass: RenderPass, map: Texture, light: Light) {
   pass.fill(pixel => {
     at = pixel.position_2d()
-    cobbles.color_at(at, square.paving_at(at), light) * (light.sun + light.sky)
+    ground_map.tint(cobbles.color_at(at, square.paving_at(at), light), map, at)
   })
+}
+
+fn draw_cake(edit pass: RenderPass, world: World, light: Light) {
+  lumps = gpu.Buffer.of(sponge.lumps(world.crumbs, world.tick))
+  pass.draw_quads(
+    lumps,
+    :alpha,
+    lump => lump.shadow_quad(light),
+    (pixel, lump) => lump.shadow_at(pixel.position_2d(), light),
+  )
+  pass.draw_quads(
+    lumps,
+    :alpha,
+    lump => lump.quad(),
+    (pixel, lump) => lump.color_at(pixel.position_2d(), light),
+  )
+}
+
+fn draw_daylight(edit pass: RenderPass, world: World, light: Light) {
+  shade = world.parasol.shade_center(world.day())
+  pass.fill_with_alpha(:multiply, pixel => {
+    (light.sky + light.sun * lace.sunshine_at(pixel.position_2d() - shade, light)).opaque()
+  })
+}
+
+// These are above any shade, so they light themselves.
+fn draw_overhead(edit pass: RenderPass, world: World, light: Light) {
+  if not world.cake.is_gone() {
+    pass.draw_quads(
+      gpu.Buffer.of([Trolley(world.cake)]),
+      :premultiplied,
+      trolley => trolley.quad(),
+      (pixel, trolley) => trolley.color_at(pixel.position_2d(), light),
+    )
+  }
+
+  pass.draw_quads(
+    gpu.Buffer.of([world.parasol.at]),
+    :alpha,
+    center => lace.quad(center),
+    (pixel, center) => lace.canopy_at(pixel.position_2d() - center, light),
+  )
 }
 
 // Darkens the corners, and lets bright colors fade gently to white, as film does.

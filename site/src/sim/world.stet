@@ -1,11 +1,98 @@
 // Everything that happens in the square. None of it needs a GPU.
+import shading { Vec2, vec2 }
+import ../rules/crumbs { Crumbs }
+import ./cake { Cake }
 import ./day { Day }
+import ./dice { Dice }
+import ./ground { Ground }
+import ./parasol { Parasol }
+import ./portions { Portion }
 
-pub type World { pub readonly tick: Int = 0 }
+// The page opens when the first cake is most of the way across.
+const opening_ticks = 11 * day.ticks_per_second
 
-pub fn World.new() -> World { World {} }
+// The next cake comes by itself once there are fewer milligrams than this to fight over.
+const lean_weight = 900
+
+// No more is dropped while this many pieces lie in the square, which keeps each tick quick.
+pub const most_pieces = 700
+
+const ticks_per_weather = 10
+
+pub type Serving = crumbs | morsel | slice
+
+// Something that the viewer does.
+pub type Order = serve(Serving, Vec2) | serve_in_shade(Serving) | move_parasol(Vec2) | send_cake
+
+pub type World {
+  pub readonly tick: Int = 0,
+  pub readonly crumbs: Crumbs,
+  pub readonly cake: Cake,
+  pub readonly ground: Ground,
+  pub readonly parasol: Parasol,
+  cakes_sent: Size = 1,
+  dice: Dice,
+}
+
+pub fn World.new(seed: Int) -> World {
+  var dice = Dice(seed)
+  cake = Cake(0, edit dice)
+  var world = World {
+    crumbs: Crumbs(),
+    cake,
+    ground: Ground(Day.at(0)),
+    parasol: Parasol(vec2(30, 27)),
+    dice,
+  }
+
+  for _ in 0..opening_ticks { world.step() }
+  world
+}
 
 pub fn World.day(self) -> Day { Day.at(@tick) }
 
+// The milligrams of cake that no colony has brought home yet.
+pub fn World.weight_in_square(self) -> Int { @crumbs.pieces.values().sum(piece => piece.weight) }
+
+pub fn World.is_full(self) -> Bool { @crumbs.pieces.size >= most_pieces }
+
+pub fn World.obey(edit self, order: Order) {
+  match order {
+    :serve(serving, at) => @serve(serving, at)
+    :serve_in_shade(serving) => @serve(serving, @parasol.shade_center(@day()))
+    :move_parasol(to) => @parasol = Parasol(to)
+    :send_cake => @send_cake()
+  }
+}
+
+fn World.serve(edit self, serving: Serving, at: Vec2) {
+  if @is_full() { return }
+  match serving {
+    :crumbs => for k in 0..12 {
+      @drop(if k < 8 { :speck } else { :crumb }, at + @dice.within(6))
+    }
+    :morsel => @drop(:morsel, at)
+    :slice => @drop(:slice, at)
+  }
+}
+
+fn World.drop(edit self, portion: Portion, at: Vec2) {
+  @crumbs.drop(portion.piece(at, @cake.flavor(), @tick, edit @dice))
+}
+
+fn World.send_cake(edit self) {
+  if not @cake.is_gone() or @is_full() { return }
+  @cake = Cake(@cakes_sent, edit @dice)
+  @cakes_sent += 1
+}
+
 // Moves the world on by one tick.
-pub fn World.step(edit self) { @tick += 1 }
+pub fn World.step(edit self) {
+  @tick += 1
+  if @tick % ticks_per_weather == 0 {
+    @ground.weather(@day(), @parasol.shade_center(@day()), day.tick_seconds * ticks_per_weather)
+  }
+
+  @cake.roll(edit @crumbs, @tick, edit @dice)
+  if @tick % day.ticks_per_second == 0 and @weight_in_square() < lean_weight { @send_cake() }
+}

@@ -1,0 +1,24 @@
+const noon = Day { hour: 13 }
+
+fn hottest_near(ground: Ground, place: Vec2) -> F32 {
+  List.filled_by(100, k => ground.at(place + vec2(F32(k % 10), F32(k / 10)) - 5).heat).max() else 0
+}
+
+test "at noon the cobbles are hot and the cracks are cool" {
+  ground = Ground(noon)
+  for index, patch in ground.patches {
+    depth = square.paving_at(center_of(index)).depth
+    if depth > 2 { expect patch.heat > 60 }
+    if depth < 0 { expect patch.heat < 33 }
+  }
+}
+
+test "stone cools slowly in the shade, and nowhere else" {
+  var ground = Ground(noon)
+  ground.weather(noon, vec2(40, 70), 0.1)
+  expect hottest_near(ground, vec2(40, 70)) > 55
+
+  for _ in 0..100 { ground.weather(noon, vec2(40, 70), 0.1) }
+  expect hottest_near(ground, vec2(40, 70)) < 30
+  expect hottest_near(ground, vec2(70, 40)) > 60
+}

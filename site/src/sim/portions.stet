@@ -1,0 +1,28 @@
+// The sizes in which cake falls.
+import shading { Vec2 }
+import ../rules/crumbs { Flavor, Piece, Weight }
+import ./dice { Dice }
+import ./square
+
+pub const falling_ticks = 24
+
+pub table Portion | lightest: Weight | heaviest: Weight {
+  speck           | 4                | 10
+  crumb           | 11               | 45
+  morsel          | 150              | 380
+  slice           | 1200             | 1900
+}
+
+// A piece that's let go over `at`. If that's outside the square, it lands just inside.
+pub fn Portion.piece(self, at: Vec2, flavor: Flavor, tick: Int, edit dice: Dice) -> Piece {
+  weight = dice.whole(@lightest, @heaviest)
+  Piece {
+    weight,
+    at: square.keep_inside(at, radius(weight) + 3),
+    flavor,
+    lands_at: tick + falling_ticks + dice.whole(0, 8),
+  }
+}
+
+// In centimeters. Small pieces are larger than life, so that they can be seen.
+pub fn radius(weight: Int) -> F32 { F32(weight).pow(0.4) * 0.25 }

@@ -1,0 +1,67 @@
+// The bar of buttons, and their keys.
+import icons { Icon }
+import widgets/shortcuts { Command }
+import ../sim/world { Serving }
+import ./play
+
+pub type Action =
+  | choose(Serving)
+  | drop_in_shade
+  | nudge(x: Int, y: Int)
+  | send_cake
+  | pause
+  | hurry
+
+pub const commands: List<Command<Action>> = [
+  Command { id: :choose(:crumbs), label: "Drop crumbs", keys: "1" },
+  Command { id: :choose(:morsel), label: "Drop morsels", keys: "2" },
+  Command { id: :choose(:slice), label: "Drop slices", keys: "3" },
+  Command { id: :drop_in_shade, label: "Drop cake in the shade", keys: "d" },
+  Command { id: :nudge(-1, 0), label: "Move the parasol left", keys: "left" },
+  Command { id: :nudge(1, 0), label: "Move the parasol right", keys: "right" },
+  Command { id: :nudge(0, -1), label: "Move the parasol up", keys: "up" },
+  Command { id: :nudge(0, 1), label: "Move the parasol down", keys: "down" },
+  Command { id: :send_cake, label: "Send another cake", keys: "c" },
+  Command { id: :pause, label: "Pause", keys: "p" },
+  Command { id: :hurry, label: "Fast forward", keys: "f" },
+]
+
+pub fn run(chosen: Action) {
+  match chosen {
+    :choose(serving) => play.choose(serving)
+    :drop_in_shade => play.drop_in_shade()
+    :nudge(x, y) => play.nudge_parasol(x, y)
+    :send_cake => play.send_cake()
+    :pause => play.toggle_pace(:paused)
+    :hurry => play.toggle_pace(:fast)
+  }
+}
+
+pub view Toolbar() {
+  <div class="toolbar panel">
+    <div class="segmented" role="group" aria-label="What to drop">
+      <button aria-pressed={play.serving == :crumbs} on.click={run(:choose(:crumbs))}>
+        "Crumbs"
+      </button>
+      <button aria-pressed={play.serving == :morsel} on.click={run(:choose(:morsel))}>
+        "Morsel"
+      </button>
+      <button aria-pressed={play.serving == :slice} on.click={run(:choose(:slice))}>"Slice"</button>
+    </div>
+    <Tool label="Send another cake" disabled={play.is_cake_crossing} on.click={run(:send_cake)}>
+      <Icon name={icons.cake}/>
+    </Tool>
+    <Tool label="Pause" aria-pressed={play.pace == :paused} on.click={run(:pause)}>
+      <Icon name={icons.pause}/>
+    </Tool>
+    <Tool label="Fast forward" aria-pressed={play.pace == :fast} on.click={run(:hurry)}>
+      <Icon name={icons.fast_forward}/>
+    </Tool>
+  </div>
+}
+
+view Tool(label: Str, children: view(), ...button) {
+  <button class="ghost icon" aria-label={label} data-tip={label} data-tip-side="top" ...>
+    children()
+  </button>
+}
