@@ -1,9 +1,11 @@
 import shading { Vec2, vec2 }
 import test_tabs { css, open_tab, wait }
 import ./looking {
-  brightness, color_of, open_square, point_to, shows_sponge, tap, skip_ahead, world_after,
+  brightness, color_of, hue_of, open_square, point_to, shows_sponge, tap, skip_ahead, world_after,
 }
+import ./sim/ant { Ant }
 import ./sim/square
+import ./sim/world { World }
 
 with test_tabs
 
@@ -27,7 +29,8 @@ test "the cake is seen crossing, and its slices lie where they fell" {
   tab = open_square()
   world = world_after(0s)
   rose = color_of(tab, world.cake.at())
-  slice = world.crumbs.pieces.values().max_by(piece => piece.weight) else panic("nothing fell")
+  slice = world.crumbs.pieces.values().first_where(piece => piece.weight > 1000 and piece.at.x > 60)
+    else panic("nothing fell")
   expect rose.r > 180 and rose.r > rose.b + 20
   expect shows_sponge(tab, slice.at, 1)
 }
@@ -58,4 +61,30 @@ test "dragging the parasol moves it and its shade" {
   expect brightness(color_of(tab, from + 1.5)) < brightness(canopy_before) - 20
   expect brightness(color_of(tab, to + 1.5)) > 190
   expect brightness(color_of(tab, shade)) < brightness(sunlit) - 30
+}
+
+// How far an ant is from anything that could hide her, or be taken for her.
+fn clearance(world: World, ant: Ant) -> F32 {
+  rivals = world.nests.filter(nest => nest.species != ant.species).flat_map(nest => nest.ants)
+  small = rivals.map(rival => rival.at) + world.crumbs.pieces.values().map(piece => piece.at)
+  large = [world.parasol.at, world.cake.at(), ant.species.nest()]
+  min(
+    small.map(at => ant.distance_to(at)).min() else 0,
+    (large.map(at => ant.distance_to(at)).min() else 0) - 20,
+  )
+}
+
+test "each colony's nest and ants are drawn in its color" {
+  set_time_limit(3m)
+  tab = open_square()
+  world = world_after(0s)
+  for nest in world.nests {
+    home = nest.species.nest()
+    expect [vec2(3, 0), vec2(0, 3), vec2(-3, 0)].any(
+      side => hue_of(color_of(tab, home + side)) == nest.species
+    )
+
+    ant = nest.ants.max_by(ant => clearance(world, ant)) else panic("no ants")
+    expect hue_of(color_of(tab, ant.at - ant.heading * (ant.habits().length * 0.3))) == nest.species
+  }
 }

@@ -1,6 +1,7 @@
 // Helpers for the tests that look at the picture.
 import shading { Vec2, vec2 }
 import test_tabs { BrowserTab, TestColor, css, open_blank_tab, wait }
+import ./rules/species { Species }
 import ./sim/day
 import ./sim/world { World }
 import ./ui/play
@@ -56,4 +57,11 @@ pub fn shows_sponge(tab: BrowserTab, center: Vec2, radius: F32) -> Bool {
     color = color_of(tab, place)
     color.r > 200 and color.r > color.b + 50
   })
+}
+
+// The colony whose color this is, if it's plainly blue, red or gold.
+pub fn hue_of(color: TestColor) -> Species? {
+  if color.b > color.r + 30 { return :quick }
+  if color.r > color.g + 50 and color.b + 25 > color.g { return :strong }
+  if color.r > color.b + 70 and color.g > color.b + 35 { :sun } else { none }
 }

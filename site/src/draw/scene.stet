@@ -6,11 +6,13 @@ import shading { Rgb, Vec2, black, exp, transparent, vec2 }
 import ../sim/day
 import ../sim/square
 import ../sim/world { World }
+import ./ants { Figure }
 import ./camera { Camera }
 import ./cobbles
 import ./ground_map
 import ./lace
 import ./light { Light }
+import ./mounds { Mound }
 import ./sponge
 import ./trolley { Trolley }
 
@@ -26,7 +28,9 @@ pub fn draw(canvas: HTMLCanvasElement, world: World, camera: Camera) {
   picture = frame.render_to_texture(width, height, transparent, (edit pass) => {
     pass.camera = view
     draw_ground(edit pass, map, light)
+    draw_mounds(edit pass, world, light)
     draw_cake(edit pass, world, light)
+    draw_ants(edit pass, world, light)
     draw_daylight(edit pass, world, light)
     draw_overhead(edit pass, world, light)
   })
@@ -57,6 +61,27 @@ fn draw_cake(edit pass: RenderPass, world: World, light: Light) {
     :alpha,
     lump => lump.quad(),
     (pixel, lump) => lump.color_at(pixel.position_2d(), light),
+  )
+}
+
+fn draw_mounds(edit pass: RenderPass, world: World, light: Light) {
+  mounds = gpu.Buffer.of(world.nests.map(nest => Mound(nest.species)))
+  pass.draw_quads(
+    mounds,
+    :alpha,
+    mound => mound.quad(),
+    (pixel, mound) => mound.color_at(pixel.position_2d(), light),
+  )
+}
+
+fn draw_ants(edit pass: RenderPass, world: World, light: Light) {
+  figures =
+    world.nests.flat_map(nest => nest.ants.filter(ant => ant.is_out()).map(ant => Figure(ant)))
+  pass.draw_quads(
+    gpu.Buffer.of(figures),
+    :premultiplied,
+    figure => figure.quad(),
+    (pixel, figure) => figure.color_at(pixel.position_2d(), light),
   )
 }
 

@@ -12,9 +12,11 @@ pub const crossing_ticks = 16 * day.ticks_per_second
 const run_up: F32 = 42
 
 // `number` counts the cakes that came before this one. `sway` chooses its winding route.
-pub type Cake { number: Size, sway: F32, ticks: Size = 0 }
+pub type Cake { number: Size, sway: F32, dice: Dice, ticks: Size = 0 }
 
-pub fn Cake.new(number: Size, edit dice: Dice) -> Cake { Cake { number, sway: dice.between(0, 6) } }
+pub fn Cake.new(number: Size, edit dice: Dice) -> Cake {
+  Cake { number, sway: dice.between(0, 6), dice: Dice(dice.whole(0, 1_000_000)) }
+}
 
 pub fn Cake.flavor(self) -> Flavor { Flavor.all[@number % Flavor.all.size] }
 
@@ -31,12 +33,12 @@ fn Cake.place_after(self, ticks: Int) -> Vec2 {
   vec2(x, 48 + sin(x * 0.045 + @sway) * 7)
 }
 
-pub fn Cake.roll(edit self, edit crumbs: Crumbs, tick: Int, edit dice: Dice) {
+pub fn Cake.roll(edit self, edit crumbs: Crumbs, tick: Int) {
   if @is_gone() { return }
   @ticks += 1
   portion = shed_after(@ticks) else return
-  at = @at() - @heading() * 14 + dice.within(10)
-  if 3 < at.x < square.width - 3 { crumbs.drop(portion.piece(at, @flavor(), tick, edit dice)) }
+  at = @at() - @heading() * 14 + @dice.within(10)
+  if 3 < at.x < square.width - 3 { crumbs.drop(portion.piece(at, @flavor(), tick, edit @dice)) }
 }
 
 // Small pieces fall all the way, and large ones at the worst jolts.

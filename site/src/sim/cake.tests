@@ -1,7 +1,7 @@
 test "a cake sheds large and small pieces all the way across" (seed: u16, number: u8) {
   var dice = Dice(seed), crumbs = Crumbs()
   var cake = Cake(number, edit dice)
-  for tick in 0..crossing_ticks { cake.roll(edit crumbs, tick, edit dice) }
+  for tick in 0..crossing_ticks { cake.roll(edit crumbs, tick) }
 
   expect cake.is_gone()
   expect crumbs.pieces.count((_, piece) => piece.weight > 1000) == 3

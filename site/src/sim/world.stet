@@ -1,10 +1,12 @@
 // Everything that happens in the square. None of it needs a GPU.
 import shading { Vec2, vec2 }
 import ../rules/crumbs { Crumbs }
+import ../rules/species { Species }
 import ./cake { Cake }
 import ./day { Day }
 import ./dice { Dice }
 import ./ground { Ground }
+import ./nest { Nest }
 import ./parasol { Parasol }
 import ./portions { Portion }
 
@@ -30,6 +32,7 @@ pub type World {
   pub readonly cake: Cake,
   pub readonly ground: Ground,
   pub readonly parasol: Parasol,
+  pub readonly nests: List<Nest>,
   cakes_sent: Size = 1,
   dice: Dice,
 }
@@ -41,7 +44,8 @@ pub fn World.new(seed: Int) -> World {
     crumbs: Crumbs(),
     cake,
     ground: Ground(Day.at(0)),
-    parasol: Parasol(vec2(30, 27)),
+    parasol: Parasol(vec2(24, 24)),
+    nests: Species.all.map(species => Nest(species)),
     dice,
   }
 
@@ -93,6 +97,7 @@ pub fn World.step(edit self) {
     @ground.weather(@day(), @parasol.shade_center(@day()), day.tick_seconds * ticks_per_weather)
   }
 
-  @cake.roll(edit @crumbs, @tick, edit @dice)
+  @cake.roll(edit @crumbs, @tick)
+  for edit nest in @nests { nest.step(edit @crumbs, @ground, @tick, edit @dice) }
   if @tick % day.ticks_per_second == 0 and @weight_in_square() < lean_weight { @send_cake() }
 }

@@ -1,0 +1,37 @@
+// One ant, and what she's busy with.
+import shading { Vec2, vec2 }
+import ../rules/crumbs { PieceId }
+import ../rules/species { Species }
+import ./habits { Habits }
+
+pub type Errand =
+  | resting
+  | scouting(toward: Vec2)
+  | approaching(PieceId)
+  | carrying(PieceId)
+  | returning
+
+// `heading` has a length of 1. `ticks` counts from the start of her errand, and `stride` is the
+// angle that her legs have reached in their cycle. She goes back to her `last_find` to look for
+// more.
+pub data Ant {
+  species: Species,
+  at: Vec2,
+  heading: Vec2 = vec2(1, 0),
+  errand: Errand = :resting,
+  ticks: Int = 0,
+  stride: F32 = 0,
+  last_find: Vec2? = none,
+}
+
+pub fn Ant.new(species: Species) -> Ant { Ant { species, at: species.nest() } }
+
+pub fn Ant.habits(self) -> Habits { habits.of(@species) }
+
+pub fn Ant.is_out(self) -> Bool { @errand != :resting }
+
+pub fn Ant.is_scout(self) -> Bool { @errand is :scouting(_) | :approaching(_) }
+
+pub fn Ant.distance_to(self, place: Vec2) -> F32 { (place - @at).length() }
+
+pub fn Ant.begin(edit self, errand: Errand) { (@errand, @ticks) = (errand, 0) }

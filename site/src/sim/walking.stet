@@ -1,0 +1,52 @@
+// How an ant finds her way. She knows the direction of her goal, and feels the ground just ahead.
+import math { tau }
+import shading { Vec2, direction, smoothstep }
+import ./ant { Ant }
+import ./day
+import ./dice { Dice }
+import ./ground { Ground, Patch }
+import ./square
+
+const feeler_length: F32 = 1.7
+const feelers: [Vec2; 4] = [direction(-1), direction(-0.4), direction(0.4), direction(1)]
+
+// `pace` is the share of her full speed that she goes at.
+pub fn walk(edit ant: Ant, goal: Vec2, pace: F32, ground: Ground, edit dice: Dice) {
+  distance = ant.distance_to(goal)
+  way = if distance < 3 { (goal - ant.at).normalize_or_zero() } else { best_way(ant, goal, ground) }
+  step = min(ant.species.speed * pace * day.tick_seconds, distance)
+
+  // She turns more sharply at the end, or she would circle her goal.
+  turn(edit ant, way + dice.within(0.45), if distance < 3 { 0.9 } else { step * 1.1 })
+  ant.at = square.keep_inside(ant.at + ant.heading * step, 1)
+  move_legs(edit ant, step)
+}
+
+pub fn turn(edit ant: Ant, way: Vec2, amount: F32) {
+  ant.heading = (ant.heading + way * amount).normalize() else ant.heading
+}
+
+pub fn move_legs(edit ant: Ant, distance: F32) {
+  ant.stride = (ant.stride + distance / ant.habits().length * 7) % F32(tau)
+}
+
+fn best_way(ant: Ant, goal: Vec2, ground: Ground) -> Vec2 {
+  to_goal = (goal - ant.at).normalize_or_zero()
+
+  // Near her goal she'll cross any ground, since cake may lie in the middle of a cobble.
+  care = smoothstep(4, 10, ant.distance_to(goal))
+  var best = ant.heading, best_score = score(ant, ant.heading, to_goal, care, ground)
+  for feeler in feelers {
+    way = ant.heading.rotate(feeler)
+    way_score = score(ant, way, to_goal, care, ground)
+    if way_score > best_score { (best, best_score) = (way, way_score) }
+  }
+
+  best
+}
+
+fn score(ant: Ant, way: Vec2, to_goal: Vec2, care: F32, ground: Ground) -> F32 {
+  way.dot(to_goal) + appeal(ant, ground.at(ant.at + way * feeler_length)) * care
+}
+
+fn appeal(ant: Ant, patch: Patch) -> F32 { -patch.exposure * ant.habits().crack_love }
