@@ -88,3 +88,20 @@ test "each colony's nest and ants are drawn in its color" {
     expect hue_of(color_of(tab, ant.at - ant.heading * (ant.habits().length * 0.3))) == nest.species
   }
 }
+
+test "each colony's roads are stained in its color" {
+  set_time_limit(3m)
+  tab = open_square()
+  skip_ahead(tab, 15s)
+  world = world_after(15s)
+  for nest in world.nests {
+    places = List.filled_by(120 * 60, k => vec2(F32(k % 120) + 50.5, F32(k / 120) + 20.5))
+    clear = places.filter(
+      at => (at - nest.species.nest()).length() > 10
+        and nest.ants.all(ant => ant.distance_to(at) > 2.5)
+    )
+    road =
+      clear.max_by(at => world.ground.at(at).stain(nest.species)) else panic("nowhere is clear")
+    expect hue_of(color_of(tab, road)) == nest.species
+  }
+}

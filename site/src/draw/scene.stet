@@ -1,7 +1,7 @@
 // Draws a frame, from the ground up.
 import browser
 import gpu
-import graphics { Frame, RenderPass, Texture }
+import graphics { Frame, RenderPass }
 import shading { Rgb, Vec2, black, exp, transparent, vec2 }
 import ../sim/day
 import ../sim/square
@@ -9,7 +9,7 @@ import ../sim/world { World }
 import ./ants { Figure }
 import ./camera { Camera }
 import ./cobbles
-import ./ground_map
+import ./ground_map { GroundMap }
 import ./lace
 import ./light { Light }
 import ./mounds { Mound }
@@ -41,10 +41,10 @@ pub fn draw(canvas: HTMLCanvasElement, world: World, camera: Camera) {
   }))
 }
 
-fn draw_ground(edit pass: RenderPass, map: Texture, light: Light) {
+fn draw_ground(edit pass: RenderPass, map: GroundMap, light: Light) {
   pass.fill(pixel => {
     at = pixel.position_2d()
-    ground_map.tint(cobbles.color_at(at, square.paving_at(at), light), map, at)
+    ground_map.tint(cobbles.color_at(at, square.paving_at(at), light), map.roads, map.wash, at)
   })
 }
 

@@ -14,14 +14,14 @@ const scouting_ticks = 30 * day.ticks_per_second
 const laden_pace: F32 = 0.8
 
 // Does one tick of her errand.
-pub fn pursue(edit ant: Ant, edit crumbs: Crumbs, ground: Ground, edit dice: Dice) {
+pub fn pursue(edit ant: Ant, edit crumbs: Crumbs, edit ground: Ground, edit dice: Dice) {
   ant.ticks += 1
   match ant.errand {
     :resting => {}
-    :scouting(toward) => scout(edit ant, toward, ground, edit dice)
-    :approaching(id) => approach(edit ant, id, edit crumbs, ground, edit dice)
-    :carrying(id) => carry(edit ant, id, edit crumbs, ground, edit dice)
-    :returning => walk(edit ant, ant.species.nest(), 1, ground, edit dice)
+    :scouting(toward) => scout(edit ant, toward, edit ground, edit dice)
+    :approaching(id) => approach(edit ant, id, edit crumbs, edit ground, edit dice)
+    :carrying(id) => carry(edit ant, id, edit crumbs, edit ground, edit dice)
+    :returning => walk(edit ant, ant.species.nest(), 1, edit ground, edit dice)
   }
 }
 
@@ -31,16 +31,16 @@ pub fn somewhere_near(ant: Ant, edit dice: Dice) -> Vec2 {
   ant.at.mix(anywhere, dice.between(0.3, 1))
 }
 
-fn scout(edit ant: Ant, toward: Vec2, ground: Ground, edit dice: Dice) {
-  walk(edit ant, toward, 1, ground, edit dice)
+fn scout(edit ant: Ant, toward: Vec2, edit ground: Ground, edit dice: Dice) {
+  walk(edit ant, toward, 1, edit ground, edit dice)
   if ant.distance_to(toward) < 4 { ant.errand = :scouting(somewhere_near(ant, edit dice)) }
   if ant.ticks > scouting_ticks { ant.begin(:returning) }
 }
 
-fn approach(edit ant: Ant, id: PieceId, edit crumbs: Crumbs, ground: Ground, edit dice: Dice) {
+fn approach(edit ant: Ant, id: PieceId, edit crumbs: Crumbs, edit ground: Ground, edit dice: Dice) {
   piece = crumbs.pieces.get(id) else return ant.begin(:scouting(ant.at))
   if piece.is_carried { return ant.begin(:scouting(ant.at)) }
-  if not senses.can_touch(ant, piece) { return walk(edit ant, piece.at, 1, ground, edit dice) }
+  if not senses.can_touch(ant, piece) { return walk(edit ant, piece.at, 1, edit ground, edit dice) }
   pick_up(edit ant, id, edit crumbs)
 }
 
@@ -50,8 +50,8 @@ fn pick_up(edit ant: Ant, id: PieceId, edit crumbs: Crumbs) {
   crumbs.move(id, jaws(ant, crumbs.weight_of(id)), true)
 }
 
-fn carry(edit ant: Ant, id: PieceId, edit crumbs: Crumbs, ground: Ground, edit dice: Dice) {
-  walk(edit ant, ant.species.nest(), laden_pace, ground, edit dice)
+fn carry(edit ant: Ant, id: PieceId, edit crumbs: Crumbs, edit ground: Ground, edit dice: Dice) {
+  walk(edit ant, ant.species.nest(), laden_pace, edit ground, edit dice)
   crumbs.move(id, jaws(ant, crumbs.weight_of(id)), true)
   if crumbs.bring_home(id, ant.species) { ant.begin(:returning) }
 }

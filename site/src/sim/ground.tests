@@ -22,3 +22,18 @@ test "stone cools slowly in the shade, and nowhere else" {
   expect hottest_near(ground, vec2(40, 70)) < 30
   expect hottest_near(ground, vec2(70, 40)) > 60
 }
+
+test "a road changes hands when rivals use it, and fades when nobody does" {
+  var ground = Ground(noon)
+  road = vec2(50.5, 20.5)
+  ground.stain(road, :quick, 0.5)
+  expect ground.at(road).holder() == Species.quick and ground.patches_held_by(:quick) == 1
+
+  ground.stain(road, :strong, 0.2)
+  expect ground.at(road).holder() == Species.quick
+  ground.stain(road, :strong, 0.2)
+  expect ground.at(road).holder() == Species.strong and ground.patches_held_by(:quick) == 0
+
+  for _ in 0..120 { ground.weather(noon, road, 1) }
+  expect ground.at(road).holder() is none
+}

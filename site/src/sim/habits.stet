@@ -6,7 +6,7 @@ import ../rules/species { Species }
 pub data Habits { ants: Size, scouts: Size, length: F32, nose: F32, crack_love: F32 }
 
 pub table of(species: Species) -> Habits {
-  :quick  => Habits { ants: 110, scouts: 34, length: 2.3, nose: 8, crack_love: 0.95 }
+  :quick  => Habits { ants: 110, scouts: 34, length: 2.3, nose: 8, crack_love: 1.05 }
   :strong => Habits { ants: 52, scouts: 9, length: 3.4, nose: 9, crack_love: 1.05 }
   :sun    => Habits { ants: 64, scouts: 40, length: 2.7, nose: 7, crack_love: -0.1 }
 }

@@ -19,13 +19,13 @@ pub fn Nest.new(species: Species) -> Nest {
   Nest { species, ants: List.filled(habits.of(species).ants, Ant(species)) }
 }
 
-pub fn Nest.step(edit self, edit crumbs: Crumbs, ground: Ground, tick: Int, edit dice: Dice) {
+pub fn Nest.step(edit self, edit crumbs: Crumbs, edit ground: Ground, tick: Int, edit dice: Dice) {
   for index, edit ant in @ants {
     if (tick + index) % ticks_per_sniff == 0 and ant.errand is :scouting(_) {
       if senses.smell(ant, crumbs, tick) is some(id) { ant.begin(:approaching(id)) }
     }
 
-    errands.pursue(edit ant, edit crumbs, ground, edit dice)
+    errands.pursue(edit ant, edit crumbs, edit ground, edit dice)
     if ant.errand == :returning and @species.is_home(ant.at) { ant.begin(:resting) }
   }
 

@@ -9,7 +9,7 @@ test "each species finds the crumbs near its nest, and scores their weight" {
     crumbs.drop(Piece { weight: 5 + k, at: species.nest() + vec2(F32(k) * 4, -12) })
   }
 
-  ground = Ground(Day { hour: 9 })
-  for tick in 0..40 * day.ticks_per_second { nest.step(edit crumbs, ground, tick, edit dice) }
+  var ground = Ground(Day { hour: 9 })
+  for tick in 0..40 * day.ticks_per_second { nest.step(edit crumbs, edit ground, tick, edit dice) }
   expect crumbs.pieces.is_empty() and crumbs.score(species) == 26
 }

@@ -11,15 +11,21 @@ const feeler_length: F32 = 1.7
 const feelers: [Vec2; 4] = [direction(-1), direction(-0.4), direction(0.4), direction(1)]
 
 // `pace` is the share of her full speed that she goes at.
-pub fn walk(edit ant: Ant, goal: Vec2, pace: F32, ground: Ground, edit dice: Dice) {
+pub fn walk(edit ant: Ant, goal: Vec2, pace: F32, edit ground: Ground, edit dice: Dice) {
   distance = ant.distance_to(goal)
   way = if distance < 3 { (goal - ant.at).normalize_or_zero() } else { best_way(ant, goal, ground) }
   step = min(ant.species.speed * pace * day.tick_seconds, distance)
 
   // She turns more sharply at the end, or she would circle her goal.
-  turn(edit ant, way + dice.within(0.45), if distance < 3 { 0.9 } else { step * 1.1 })
+  turn(edit ant, way + dice.within(0.45), if distance < 3 { 0.9 } else { step * 1.5 })
   ant.at = square.keep_inside(ant.at + ant.heading * step, 1)
   move_legs(edit ant, step)
+  ground.stain(ant.at, ant.species, step * stain_per_centimeter(ant))
+}
+
+// A road is made by ants who have found something. A scout who hasn't leaves hardly a trace.
+fn stain_per_centimeter(ant: Ant) -> F32 {
+  if ant.is_scout() { 0.015 } else { ant.habits().length * 0.08 }
 }
 
 pub fn turn(edit ant: Ant, way: Vec2, amount: F32) {
@@ -49,4 +55,8 @@ fn score(ant: Ant, way: Vec2, to_goal: Vec2, care: F32, ground: Ground) -> F32 {
   way.dot(to_goal) + appeal(ant, ground.at(ant.at + way * feeler_length)) * care
 }
 
-fn appeal(ant: Ant, patch: Patch) -> F32 { -patch.exposure * ant.habits().crack_love }
+// A scout is looking for something new, so only the others are drawn to their colony's roads.
+fn appeal(ant: Ant, patch: Patch) -> F32 {
+  road = if ant.is_scout() { 0 } else { patch.stain(ant.species).sqrt() * 0.4 }
+  road - patch.exposure * ant.habits().crack_love
+}

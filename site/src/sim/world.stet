@@ -98,6 +98,6 @@ pub fn World.step(edit self) {
   }
 
   @cake.roll(edit @crumbs, @tick)
-  for edit nest in @nests { nest.step(edit @crumbs, @ground, @tick, edit @dice) }
+  for edit nest in @nests { nest.step(edit @crumbs, edit @ground, @tick, edit @dice) }
   if @tick % day.ticks_per_second == 0 and @weight_in_square() < lean_weight { @send_cake() }
 }
