@@ -27,3 +27,59 @@ main > footer {
 
 .toolbar { display: flex; flex-wrap: wrap; gap: 2px; align-items: center; justify-content: center; padding: 5px; }
 .toolbar .icon[aria-pressed=true] { color: var(--primary-foreground); background: var(--primary); }
+
+.quick { --colony: #0a6fb4; }
+.strong { --colony: #c22443; }
+.sun { --colony: #9a6500; }
+
+main > header {
+  position: fixed;
+  inset: 10px 10px auto;
+  display: flex;
+  gap: 8px;
+  justify-content: space-between;
+  align-items: start;
+  font-variant-numeric: tabular-nums;
+}
+
+/* The square can be touched through the scoreboard. */
+main > header, main > header .panel { pointer-events: none; }
+
+.title { padding: 7px 14px; }
+.title h1 { margin: 0; font: italic 600 19px/1.3 Georgia, "Times New Roman", serif; }
+.title p { margin: 0; font-size: 12px; color: #68574a; }
+
+.colonies { display: flex; gap: 8px; margin: 0; padding: 0; list-style: none; }
+
+.colony {
+  position: relative;
+  display: grid;
+  grid-template-columns: 1fr auto;
+  gap: 0 8px;
+  align-items: baseline;
+  width: 236px;
+  margin: 0;
+  padding: 6px 12px 10px;
+  overflow: hidden;
+  white-space: nowrap;
+}
+
+.colony h2 { margin: 0; font-size: 14px; font-weight: 700; color: var(--colony); }
+.colony .score { font-size: 16px; text-align: right; }
+.colony small { font-size: 12px; color: #68574a; }
+.colony .ground { text-align: right; }
+.colony .share { position: absolute; inset: auto auto 0 0; height: 5px; background: var(--colony); transition: width 0.3s; }
+
+@media (max-width: 1080px) {
+  main > header { flex-direction: column; align-items: stretch; gap: 5px; }
+  .title { display: flex; flex-wrap: wrap; gap: 0 12px; align-items: baseline; justify-content: center; padding: 3px 10px; }
+  .title h1 { font-size: 16px; }
+  .colonies { gap: 5px; }
+  .colony { flex: 1; width: 0; }
+}
+
+@media (max-width: 720px) {
+  .colony { grid-template-columns: 1fr; padding: 4px 9px 8px; line-height: 1.25; }
+  .colony .score { text-align: left; }
+  .colony .ground { display: none; }
+}

@@ -4,6 +4,7 @@ import widgets/shortcuts
 import widgets/tooltips
 import ./ui/controls
 import ./ui/play
+import ./ui/scoreboard { Scoreboard }
 
 view Page() {
   var keys = shortcuts.Listener()
@@ -22,6 +23,7 @@ view Page() {
       on.pointerup={play.lift(event)}
       on.pointercancel={play.cancel(event)}
     ></canvas>
+    <Scoreboard/>
     <footer><controls.Toolbar/></footer>
     <tooltips.Tooltips/>
     if play.has_gpu == false {

@@ -105,3 +105,18 @@ test "each colony's roads are stained in its color" {
     expect hue_of(color_of(tab, road)) == nest.species
   }
 }
+
+test "the scoreboard shows what each colony has brought home, and holds still in a pause" {
+  set_time_limit(3m)
+  tab = open_square()
+  skip_ahead(tab, 10s)
+  tab.click("Pause")
+  skip_ahead(tab, 5s)
+  world = world_after(10s)
+  scores = [world.crumbs.score(:quick), world.crumbs.score(:strong), world.crumbs.score(:sun)]
+  expect scores.all(score => score > 0)
+  expect tab.texts(css(".colony h2")) == ["Quick ants", "Strong ants", "Sun ants"]
+  expect tab.texts(css(".score")) == scores.map(score => "{score.with_commas()} mg")
+  expect tab.texts(css(".left")) == ["{(world.crumbs.fallen - scores.sum()).with_commas()} mg left"]
+  expect tab.texts(css(".weather")) == ["07:40 · stone 28 °C"]
+}

@@ -4,9 +4,9 @@ import shading { Vec2, cos, sin, smoothstep, vec2 }
 
 pub const ticks_per_second = 60
 pub const tick_seconds: F32 = 1.0 / 60.0
-pub const ticks_per_day = 240 * ticks_per_second
+pub const ticks_per_day = 300 * ticks_per_second
 
-const opening_hour: F32 = 8
+const opening_hour: F32 = 6
 const sunrise: F32 = 4
 const hours_of_sun: F32 = 18
 
@@ -23,7 +23,7 @@ fn Day.arc(self) -> F32 { (@hour - sunrise) / hours_of_sun * pi }
 pub fn Day.elevation(self) -> F32 { sin(@arc()) }
 
 // How hard the sun beats on the stone, from 0 to 1.
-pub fn Day.blaze(self) -> F32 { smoothstep(0.6, 1.02, @elevation()).powi(2) }
+pub fn Day.blaze(self) -> F32 { smoothstep(0.76, 1.01, @elevation()).powi(2) }
 
 // The temperature in °C of ground that has this `exposure` to the sun, from 0 to 1.
 pub fn Day.temperature(self, exposure: F32) -> F32 {

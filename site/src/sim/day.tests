@@ -1,7 +1,7 @@
-test "the page opens at eight, and a day lasts four minutes" {
-  expect Day.at(0).hour == 8
-  expect Day.at(60 * ticks_per_second).hour == 14
-  expect Day.at(240 * ticks_per_second).hour == 8
+test "the world begins at six, and a day lasts five minutes" {
+  expect Day.at(0).hour == 6
+  expect Day.at(75 * ticks_per_second).hour == 12
+  expect Day.at(300 * ticks_per_second).hour == 6
 }
 
 test "only stone that's in the sun gets hot, and only around noon" {

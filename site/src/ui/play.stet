@@ -9,9 +9,11 @@ import ../draw/scene
 import ../sim/day
 import ../sim/parasol
 import ../sim/world { Order, Serving, World }
+import ./standings { Standings }
 
 // A hidden tab gets no frames, and mustn't have to catch up on all that it missed.
 const longest_frame_ms = 100.0
+const ms_per_reading = 250.0
 const most_pixels = 3_000_000
 
 // Every visit opens on the same morning, and goes its own way at the viewer's first touch.
@@ -24,6 +26,7 @@ pub table Pace | rate: F64 {
 }
 
 pub var has_gpu: Bool? = none
+pub var standings = Standings {}
 pub var serving = Serving.morsel
 pub var pace = Pace.normal
 pub var is_cake_crossing = true
@@ -111,7 +114,7 @@ task run_world {
   run while @screen is some(canvas)
 
   var world = World(seed)
-  var last_frame = await Window.next_frame(), ticks_due = 0.5
+  var last_frame = await Window.next_frame(), ticks_due = 0.5, next_reading = 0.0
   loop {
     now = await Window.next_frame()
     elapsed_ms = min(now - replace(edit last_frame, now), longest_frame_ms)
@@ -122,6 +125,11 @@ task run_world {
     while ticks_due >= 1.0 {
       world.step()
       ticks_due -= 1.0
+    }
+
+    // Figures that changed at every frame would be too quick to read.
+    if now >= next_reading or @pace == :paused {
+      (@standings, next_reading) = (Standings.of(world), now + ms_per_reading)
     }
 
     @parasol_at = world.parasol.at

@@ -1,0 +1,29 @@
+// The title, the weather and a card for each colony.
+import ./play
+import ./standings { Standing, milligrams }
+
+pub view Scoreboard() {
+  <header>
+    <div class="panel title">
+      <h1>"Crumbs From the Wedding"</h1>
+      <p>
+        <span class="weather">"{play.standings.clock} · stone {play.standings.stone_heat} °C"</span>
+        " · "
+        <span class="left">"{milligrams(play.standings.weight_in_square)} left"</span>
+      </p>
+    </div>
+    <ul class="colonies">
+      for colony in play.standings.colonies { <Card colony={colony}/> }
+    </ul>
+  </header>
+}
+
+view Card(colony: Standing) {
+  <li class="panel colony {colony.species.name}">
+    <h2>{standings.name(colony.species)}</h2>
+    <strong class="score">{milligrams(colony.score)}</strong>
+    <small class="doing">"{colony.ants_out} out"</small>
+    <small class="ground">"{colony.ground}% of ground"</small>
+    <span class="share" style.width="{colony.ground}%"></span>
+  </li>
+}
