@@ -29,7 +29,8 @@ test "the cake is seen crossing, and its slices lie where they fell" {
   tab = open_square()
   world = world_after(0s)
   rose = color_of(tab, world.cake.at())
-  slice = world.crumbs.pieces.values().first_where(piece => piece.weight > 1000 and piece.at.x > 60)
+  slice = world.commons.crumbs.pieces.values()
+      .first_where(piece => piece.weight > 1000 and piece.at.x > 60)
     else panic("nothing fell")
   expect rose.r > 180 and rose.r > rose.b + 20
   expect shows_sponge(tab, slice.at, 1)
@@ -65,8 +66,9 @@ test "dragging the parasol moves it and its shade" {
 
 // How far an ant is from anything that could hide her, or be taken for her.
 fn clearance(world: World, ant: Ant) -> F32 {
-  rivals = world.nests.filter(nest => nest.species != ant.species).flat_map(nest => nest.ants)
-  small = rivals.map(rival => rival.at) + world.crumbs.pieces.values().map(piece => piece.at)
+  rivals = world.nests.filter(nest => nest.species() != ant.species).flat_map(nest => nest.ants)
+  small =
+    rivals.map(rival => rival.at) + world.commons.crumbs.pieces.values().map(piece => piece.at)
   large = [world.parasol.at, world.cake.at(), ant.species.nest()]
   min(
     small.map(at => ant.distance_to(at)).min() else 0,
@@ -79,13 +81,14 @@ test "each colony's nest and ants are drawn in its color" {
   tab = open_square()
   world = world_after(0s)
   for nest in world.nests {
-    home = nest.species.nest()
+    home = nest.species().nest()
     expect [vec2(3, 0), vec2(0, 3), vec2(-3, 0)].any(
-      side => hue_of(color_of(tab, home + side)) == nest.species
+      side => hue_of(color_of(tab, home + side)) == nest.species()
     )
 
     ant = nest.ants.max_by(ant => clearance(world, ant)) else panic("no ants")
-    expect hue_of(color_of(tab, ant.at - ant.heading * (ant.habits().length * 0.3))) == nest.species
+    expect hue_of(color_of(tab, ant.at - ant.heading * (ant.habits().length * 0.3)))
+      == nest.species()
   }
 }
 
@@ -97,12 +100,12 @@ test "each colony's roads are stained in its color" {
   for nest in world.nests {
     places = List.filled_by(120 * 60, k => vec2(F32(k % 120) + 50.5, F32(k / 120) + 20.5))
     clear = places.filter(
-      at => (at - nest.species.nest()).length() > 10
+      at => (at - nest.species().nest()).length() > 10
         and nest.ants.all(ant => ant.distance_to(at) > 2.5)
     )
-    road =
-      clear.max_by(at => world.ground.at(at).stain(nest.species)) else panic("nowhere is clear")
-    expect hue_of(color_of(tab, road)) == nest.species
+    road = clear.max_by(at => world.commons.ground.at(at).stain(nest.species()))
+      else panic("nowhere is clear")
+    expect hue_of(color_of(tab, road)) == nest.species()
   }
 }
 
@@ -113,10 +116,14 @@ test "the scoreboard shows what each colony has brought home, and holds still in
   tab.click("Pause")
   skip_ahead(tab, 5s)
   world = world_after(10s)
-  scores = [world.crumbs.score(:quick), world.crumbs.score(:strong), world.crumbs.score(:sun)]
+  scores = [
+    world.commons.crumbs.score(:quick), world.commons.crumbs.score(:strong),
+    world.commons.crumbs.score(:sun),
+  ]
   expect scores.all(score => score > 0)
   expect tab.texts(css(".colony h2")) == ["Quick ants", "Strong ants", "Sun ants"]
   expect tab.texts(css(".score")) == scores.map(score => "{score.with_commas()} mg")
-  expect tab.texts(css(".left")) == ["{(world.crumbs.fallen - scores.sum()).with_commas()} mg left"]
+  expect tab.texts(css(".left"))
+    == ["{(world.commons.crumbs.fallen - scores.sum()).with_commas()} mg left"]
   expect tab.texts(css(".weather")) == ["07:40 · stone 28 °C"]
 }

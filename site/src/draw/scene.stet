@@ -22,9 +22,9 @@ pub fn draw(canvas: HTMLCanvasElement, world: World, camera: Camera) {
   (width, height) = (max(frame.width, frame.height), min(frame.width, frame.height))
 
   // An F32 can't count ticks for long, so the shaders' clock starts again each day.
-  time = F32(world.tick % day.ticks_per_day) * day.tick_seconds
+  time = F32(world.commons.tick % day.ticks_per_day) * day.tick_seconds
   light = Light.new(world.day(), view.size.x / F32(width), time)
-  map = ground_map.draw(edit frame, world.ground)
+  map = ground_map.draw(edit frame, world.commons.ground)
   picture = frame.render_to_texture(width, height, transparent, (edit pass) => {
     pass.camera = view
     draw_ground(edit pass, map, light)
@@ -49,7 +49,7 @@ fn draw_ground(edit pass: RenderPass, map: GroundMap, light: Light) {
 }
 
 fn draw_cake(edit pass: RenderPass, world: World, light: Light) {
-  lumps = gpu.Buffer.of(sponge.lumps(world.crumbs, world.tick))
+  lumps = gpu.Buffer.of(sponge.lumps(world.commons.crumbs, world.commons.tick))
   pass.draw_quads(
     lumps,
     :alpha,
@@ -65,7 +65,7 @@ fn draw_cake(edit pass: RenderPass, world: World, light: Light) {
 }
 
 fn draw_mounds(edit pass: RenderPass, world: World, light: Light) {
-  mounds = gpu.Buffer.of(world.nests.map(nest => Mound(nest.species)))
+  mounds = gpu.Buffer.of(world.nests.map(nest => Mound(nest.species())))
   pass.draw_quads(
     mounds,
     :alpha,

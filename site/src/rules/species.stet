@@ -4,10 +4,10 @@ import shading { Vec2, vec2 }
 // `lift` is the milligrams that one ant can carry, and `might` is what she counts for in a
 // standoff. `speed` is in centimeters a second. Stone that's hotter than `tolerance`, in °C, wears
 // her out.
-pub table Species | lift: Size | might: Size | speed: F32 | tolerance: F32 {
-  quick           | 10         | 1           | 13         | 46
-  strong          | 60         | 6           | 6          | 39
-  sun             | 20         | 2           | 10         | 65
+pub table Species | lift: Size | might: Size | largest_party: Size | speed: F32 | tolerance: F32 {
+  quick           | 10         | 1           | 24                  | 13         | 46
+  strong          | 60         | 6           | 16                  | 6          | 39
+  sun             | 20         | 2           | 7                   | 10         | 65
 }
 
 // A piece counts as home once it's this near to the middle of a nest.

@@ -1,5 +1,5 @@
 // One ant, and what she's busy with.
-import shading { Vec2, vec2 }
+import shading { Vec2, direction, vec2 }
 import ../rules/crumbs { PieceId }
 import ../rules/species { Species }
 import ./habits { Habits }
@@ -9,11 +9,14 @@ pub type Errand =
   | scouting(toward: Vec2)
   | approaching(PieceId)
   | carrying(PieceId)
+  | summoning(PieceId)
+  | marching(PieceId, toward: Vec2)
+  | gnawing(PieceId)
   | returning
 
 // `heading` has a length of 1. `ticks` counts from the start of her errand, and `stride` is the
 // angle that her legs have reached in their cycle. She goes back to her `last_find` to look for
-// more.
+// more. `grip` is the side on which she takes hold of a large piece, so that a party surrounds it.
 pub data Ant {
   species: Species,
   at: Vec2,
@@ -22,15 +25,27 @@ pub data Ant {
   ticks: Int = 0,
   stride: F32 = 0,
   last_find: Vec2? = none,
+  grip: Vec2 = vec2(1, 0),
 }
 
-pub fn Ant.new(species: Species) -> Ant { Ant { species, at: species.nest() } }
+pub fn Ant.new(species: Species, number: Int) -> Ant {
+  grip = direction(F32(number) * 2.4)
+  Ant { species, at: species.nest(), heading: grip, grip }
+}
 
 pub fn Ant.habits(self) -> Habits { habits.of(@species) }
 
 pub fn Ant.is_out(self) -> Bool { @errand != :resting }
 
 pub fn Ant.is_scout(self) -> Bool { @errand is :scouting(_) | :approaching(_) }
+
+// The piece that she was recruited for, if she's on her way to it or working at it.
+pub fn Ant.raid(self) -> PieceId? {
+  match @errand {
+    :marching(id, _) | :gnawing(id) => id
+    else => none
+  }
+}
 
 pub fn Ant.distance_to(self, place: Vec2) -> F32 { (place - @at).length() }
 

@@ -1,27 +1,34 @@
 // What an ant does next, for each errand that she can be on.
 import shading { Vec2, vec2 }
-import ../rules/crumbs { Crumbs, PieceId }
+import ../rules/colony { Colony }
+import ../rules/crumbs { Piece, PieceId }
+import ../rules/judgment { Odds, judge }
 import ./ant { Ant }
-import ./day
+import ./commons { Commons }
+import ./day { ticks_per_second }
 import ./dice { Dice }
-import ./ground { Ground }
 import ./portions
 import ./senses
 import ./square
 import ./walking { walk }
 
-const scouting_ticks = 30 * day.ticks_per_second
+const scouting_ticks = 30 * ticks_per_second
+const gnawing_ticks = 4 * ticks_per_second
 const laden_pace: F32 = 0.8
+const urgent_pace: F32 = 1.25
 
 // Does one tick of her errand.
-pub fn pursue(edit ant: Ant, edit crumbs: Crumbs, edit ground: Ground, edit dice: Dice) {
+pub fn pursue(edit ant: Ant, colony: Colony, edit commons: Commons) {
   ant.ticks += 1
   match ant.errand {
     :resting => {}
-    :scouting(toward) => scout(edit ant, toward, edit ground, edit dice)
-    :approaching(id) => approach(edit ant, id, edit crumbs, edit ground, edit dice)
-    :carrying(id) => carry(edit ant, id, edit crumbs, edit ground, edit dice)
-    :returning => walk(edit ant, ant.species.nest(), 1, edit ground, edit dice)
+    :scouting(toward) => scout(edit ant, toward, edit commons)
+    :approaching(id) => approach(edit ant, id, edit commons)
+    :carrying(id) => carry(edit ant, id, edit commons)
+    :summoning(_) => walk(edit ant, ant.species.nest(), urgent_pace, edit commons)
+    :marching(id, toward) => march(edit ant, id, toward, colony, edit commons)
+    :gnawing(id) => gnaw(edit ant, id, colony, edit commons)
+    :returning => walk(edit ant, ant.species.nest(), 1, edit commons)
   }
 }
 
@@ -31,33 +38,74 @@ pub fn somewhere_near(ant: Ant, edit dice: Dice) -> Vec2 {
   ant.at.mix(anywhere, dice.between(0.3, 1))
 }
 
-fn scout(edit ant: Ant, toward: Vec2, edit ground: Ground, edit dice: Dice) {
-  walk(edit ant, toward, 1, edit ground, edit dice)
-  if ant.distance_to(toward) < 4 { ant.errand = :scouting(somewhere_near(ant, edit dice)) }
+fn scout(edit ant: Ant, toward: Vec2, edit commons: Commons) {
+  walk(edit ant, toward, 1, edit commons)
+  if ant.distance_to(toward) < 4 {
+    ant.errand = :scouting(somewhere_near(ant, edit commons.dice))
+  }
+
   if ant.ticks > scouting_ticks { ant.begin(:returning) }
 }
 
-fn approach(edit ant: Ant, id: PieceId, edit crumbs: Crumbs, edit ground: Ground, edit dice: Dice) {
-  piece = crumbs.pieces.get(id) else return ant.begin(:scouting(ant.at))
-  if piece.is_carried { return ant.begin(:scouting(ant.at)) }
-  if not senses.can_touch(ant, piece) { return walk(edit ant, piece.at, 1, edit ground, edit dice) }
-  pick_up(edit ant, id, edit crumbs)
+// Returns none if the piece has gone, or another ant has picked it up.
+fn lying(commons: Commons, id: PieceId) -> Piece? {
+  piece = try commons.crumbs.pieces.get(id)
+  if piece.is_carried { none } else { piece }
 }
 
-fn pick_up(edit ant: Ant, id: PieceId, edit crumbs: Crumbs) {
+fn approach(edit ant: Ant, id: PieceId, edit commons: Commons) {
+  piece = lying(commons, id) else return ant.begin(:scouting(ant.at))
+  if not senses.can_touch(ant, piece) { return walk(edit ant, piece.at, 1, edit commons) }
+  match judge(ant.species, piece.weight, Odds { side: ant.species.might, rivals: 0 }) {
+    :carry => pick_up(edit ant, id, edit commons)
+    :summon => ant.begin(:summoning(id))
+    :concede => ant.begin(:returning)
+  }
+}
+
+fn pick_up(edit ant: Ant, id: PieceId, edit commons: Commons) {
   ant.begin(:carrying(id))
   ant.last_find = ant.at
-  crumbs.move(id, jaws(ant, crumbs.weight_of(id)), true)
+  commons.crumbs.move(id, jaws(ant, commons.crumbs.weight_of(id)), true)
 }
 
-fn carry(edit ant: Ant, id: PieceId, edit crumbs: Crumbs, edit ground: Ground, edit dice: Dice) {
-  walk(edit ant, ant.species.nest(), laden_pace, edit ground, edit dice)
-  crumbs.move(id, jaws(ant, crumbs.weight_of(id)), true)
-  if crumbs.bring_home(id, ant.species) { ant.begin(:returning) }
+fn carry(edit ant: Ant, id: PieceId, edit commons: Commons) {
+  walk(edit ant, ant.species.nest(), laden_pace, edit commons)
+  commons.crumbs.move(id, jaws(ant, commons.crumbs.weight_of(id)), true)
+  if commons.crumbs.bring_home(id, ant.species) { ant.begin(:returning) }
 }
 
 // Where she holds a load. She draws it in as she comes to the nest, so that it can't overshoot.
 fn jaws(ant: Ant, weight: Int) -> Vec2 {
   reach = ant.habits().length * 0.42 + portions.radius(weight) * 0.7
   ant.at + ant.heading * min(reach, ant.distance_to(ant.species.nest()))
+}
+
+// If the piece is used up before she gets there, she looks for what's left where it lay.
+fn march(edit ant: Ant, id: PieceId, toward: Vec2, colony: Colony, edit commons: Commons) {
+  piece = lying(commons, id) else return ant.begin(:scouting(toward))
+  if not colony.raids.has(id) { return ant.begin(:scouting(toward)) }
+  if senses.can_touch(ant, piece) { return ant.begin(:gnawing(id)) }
+  walk(edit ant, piece.at, 1, edit commons)
+}
+
+// She works at her own part of the edge, until she has torn off as much as she can carry.
+fn gnaw(edit ant: Ant, id: PieceId, colony: Colony, edit commons: Commons) {
+  piece = lying(commons, id) else return ant.begin(:scouting(ant.at))
+  if not colony.raids.has(id) { return ant.begin(:approaching(id)) }
+  walking.hold_on(edit ant, piece)
+  if ant.ticks < gnawing_ticks { return }
+
+  lift = ant.species.lift
+  weight = commons.dice.whole(lift * 2 / 3, lift)
+  bite = commons.crumbs.break_off(id, weight, ant.at) else return ant.begin(:approaching(id))
+  shed_flake(ant, id, edit commons)
+  pick_up(edit ant, bite, edit commons)
+}
+
+// Big jaws are messy, and leave flakes for others to steal.
+fn shed_flake(ant: Ant, id: PieceId, edit commons: Commons) {
+  if not commons.dice.chance(ant.habits().messiness) { return }
+  at = square.keep_inside(ant.at - ant.heading * 2 + commons.dice.within(3), 2)
+  _ = commons.crumbs.break_off(id, commons.dice.whole(11, 20), at)
 }

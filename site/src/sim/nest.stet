@@ -1,10 +1,10 @@
-// A colony's ants, who come home to rest and are sent out again.
-import ../rules/crumbs { Crumbs }
+// A colony's ants, who bring it their news, rest and are sent out again.
+import ../rules/colony { Colony }
+import ../rules/crumbs { Crumbs, PieceId }
 import ../rules/species { Species }
-import ./ant { Ant }
-import ./dice { Dice }
+import ./ant { Ant, Errand }
+import ./commons { Commons }
 import ./errands
-import ./ground { Ground }
 import ./habits
 import ./senses
 
@@ -13,29 +13,65 @@ const ticks_per_sniff = 6
 const ticks_per_departure = 7
 const shortest_rest = 30
 
-pub type Nest { pub readonly species: Species, pub readonly ants: List<Ant> }
+pub type Nest { pub readonly colony: Colony, pub readonly ants: List<Ant> }
 
 pub fn Nest.new(species: Species) -> Nest {
-  Nest { species, ants: List.filled(habits.of(species).ants, Ant(species)) }
+  Nest {
+    colony: Colony(species),
+    ants: List.filled_by(habits.of(species).ants, number => Ant(species, number)),
+  }
 }
 
-pub fn Nest.step(edit self, edit crumbs: Crumbs, edit ground: Ground, tick: Int, edit dice: Dice) {
+pub fn Nest.species(self) -> Species { @colony.species }
+
+pub fn Nest.step(edit self, edit commons: Commons) {
+  for id in @colony.raids.keys() { @colony.hear_weight(id, commons.crumbs.weight_of(id)) }
   for index, edit ant in @ants {
-    if (tick + index) % ticks_per_sniff == 0 and ant.errand is :scouting(_) {
-      if senses.smell(ant, crumbs, tick) is some(id) { ant.begin(:approaching(id)) }
+    if (commons.tick + index) % ticks_per_sniff == 0 and ant.errand is :scouting(_) {
+      if senses.smell(ant, @colony, commons) is some(id) { ant.begin(:approaching(id)) }
     }
 
-    errands.pursue(edit ant, edit crumbs, edit ground, edit dice)
-    if ant.errand == :returning and @species.is_home(ant.at) { ant.begin(:resting) }
+    errands.pursue(edit ant, @colony, edit commons)
+    if ant.species.is_home(ant.at) { welcome(edit ant, edit @colony, commons.crumbs) }
   }
 
-  if tick % ticks_per_departure == 0 { @send_one_out(edit dice) }
+  if commons.tick % ticks_per_departure == 0 { @send_one_out(edit commons) }
 }
 
-fn Nest.send_one_out(edit self, edit dice: Dice) {
-  if @ants.count(ant => ant.is_scout()) >= habits.of(@species).scouts { return }
+fn welcome(edit ant: Ant, edit colony: Colony, crumbs: Crumbs) {
+  match ant.errand {
+    :summoning(id) => _ = colony.hear_find(id, crumbs.weight_of(id))
+    :returning => {}
+    else => return
+  }
+
+  ant.begin(:resting)
+}
+
+fn Nest.send_one_out(edit self, edit commons: Commons) {
   index = @ants.find_where(ant => not ant.is_out() and ant.ticks >= shortest_rest) else return
+  errand =
+    @raid_to_join(commons.crumbs) else try_scouting(self, @ants[index], edit commons) else return
   edit ant = @ants[index]
-  ant.begin(:scouting(ant.last_find.take() else errands.somewhere_near(ant, edit dice)))
-  ant.heading = -ant.heading
+  ant.begin(errand)
+  (ant.heading, ant.last_find) = (-ant.heading, none)
+}
+
+// Of the raids that are short of ants, the one with the most cake for the shortest walk.
+fn Nest.raid_to_join(self, crumbs: Crumbs) -> Errand? {
+  var best: Errand? = none, best_worth: F32 = 0
+  for id, raid in @colony.raids {
+    piece = crumbs.pieces.get(id) else continue
+    worth = F32(piece.weight).sqrt() / ((piece.at - @species().nest()).length() + 10)
+    if worth > best_worth and @ants.count(ant => ant.raid() == id) < raid.party {
+      (best, best_worth) = (:marching(id, piece.at), worth)
+    }
+  }
+
+  best
+}
+
+fn try_scouting(nest: Nest, ant: Ant, edit commons: Commons) -> Errand? {
+  if nest.ants.count(other => other.is_scout()) >= ant.habits().scouts { return none }
+  :scouting(ant.last_find else errands.somewhere_near(ant, edit commons.dice))
 }

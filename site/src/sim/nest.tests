@@ -1,15 +1,37 @@
 import shading { vec2 }
 import ../rules/crumbs { Piece }
-import ./day { Day }
+import ./day
 
-test "each species finds the crumbs near its nest, and scores their weight" {
+fn run_for(edit nest: Nest, edit commons: Commons, seconds: Int) {
+  for _ in 0..seconds * day.ticks_per_second {
+    commons.tick += 1
+    nest.step(edit commons)
+  }
+}
+
+test "each species carries light crumbs home alone, and scores their weight" {
   species = each(Species.quick, :strong, :sun)
-  var nest = Nest(species), crumbs = Crumbs(), dice = Dice(1)
+  var nest = Nest(species), commons = Commons(1)
   for k in 0..4 {
-    crumbs.drop(Piece { weight: 5 + k, at: species.nest() + vec2(F32(k) * 4, -12) })
+    commons.crumbs.drop(Piece { weight: 7 + k, at: species.nest() + vec2(F32(k) * 4, -12) })
   }
 
-  var ground = Ground(Day { hour: 9 })
-  for tick in 0..40 * day.ticks_per_second { nest.step(edit crumbs, edit ground, tick, edit dice) }
-  expect crumbs.pieces.is_empty() and crumbs.score(species) == 26
+  for _ in 0..60 {
+    run_for(edit nest, edit commons, 1)
+    expect nest.colony.raids.is_empty() and not nest.ants.any(ant => ant.errand is :summoning(_))
+  }
+
+  expect commons.crumbs.pieces.is_empty() and commons.crumbs.score(species) == 34
+}
+
+test "a scout summons help for a slice, which comes home to the last milligram" {
+  var nest = Nest(:strong), commons = Commons(1), largest_party = 0
+  slice = commons.crumbs.drop(Piece { weight: 1501, at: Species.strong.nest() + vec2(-14, -10) })
+  for _ in 0..150 {
+    run_for(edit nest, edit commons, 1)
+    largest_party = max(largest_party, nest.ants.count(ant => ant.raid() == slice))
+  }
+
+  expect largest_party == 16
+  expect commons.crumbs.score(:strong) == 1501 and nest.colony.raids.is_empty()
 }

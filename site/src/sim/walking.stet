@@ -1,26 +1,33 @@
 // How an ant finds her way. She knows the direction of her goal, and feels the ground just ahead.
 import math { tau }
-import shading { Vec2, direction, smoothstep }
+import shading { Vec2, direction, sin, smoothstep }
+import ../rules/crumbs { Piece }
 import ./ant { Ant }
+import ./commons { Commons }
 import ./day
-import ./dice { Dice }
 import ./ground { Ground, Patch }
+import ./portions
 import ./square
 
 const feeler_length: F32 = 1.7
 const feelers: [Vec2; 4] = [direction(-1), direction(-0.4), direction(0.4), direction(1)]
 
 // `pace` is the share of her full speed that she goes at.
-pub fn walk(edit ant: Ant, goal: Vec2, pace: F32, edit ground: Ground, edit dice: Dice) {
+pub fn walk(edit ant: Ant, goal: Vec2, pace: F32, edit commons: Commons) {
   distance = ant.distance_to(goal)
-  way = if distance < 3 { (goal - ant.at).normalize_or_zero() } else { best_way(ant, goal, ground) }
+  way = if distance < 3 {
+    (goal - ant.at).normalize_or_zero()
+  } else {
+    best_way(ant, goal, commons.ground)
+  }
+
   step = min(ant.species.speed * pace * day.tick_seconds, distance)
 
   // She turns more sharply at the end, or she would circle her goal.
-  turn(edit ant, way + dice.within(0.45), if distance < 3 { 0.9 } else { step * 1.5 })
+  turn(edit ant, way + commons.dice.within(0.45), if distance < 3 { 0.9 } else { step * 1.5 })
   ant.at = square.keep_inside(ant.at + ant.heading * step, 1)
   move_legs(edit ant, step)
-  ground.stain(ant.at, ant.species, step * stain_per_centimeter(ant))
+  commons.ground.stain(ant.at, ant.species, step * stain_per_centimeter(ant))
 }
 
 // A road is made by ants who have found something. A scout who hasn't leaves hardly a trace.
@@ -28,11 +35,23 @@ fn stain_per_centimeter(ant: Ant) -> F32 {
   if ant.is_scout() { 0.015 } else { ant.habits().length * 0.08 }
 }
 
-pub fn turn(edit ant: Ant, way: Vec2, amount: F32) {
+// She sidles around to her own place at the edge of a piece, faces it and tugs.
+pub fn hold_on(edit ant: Ant, piece: Piece) {
+  outward = (ant.at - piece.at).normalize() else ant.grip
+  reach = portions.radius(piece.weight) * 0.9
+    + ant.habits().length * (0.36 + sin(F32(ant.ticks) * 0.25) * 0.04)
+  place = piece.at + outward.mix(ant.grip, 0.25).normalize_or_zero() * reach
+  step = min(ant.distance_to(place), ant.species.speed * day.tick_seconds)
+  ant.at = square.keep_inside(ant.at + (place - ant.at).normalize_or_zero() * step, 1)
+  turn(edit ant, -outward, 0.3)
+  move_legs(edit ant, step)
+}
+
+fn turn(edit ant: Ant, way: Vec2, amount: F32) {
   ant.heading = (ant.heading + way * amount).normalize() else ant.heading
 }
 
-pub fn move_legs(edit ant: Ant, distance: F32) {
+fn move_legs(edit ant: Ant, distance: F32) {
   ant.stride = (ant.stride + distance / ant.habits().length * 7) % F32(tau)
 }
 

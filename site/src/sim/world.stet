@@ -1,11 +1,9 @@
 // Everything that happens in the square. None of it needs a GPU.
 import shading { Vec2, vec2 }
-import ../rules/crumbs { Crumbs }
 import ../rules/species { Species }
 import ./cake { Cake }
+import ./commons { Commons }
 import ./day { Day }
-import ./dice { Dice }
-import ./ground { Ground }
 import ./nest { Nest }
 import ./parasol { Parasol }
 import ./portions { Portion }
@@ -27,38 +25,35 @@ pub type Serving = crumbs | morsel | slice
 pub type Order = serve(Serving, Vec2) | serve_in_shade(Serving) | move_parasol(Vec2) | send_cake
 
 pub type World {
-  pub readonly tick: Int = 0,
-  pub readonly crumbs: Crumbs,
+  pub readonly commons: Commons,
   pub readonly cake: Cake,
-  pub readonly ground: Ground,
   pub readonly parasol: Parasol,
   pub readonly nests: List<Nest>,
   cakes_sent: Size = 1,
-  dice: Dice,
 }
 
 pub fn World.new(seed: Int) -> World {
-  var dice = Dice(seed)
-  cake = Cake(0, edit dice)
+  var commons = Commons(seed)
+  cake = Cake(0, edit commons.dice)
   var world = World {
-    crumbs: Crumbs(),
+    commons,
     cake,
-    ground: Ground(Day.at(0)),
     parasol: Parasol(vec2(24, 24)),
     nests: Species.all.map(species => Nest(species)),
-    dice,
   }
 
   for _ in 0..opening_ticks { world.step() }
   world
 }
 
-pub fn World.day(self) -> Day { Day.at(@tick) }
+pub fn World.day(self) -> Day { @commons.day() }
 
 // The milligrams of cake that no colony has brought home yet.
-pub fn World.weight_in_square(self) -> Int { @crumbs.pieces.values().sum(piece => piece.weight) }
+pub fn World.weight_in_square(self) -> Int {
+  @commons.crumbs.pieces.values().sum(piece => piece.weight)
+}
 
-pub fn World.is_full(self) -> Bool { @crumbs.pieces.size >= most_pieces }
+pub fn World.is_full(self) -> Bool { @commons.crumbs.pieces.size >= most_pieces }
 
 pub fn World.obey(edit self, order: Order) {
   match order {
@@ -73,7 +68,7 @@ fn World.serve(edit self, serving: Serving, at: Vec2) {
   if @is_full() { return }
   match serving {
     :crumbs => for k in 0..12 {
-      @drop(if k < 8 { :speck } else { :crumb }, at + @dice.within(6))
+      @drop(if k < 8 { :speck } else { :crumb }, at + @commons.dice.within(6))
     }
     :morsel => @drop(:morsel, at)
     :slice => @drop(:slice, at)
@@ -81,23 +76,29 @@ fn World.serve(edit self, serving: Serving, at: Vec2) {
 }
 
 fn World.drop(edit self, portion: Portion, at: Vec2) {
-  @crumbs.drop(portion.piece(at, @cake.flavor(), @tick, edit @dice))
+  @commons.crumbs.drop(portion.piece(at, @cake.flavor(), @commons.tick, edit @commons.dice))
 }
 
 fn World.send_cake(edit self) {
   if not @cake.is_gone() or @is_full() { return }
-  @cake = Cake(@cakes_sent, edit @dice)
+  @cake = Cake(@cakes_sent, edit @commons.dice)
   @cakes_sent += 1
 }
 
 // Moves the world on by one tick.
 pub fn World.step(edit self) {
-  @tick += 1
-  if @tick % ticks_per_weather == 0 {
-    @ground.weather(@day(), @parasol.shade_center(@day()), day.tick_seconds * ticks_per_weather)
+  @commons.tick += 1
+  if @commons.tick % ticks_per_weather == 0 {
+    @commons.ground.weather(
+      @day(),
+      @parasol.shade_center(@day()),
+      day.tick_seconds * ticks_per_weather,
+    )
   }
 
-  @cake.roll(edit @crumbs, @tick)
-  for edit nest in @nests { nest.step(edit @crumbs, edit @ground, @tick, edit @dice) }
-  if @tick % day.ticks_per_second == 0 and @weight_in_square() < lean_weight { @send_cake() }
+  @cake.roll(edit @commons.crumbs, @commons.tick)
+  for edit nest in @nests { nest.step(edit @commons) }
+  if @commons.tick % day.ticks_per_second == 0 and @weight_in_square() < lean_weight {
+    @send_cake()
+  }
 }

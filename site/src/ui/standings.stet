@@ -13,11 +13,11 @@ pub data Standings {
 }
 
 pub fn Standings.of(world: World) -> Standings {
-  held = Species.all.map(species => world.ground.patches_held_by(species))
+  held = Species.all.map(species => world.commons.ground.patches_held_by(species))
   colonies = world.nests.map(nest => Standing {
-    species: nest.species,
-    score: world.crumbs.score(nest.species),
-    ground: held[Int(nest.species)] * 100 / max(held.sum(), 1),
+    species: nest.species(),
+    score: world.commons.crumbs.score(nest.species()),
+    ground: held[Int(nest.species())] * 100 / max(held.sum(), 1),
     ants_out: nest.ants.count(ant => ant.is_out()),
   })
 
