@@ -10,22 +10,22 @@ import ./ui/play
 const scale: F32 = 5
 const loading = 300ms
 
+// The GPU is drawn in software, and is slow, so only the frames that a test looks at are drawn.
 pub fn open_square() -> BrowserTab {
   tab = open_blank_tab()
   tab.add_gpu()
   tab.resize(880, 500)
   tab.set_frame_rate(10)
   tab.visit("/")
-  wait(loading)
+  skip_ahead(tab, loading)
   tab
 }
 
-// Lets time pass, and draws only the last frames.
 pub fn skip_ahead(tab: BrowserTab, time: Duration) {
   tab.set_gpu_drawing(false)
-  wait(time - 200ms)
+  wait(time - 100ms)
   tab.set_gpu_drawing(true)
-  wait(200ms)
+  wait(100ms)
 }
 
 pub fn color_of(tab: BrowserTab, place: Vec2) -> TestColor {

@@ -12,6 +12,7 @@ pub type Errand =
   | summoning(PieceId)
   | marching(PieceId, toward: Vec2)
   | gnawing(PieceId)
+  | hauling(PieceId)
   | returning
 
 // `heading` has a length of 1. `ticks` counts from the start of her errand, and `stride` is the
@@ -42,9 +43,13 @@ pub fn Ant.is_scout(self) -> Bool { @errand is :scouting(_) | :approaching(_) }
 // The piece that she was recruited for, if she's on her way to it or working at it.
 pub fn Ant.raid(self) -> PieceId? {
   match @errand {
-    :marching(id, _) | :gnawing(id) => id
+    :marching(id, _) | :gnawing(id) | :hauling(id) => id
     else => none
   }
+}
+
+pub fn Ant.is_holding(self, id: PieceId) -> Bool {
+  @errand == :gnawing(id) or @errand == :hauling(id)
 }
 
 pub fn Ant.distance_to(self, place: Vec2) -> F32 { (place - @at).length() }

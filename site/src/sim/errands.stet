@@ -14,6 +14,7 @@ import ./walking { walk }
 
 const scouting_ticks = 30 * ticks_per_second
 const gnawing_ticks = 4 * ticks_per_second
+const waiting_ticks = 11 * ticks_per_second
 const laden_pace: F32 = 0.8
 const urgent_pace: F32 = 1.25
 
@@ -27,7 +28,7 @@ pub fn pursue(edit ant: Ant, colony: Colony, edit commons: Commons) {
     :carrying(id) => carry(edit ant, id, edit commons)
     :summoning(_) => walk(edit ant, ant.species.nest(), urgent_pace, edit commons)
     :marching(id, toward) => march(edit ant, id, toward, colony, edit commons)
-    :gnawing(id) => gnaw(edit ant, id, colony, edit commons)
+    :gnawing(id) | :hauling(id) => gnaw(edit ant, id, colony, edit commons)
     :returning => walk(edit ant, ant.species.nest(), 1, edit commons)
   }
 }
@@ -94,9 +95,12 @@ fn gnaw(edit ant: Ant, id: PieceId, colony: Colony, edit commons: Commons) {
   piece = lying(commons, id) else return ant.begin(:scouting(ant.at))
   if not colony.raids.has(id) { return ant.begin(:approaching(id)) }
   walking.hold_on(edit ant, piece)
-  if ant.ticks < gnawing_ticks { return }
 
+  // If a full party could haul it whole, she gives the others time to arrive.
   lift = ant.species.lift
+  can_be_hauled = piece.weight <= lift * ant.species.largest_party
+  if ant.ticks < (if can_be_hauled { waiting_ticks } else { gnawing_ticks }) { return }
+
   weight = commons.dice.whole(lift * 2 / 3, lift)
   bite = commons.crumbs.break_off(id, weight, ant.at) else return ant.begin(:approaching(id))
   shed_flake(ant, id, edit commons)

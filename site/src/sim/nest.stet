@@ -6,6 +6,7 @@ import ./ant { Ant, Errand }
 import ./commons { Commons }
 import ./errands
 import ./habits
+import ./hauling
 import ./senses
 
 // Each ant sniffs the air once in this many ticks, and they take turns.
@@ -25,7 +26,11 @@ pub fn Nest.new(species: Species) -> Nest {
 pub fn Nest.species(self) -> Species { @colony.species }
 
 pub fn Nest.step(edit self, edit commons: Commons) {
-  for id in @colony.raids.keys() { @colony.hear_weight(id, commons.crumbs.weight_of(id)) }
+  for id in @colony.raids.keys() {
+    hauling.haul(edit @ants, @colony.species, id, edit commons)
+    @colony.hear_weight(id, commons.crumbs.weight_of(id))
+  }
+
   for index, edit ant in @ants {
     if (commons.tick + index) % ticks_per_sniff == 0 and ant.errand is :scouting(_) {
       if senses.smell(ant, @colony, commons) is some(id) { ant.begin(:approaching(id)) }

@@ -35,3 +35,14 @@ test "a scout summons help for a slice, which comes home to the last milligram" 
   expect largest_party == 16
   expect commons.crumbs.score(:strong) == 1501 and nest.colony.raids.is_empty()
 }
+
+test "a party hauls a morsel home whole" {
+  var nest = Nest(:strong), commons = Commons(1)
+  commons.crumbs.drop(Piece { weight: 350, at: Species.strong.nest() + vec2(-14, -10) })
+  for _ in 0..60 {
+    run_for(edit nest, edit commons, 1)
+    expect commons.crumbs.score(:strong) is 0 | 350
+  }
+
+  expect commons.crumbs.score(:strong) == 350
+}

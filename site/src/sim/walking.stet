@@ -25,9 +25,14 @@ pub fn walk(edit ant: Ant, goal: Vec2, pace: F32, edit commons: Commons) {
 
   // She turns more sharply at the end, or she would circle her goal.
   turn(edit ant, way + commons.dice.within(0.45), if distance < 3 { 0.9 } else { step * 1.5 })
-  ant.at = square.keep_inside(ant.at + ant.heading * step, 1)
-  move_legs(edit ant, step)
-  commons.ground.stain(ant.at, ant.species, step * stain_per_centimeter(ant))
+  shift(edit ant, ant.heading * step, edit commons)
+}
+
+// Moves her, whichever way she's facing.
+pub fn shift(edit ant: Ant, step: Vec2, edit commons: Commons) {
+  ant.at = square.keep_inside(ant.at + step, 1)
+  move_legs(edit ant, step.length())
+  commons.ground.stain(ant.at, ant.species, step.length() * stain_per_centimeter(ant))
 }
 
 // A road is made by ants who have found something. A scout who hasn't leaves hardly a trace.

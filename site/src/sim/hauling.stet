@@ -1,0 +1,35 @@
+// A crew that's strong enough drags a piece home whole.
+import ../rules/crumbs { PieceId }
+import ../rules/species { Species }
+import ./ant { Ant }
+import ./commons { Commons }
+import ./day
+import ./walking
+
+const hauling_pace: F32 = 0.5
+
+// Does nothing unless the ants that hold the piece can lift it between them.
+pub fn haul(edit ants: [Ant], species: Species, id: PieceId, edit commons: Commons) {
+  piece = commons.crumbs.pieces.get(id) else return
+  can_lift =
+    not piece.is_carried and ants.count(ant => ant.is_holding(id)) * species.lift >= piece.weight
+  way = (species.nest() - piece.at).normalize_or_zero()
+  step = way * (species.speed * hauling_pace * day.tick_seconds)
+  for edit ant in ants {
+    if not ant.is_holding(id) { continue }
+    if can_lift {
+      ant.begin(:hauling(id))
+      walking.shift(edit ant, step, edit commons)
+    } else if ant.errand is :hauling(_) {
+      ant.begin(:gnawing(id))
+    }
+  }
+
+  if not can_lift { return }
+  commons.crumbs.move(id, piece.at + step, false)
+  if commons.crumbs.bring_home(id, species) {
+    for edit ant in ants {
+      if ant.is_holding(id) { ant.begin(:returning) }
+    }
+  }
+}
