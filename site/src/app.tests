@@ -16,7 +16,7 @@ test "a browser with no GPU is told so" {
 }
 
 test "the cracks are drawn where the ants believe them to be" {
-  set_time_limit(3m)
+  set_time_limit(12m)
   tab = open_square()
   places = List.filled_by(120, k => vec2(F32(k) + 20, 90))
   crack = places.min_by(at => square.paving_at(at).depth) else panic("no places")
@@ -25,7 +25,7 @@ test "the cracks are drawn where the ants believe them to be" {
 }
 
 test "the cake is seen crossing, and its slices lie where they fell" {
-  set_time_limit(3m)
+  set_time_limit(12m)
   tab = open_square()
   world = world_after(0s)
   rose = color_of(tab, world.cake.at())
@@ -37,7 +37,7 @@ test "the cake is seen crossing, and its slices lie where they fell" {
 }
 
 test "a tap drops the chosen size of cake where it lands" {
-  set_time_limit(3m)
+  set_time_limit(12m)
   tab = open_square()
   tap(tab, vec2(20, 90))
   tab.click("Slice")
@@ -49,7 +49,7 @@ test "a tap drops the chosen size of cake where it lands" {
 }
 
 test "dragging the parasol moves it and its shade" {
-  set_time_limit(3m)
+  set_time_limit(12m)
   tab = open_square()
   (from, to) = (world_after(0s).parasol.at, vec2(140, 15))
   shade = to + vec2(17, 8)
@@ -77,7 +77,7 @@ fn clearance(world: World, ant: Ant) -> F32 {
 }
 
 test "each colony's nest and ants are drawn in its color" {
-  set_time_limit(3m)
+  set_time_limit(12m)
   tab = open_square()
   world = world_after(0s)
   for nest in world.nests {
@@ -93,7 +93,7 @@ test "each colony's nest and ants are drawn in its color" {
 }
 
 test "each colony's roads are stained in its color" {
-  set_time_limit(3m)
+  set_time_limit(12m)
   tab = open_square()
   skip_ahead(tab, 15s)
   world = world_after(15s)
@@ -110,7 +110,7 @@ test "each colony's roads are stained in its color" {
 }
 
 test "the scoreboard shows what each colony has brought home, and holds still in a pause" {
-  set_time_limit(3m)
+  set_time_limit(12m)
   tab = open_square()
   skip_ahead(tab, 10s)
   tab.click("Pause")

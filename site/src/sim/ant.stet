@@ -1,6 +1,7 @@
 // One ant, and what she's busy with.
 import shading { Vec2, direction, vec2 }
 import ../rules/crumbs { PieceId }
+import ../rules/judgment { Odds }
 import ../rules/species { Species }
 import ./habits { Habits }
 
@@ -18,6 +19,7 @@ pub type Errand =
 // `heading` has a length of 1. `ticks` counts from the start of her errand, and `stride` is the
 // angle that her legs have reached in their cycle. She goes back to her `last_find` to look for
 // more. `grip` is the side on which she takes hold of a large piece, so that a party surrounds it.
+// `odds` is what she last sensed. For `fright` more ticks, she runs in the direction `escape`.
 pub data Ant {
   species: Species,
   at: Vec2,
@@ -27,6 +29,9 @@ pub data Ant {
   stride: F32 = 0,
   last_find: Vec2? = none,
   grip: Vec2 = vec2(1, 0),
+  odds: Odds = Odds { side: 0, rivals: 0 },
+  fright: Int = 0,
+  escape: Vec2 = vec2(1, 0),
 }
 
 pub fn Ant.new(species: Species, number: Int) -> Ant {
@@ -37,6 +42,8 @@ pub fn Ant.new(species: Species, number: Int) -> Ant {
 pub fn Ant.habits(self) -> Habits { habits.of(@species) }
 
 pub fn Ant.is_out(self) -> Bool { @errand != :resting }
+
+pub fn Ant.is_retreating(self) -> Bool { @fright > 0 }
 
 pub fn Ant.is_scout(self) -> Bool { @errand is :scouting(_) | :approaching(_) }
 

@@ -2,12 +2,13 @@
 import shading { Vec2, vec2 }
 import ../rules/colony { Colony }
 import ../rules/crumbs { Piece, PieceId }
-import ../rules/judgment { Odds, judge }
+import ../rules/judgment { judge }
 import ./ant { Ant }
 import ./commons { Commons }
 import ./day { ticks_per_second }
 import ./dice { Dice }
 import ./portions
+import ./retreat
 import ./senses
 import ./square
 import ./walking { walk }
@@ -21,6 +22,12 @@ const urgent_pace: F32 = 1.25
 // Does one tick of her errand.
 pub fn pursue(edit ant: Ant, colony: Colony, edit commons: Commons) {
   ant.ticks += 1
+  if ant.is_retreating() {
+    retreat.flee(edit ant, edit commons)
+    if ant.errand is :carrying(id) { hold(ant, id, edit commons) }
+    return
+  }
+
   match ant.errand {
     :resting => {}
     :scouting(toward) => scout(edit ant, toward, edit commons)
@@ -57,7 +64,7 @@ fn lying(commons: Commons, id: PieceId) -> Piece? {
 fn approach(edit ant: Ant, id: PieceId, edit commons: Commons) {
   piece = lying(commons, id) else return ant.begin(:scouting(ant.at))
   if not senses.can_touch(ant, piece) { return walk(edit ant, piece.at, 1, edit commons) }
-  match judge(ant.species, piece.weight, Odds { side: ant.species.might, rivals: 0 }) {
+  match judge(ant.species, piece.weight, ant.odds) {
     :carry => pick_up(edit ant, id, edit commons)
     :summon => ant.begin(:summoning(id))
     :concede => ant.begin(:returning)
@@ -67,19 +74,20 @@ fn approach(edit ant: Ant, id: PieceId, edit commons: Commons) {
 fn pick_up(edit ant: Ant, id: PieceId, edit commons: Commons) {
   ant.begin(:carrying(id))
   ant.last_find = ant.at
-  commons.crumbs.move(id, jaws(ant, commons.crumbs.weight_of(id)), true)
+  hold(ant, id, edit commons)
 }
 
 fn carry(edit ant: Ant, id: PieceId, edit commons: Commons) {
   walk(edit ant, ant.species.nest(), laden_pace, edit commons)
-  commons.crumbs.move(id, jaws(ant, commons.crumbs.weight_of(id)), true)
+  hold(ant, id, edit commons)
   if commons.crumbs.bring_home(id, ant.species) { ant.begin(:returning) }
 }
 
-// Where she holds a load. She draws it in as she comes to the nest, so that it can't overshoot.
-fn jaws(ant: Ant, weight: Int) -> Vec2 {
-  reach = ant.habits().length * 0.42 + portions.radius(weight) * 0.7
-  ant.at + ant.heading * min(reach, ant.distance_to(ant.species.nest()))
+// She holds a load in her jaws, and draws it in near the nest so that it can't overshoot.
+fn hold(ant: Ant, id: PieceId, edit commons: Commons) {
+  reach = ant.habits().length * 0.42 + portions.radius(commons.crumbs.weight_of(id)) * 0.7
+  jaws = ant.at + ant.heading * min(reach, ant.distance_to(ant.species.nest()))
+  commons.crumbs.move(id, jaws, true)
 }
 
 // If the piece is used up before she gets there, she looks for what's left where it lay.

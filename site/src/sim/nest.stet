@@ -7,7 +7,8 @@ import ./commons { Commons }
 import ./errands
 import ./habits
 import ./hauling
-import ./senses
+import ./retreat
+import ./senses { Presence }
 
 // Each ant sniffs the air once in this many ticks, and they take turns.
 const ticks_per_sniff = 6
@@ -25,15 +26,19 @@ pub fn Nest.new(species: Species) -> Nest {
 
 pub fn Nest.species(self) -> Species { @colony.species }
 
-pub fn Nest.step(edit self, edit commons: Commons) {
+pub fn Nest.presences(self) -> List<Presence> {
+  @ants.filter(ant => ant.is_out()).map(ant => Presence { species: ant.species, at: ant.at })
+}
+
+pub fn Nest.step(edit self, crowd: [Presence], edit commons: Commons) {
   for id in @colony.raids.keys() {
     hauling.haul(edit @ants, @colony.species, id, edit commons)
     @colony.hear_weight(id, commons.crumbs.weight_of(id))
   }
 
   for index, edit ant in @ants {
-    if (commons.tick + index) % ticks_per_sniff == 0 and ant.errand is :scouting(_) {
-      if senses.smell(ant, @colony, commons) is some(id) { ant.begin(:approaching(id)) }
+    if (commons.tick + index) % ticks_per_sniff == 0 and ant.is_out() {
+      sniff(edit ant, @colony, crowd, commons)
     }
 
     errands.pursue(edit ant, @colony, edit commons)
@@ -41,6 +46,15 @@ pub fn Nest.step(edit self, edit commons: Commons) {
   }
 
   if commons.tick % ticks_per_departure == 0 { @send_one_out(edit commons) }
+}
+
+fn sniff(edit ant: Ant, colony: Colony, crowd: [Presence], commons: Commons) {
+  if ant.errand is :scouting(_) and not ant.is_retreating() {
+    if senses.smell(ant, colony, commons) is some(id) { ant.begin(:approaching(id)) }
+  }
+
+  (odds, danger) = senses.look_around(ant, crowd)
+  retreat.weigh_up(edit ant, odds, danger)
 }
 
 fn welcome(edit ant: Ant, edit colony: Colony, crumbs: Crumbs) {
@@ -51,6 +65,7 @@ fn welcome(edit ant: Ant, edit colony: Colony, crumbs: Crumbs) {
   }
 
   ant.begin(:resting)
+  ant.fright = 0
 }
 
 fn Nest.send_one_out(edit self, edit commons: Commons) {

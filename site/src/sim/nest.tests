@@ -5,7 +5,7 @@ import ./day
 fn run_for(edit nest: Nest, edit commons: Commons, seconds: Int) {
   for _ in 0..seconds * day.ticks_per_second {
     commons.tick += 1
-    nest.step(edit commons)
+    nest.step(nest.presences(), edit commons)
   }
 }
 
@@ -45,4 +45,20 @@ test "a party hauls a morsel home whole" {
   }
 
   expect commons.crumbs.score(:strong) == 350
+}
+
+test "scouts concede a slice that stronger rivals surround, and never call for help with it" {
+  var nest = Nest(:quick), commons = Commons(1), has_fled = false
+  at = Species.quick.nest() + vec2(25, -10)
+  commons.crumbs.drop(Piece { weight: 1500, at })
+  guards =
+    List.filled_by(24, k => Presence { species: :strong, at: at + shading.direction(F32(k)) * 5 })
+  for _ in 0..30 * day.ticks_per_second {
+    commons.tick += 1
+    nest.step(nest.presences() + guards, edit commons)
+    has_fled = has_fled or nest.ants.any(ant => ant.is_retreating())
+    expect nest.colony.raids.is_empty()
+  }
+
+  expect has_fled and commons.crumbs.score(:quick) == 0
 }

@@ -1,9 +1,32 @@
 // What an ant can tell of the world around her.
+import shading { Vec2 }
 import ../rules/colony { Colony }
 import ../rules/crumbs { Piece, PieceId }
+import ../rules/judgment { Odds }
+import ../rules/species { Species }
 import ./ant { Ant }
 import ./commons { Commons }
 import ./portions
+
+// An ant who's out of her nest.
+pub data Presence { species: Species, at: Vec2 }
+
+// Returns the odds, and the middle of the rivals. `crowd` includes her.
+pub fn look_around(ant: Ant, crowd: [Presence]) -> (Odds, Vec2) {
+  range = ant.habits().wariness
+  var odds = Odds { side: 0, rivals: 0 }, pull = Vec2.zero()
+  for other in crowd {
+    if (other.at - ant.at).length_squared() > range * range { continue }
+    if other.species == ant.species {
+      odds.side += other.species.might
+    } else {
+      odds.rivals += other.species.might
+      pull += (other.at - ant.at) * F32(other.species.might)
+    }
+  }
+
+  (odds, ant.at + pull / F32(max(odds.rivals, 1)))
+}
 
 // How far she is from the edge of a piece.
 pub fn gap(ant: Ant, piece: Piece) -> F32 {

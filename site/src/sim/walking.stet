@@ -28,6 +28,12 @@ pub fn walk(edit ant: Ant, goal: Vec2, pace: F32, edit commons: Commons) {
   shift(edit ant, ant.heading * step, edit commons)
 }
 
+// She runs straight, whatever is underfoot.
+pub fn dash(edit ant: Ant, way: Vec2, pace: F32, edit commons: Commons) {
+  turn(edit ant, way.normalize_or_zero() + commons.dice.within(0.5), 0.8)
+  shift(edit ant, ant.heading * (ant.species.speed * pace * day.tick_seconds), edit commons)
+}
+
 // Moves her, whichever way she's facing.
 pub fn shift(edit ant: Ant, step: Vec2, edit commons: Commons) {
   ant.at = square.keep_inside(ant.at + step, 1)
@@ -37,7 +43,7 @@ pub fn shift(edit ant: Ant, step: Vec2, edit commons: Commons) {
 
 // A road is made by ants who have found something. A scout who hasn't leaves hardly a trace.
 fn stain_per_centimeter(ant: Ant) -> F32 {
-  if ant.is_scout() { 0.015 } else { ant.habits().length * 0.08 }
+  if ant.is_scout() or ant.is_retreating() { 0.012 } else { ant.habits().length * 0.08 }
 }
 
 // She sidles around to her own place at the edge of a piece, faces it and tugs.

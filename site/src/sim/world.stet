@@ -97,7 +97,8 @@ pub fn World.step(edit self) {
   }
 
   @cake.roll(edit @commons.crumbs, @commons.tick)
-  for edit nest in @nests { nest.step(edit @commons) }
+  crowd = @nests.flat_map(nest => nest.presences())
+  for edit nest in @nests { nest.step(crowd, edit @commons) }
   if @commons.tick % day.ticks_per_second == 0 and @weight_in_square() < lean_weight {
     @send_cake()
   }

@@ -1,0 +1,42 @@
+// What an ant does when the rivals that she senses outweigh her side.
+import shading { Vec2 }
+import ../rules/judgment { Odds }
+import ./ant { Ant, Errand }
+import ./commons { Commons }
+import ./square
+import ./walking
+
+const fright_ticks = 30
+const fleeing_pace: F32 = 1.2
+
+// Takes in what she has just sensed. `danger` is the middle of the rivals.
+pub fn weigh_up(edit ant: Ant, odds: Odds, danger: Vec2) {
+  // Whatever she's doing, she retreats if she's outmatched, and is undisturbed if she isn't.
+  claim if odds.rivals > odds.side {
+    ant.is_retreating() and ant.errand is not :approaching(_) | :gnawing(_) | :hauling(_)
+  } else {
+    identical(ant, Ant { ..old ant, odds })
+  }
+
+  ant.odds = odds
+  if odds.is_outmatched() { give_way(edit ant, danger) }
+}
+
+fn give_way(edit ant: Ant, danger: Vec2) {
+  ant.escape = (ant.at - danger).normalize() else -ant.heading
+  ant.fright = fright_ticks
+  elsewhere = square.keep_inside(ant.at + ant.escape * 25, 5)
+  match ant.errand {
+    :scouting(_) => ant.errand = :scouting(elsewhere)
+    :approaching(_) => ant.begin(:scouting(elsewhere))
+    :gnawing(_) | :hauling(_) => ant.begin(:returning)
+    else => {}
+  }
+}
+
+// She veers toward home as she runs, which takes her around a crowd that's in her way.
+pub fn flee(edit ant: Ant, edit commons: Commons) {
+  ant.fright -= 1
+  homeward = (ant.species.nest() - ant.at).normalize_or_zero()
+  walking.dash(edit ant, ant.escape + homeward * 0.7, fleeing_pace, edit commons)
+}
