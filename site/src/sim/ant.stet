@@ -1,5 +1,6 @@
 // One ant, and what she's busy with.
 import shading { Vec2, direction, vec2 }
+import ../rules/colony { Setback }
 import ../rules/crumbs { PieceId }
 import ../rules/judgment { Odds }
 import ../rules/species { Species }
@@ -14,6 +15,7 @@ pub type Errand =
   | marching(PieceId, toward: Vec2)
   | gnawing(PieceId)
   | hauling(PieceId)
+  | warning(PieceId, Setback)
   | returning
 
 // `heading` has a length of 1. `ticks` counts from the start of her errand, and `stride` is the

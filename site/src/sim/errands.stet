@@ -33,7 +33,7 @@ pub fn pursue(edit ant: Ant, colony: Colony, edit commons: Commons) {
     :scouting(toward) => scout(edit ant, toward, edit commons)
     :approaching(id) => approach(edit ant, id, edit commons)
     :carrying(id) => carry(edit ant, id, edit commons)
-    :summoning(_) => walk(edit ant, ant.species.nest(), urgent_pace, edit commons)
+    :summoning(_) | :warning(_, _) => walk(edit ant, ant.species.nest(), urgent_pace, edit commons)
     :marching(id, toward) => march(edit ant, id, toward, colony, edit commons)
     :gnawing(id) | :hauling(id) => gnaw(edit ant, id, colony, edit commons)
     :returning => walk(edit ant, ant.species.nest(), 1, edit commons)
@@ -93,20 +93,26 @@ fn hold(ant: Ant, id: PieceId, edit commons: Commons) {
 // If the piece is used up before she gets there, she looks for what's left where it lay.
 fn march(edit ant: Ant, id: PieceId, toward: Vec2, colony: Colony, edit commons: Commons) {
   piece = lying(commons, id) else return ant.begin(:scouting(toward))
-  if not colony.raids.has(id) { return ant.begin(:scouting(toward)) }
+  if not colony.raids.has(id) { return leave_raid(edit ant, id, colony) }
   if senses.can_touch(ant, piece) { return ant.begin(:gnawing(id)) }
+  ant.errand = :marching(id, piece.at)
   walk(edit ant, piece.at, 1, edit commons)
+}
+
+// Either the colony has withdrawn, or the piece is now light enough for her alone.
+fn leave_raid(edit ant: Ant, id: PieceId, colony: Colony) {
+  ant.begin(if colony.shunned.has(id) { :returning } else { :approaching(id) })
 }
 
 // She works at her own part of the edge, until she has torn off as much as she can carry.
 fn gnaw(edit ant: Ant, id: PieceId, colony: Colony, edit commons: Commons) {
   piece = lying(commons, id) else return ant.begin(:scouting(ant.at))
-  if not colony.raids.has(id) { return ant.begin(:approaching(id)) }
+  if not colony.raids.has(id) { return leave_raid(edit ant, id, colony) }
   walking.hold_on(edit ant, piece)
 
   // If a full party could haul it whole, she gives the others time to arrive.
   lift = ant.species.lift
-  can_be_hauled = piece.weight <= lift * ant.species.largest_party
+  can_be_hauled = piece.weight <= lift * ant.species.party
   if ant.ticks < (if can_be_hauled { waiting_ticks } else { gnawing_ticks }) { return }
 
   weight = commons.dice.whole(lift * 2 / 3, lift)

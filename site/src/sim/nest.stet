@@ -4,6 +4,7 @@ import ../rules/crumbs { Crumbs, PieceId }
 import ../rules/species { Species }
 import ./ant { Ant, Errand }
 import ./commons { Commons }
+import ./day
 import ./errands
 import ./habits
 import ./hauling
@@ -42,7 +43,11 @@ pub fn Nest.step(edit self, crowd: [Presence], edit commons: Commons) {
     }
 
     errands.pursue(edit ant, @colony, edit commons)
-    if ant.species.is_home(ant.at) { welcome(edit ant, edit @colony, commons.crumbs) }
+  }
+
+  for index in 0..@ants.size { @welcome(index, commons.crumbs) }
+  if commons.tick % day.ticks_per_second == 0 {
+    @colony.forget(commons.tick / day.ticks_per_second)
   }
 
   if commons.tick % ticks_per_departure == 0 { @send_one_out(edit commons) }
@@ -57,15 +62,23 @@ fn sniff(edit ant: Ant, colony: Colony, crowd: [Presence], commons: Commons) {
   retreat.weigh_up(edit ant, odds, danger)
 }
 
-fn welcome(edit ant: Ant, edit colony: Colony, crumbs: Crumbs) {
-  match ant.errand {
-    :summoning(id) => _ = colony.hear_find(id, crumbs.weight_of(id))
+// An ant who was making for home, and has got there, gives her news and goes in.
+fn Nest.welcome(edit self, index: Int, crumbs: Crumbs) {
+  if not @species().is_home(@ants[index].at) { return }
+  match @ants[index].errand {
+    :summoning(id) => _ = @colony.hear_find(id, crumbs.weight_of(id))
+    :warning(id, setback) => _ = @colony.hear_setback(id, setback, @muster(id))
     :returning => {}
     else => return
   }
 
-  ant.begin(:resting)
-  ant.fright = 0
+  @ants[index].begin(:resting)
+  @ants[index].fright = 0
+}
+
+// The ants who are on this raid, or at home and free to join it.
+fn Nest.muster(self, id: PieceId) -> Size {
+  @ants.count(ant => not ant.is_out() or ant.raid() == id)
 }
 
 fn Nest.send_one_out(edit self, edit commons: Commons) {

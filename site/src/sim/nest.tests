@@ -47,18 +47,35 @@ test "a party hauls a morsel home whole" {
   expect commons.crumbs.score(:strong) == 350
 }
 
+fn guards_around(at: shading.Vec2) -> List<Presence> {
+  List.filled_by(24, k => Presence { species: :strong, at: at + shading.direction(F32(k)) * 5 })
+}
+
 test "scouts concede a slice that stronger rivals surround, and never call for help with it" {
   var nest = Nest(:quick), commons = Commons(1), has_fled = false
   at = Species.quick.nest() + vec2(25, -10)
   commons.crumbs.drop(Piece { weight: 1500, at })
-  guards =
-    List.filled_by(24, k => Presence { species: :strong, at: at + shading.direction(F32(k)) * 5 })
   for _ in 0..30 * day.ticks_per_second {
     commons.tick += 1
-    nest.step(nest.presences() + guards, edit commons)
+    nest.step(nest.presences() + guards_around(at), edit commons)
     has_fled = has_fled or nest.ants.any(ant => ant.is_retreating())
     expect nest.colony.raids.is_empty()
   }
 
   expect has_fled and commons.crumbs.score(:quick) == 0
+}
+
+test "a colony withdraws when its party is driven off, and the whole party leaves" {
+  var nest = Nest(:quick), commons = Commons(1)
+  at = Species.quick.nest() + vec2(25, -10)
+  slice = commons.crumbs.drop(Piece { weight: 5000, at })
+  run_for(edit nest, edit commons, 20)
+  expect nest.ants.count(ant => ant.raid() == slice) == 24
+
+  for _ in 0..8 * day.ticks_per_second {
+    commons.tick += 1
+    nest.step(nest.presences() + guards_around(at), edit commons)
+  }
+
+  expect nest.colony.shunned.has(slice) and not nest.ants.any(ant => ant.raid() == slice)
 }

@@ -9,6 +9,9 @@ import ./walking
 const fright_ticks = 30
 const fleeing_pace: F32 = 1.2
 
+// A recruit who meets rivals farther than this from her piece goes around them, and tries again.
+const contested_range: F32 = 14
+
 // Takes in what she has just sensed. `danger` is the middle of the rivals.
 pub fn weigh_up(edit ant: Ant, odds: Odds, danger: Vec2) {
   // Whatever she's doing, she retreats if she's outmatched, and is undisturbed if she isn't.
@@ -29,7 +32,10 @@ fn give_way(edit ant: Ant, danger: Vec2) {
   match ant.errand {
     :scouting(_) => ant.errand = :scouting(elsewhere)
     :approaching(_) => ant.begin(:scouting(elsewhere))
-    :gnawing(_) | :hauling(_) => ant.begin(:returning)
+    :gnawing(id) | :hauling(id) => ant.begin(:warning(id, :rivals(ant.odds.rivals)))
+    :marching(id, toward) if ant.distance_to(toward) < contested_range => {
+      ant.begin(:warning(id, :rivals(ant.odds.rivals)))
+    }
     else => {}
   }
 }

@@ -35,13 +35,14 @@ pub fn gap(ant: Ant, piece: Piece) -> F32 {
 
 pub fn can_touch(ant: Ant, piece: Piece) -> Bool { gap(ant, piece) < ant.habits().length * 0.45 }
 
-// The piece on the ground that smells strongest to her, unless her colony is already raiding it.
+// The piece on the ground that smells strongest to her, unless her colony has already made up its
+// mind about it.
 pub fn smell(ant: Ant, colony: Colony, commons: Commons) -> PieceId? {
   var found: PieceId? = none, faintest: F32 = 1
   for id, piece in commons.crumbs.pieces {
     if piece.is_carried or piece.lands_at > commons.tick { continue }
     faintness = ant.distance_to(piece.at) / scent_range(ant, piece)
-    if faintness < faintest and not colony.raids.has(id) { (found, faintest) = (id, faintness) }
+    if faintness < faintest and not colony.knows_of(id) { (found, faintest) = (id, faintness) }
   }
 
   found
