@@ -8,6 +8,7 @@ import ./day
 import ./errands
 import ./habits
 import ./hauling
+import ./heat
 import ./retreat
 import ./senses { Presence }
 
@@ -42,6 +43,7 @@ pub fn Nest.step(edit self, crowd: [Presence], edit commons: Commons) {
       sniff(edit ant, @colony, crowd, commons)
     }
 
+    heat.feel(edit ant, edit commons)
     errands.pursue(edit ant, @colony, edit commons)
   }
 
@@ -82,7 +84,9 @@ fn Nest.muster(self, id: PieceId) -> Size {
 }
 
 fn Nest.send_one_out(edit self, edit commons: Commons) {
-  index = @ants.find_where(ant => not ant.is_out() and ant.ticks >= shortest_rest) else return
+  index = @ants.find_where(
+    ant => not ant.is_out() and ant.ticks >= shortest_rest and ant.fever < 0.2
+  ) else return
   errand =
     @raid_to_join(commons.crumbs) else try_scouting(self, @ants[index], edit commons) else return
   edit ant = @ants[index]
@@ -105,6 +109,9 @@ fn Nest.raid_to_join(self, crumbs: Crumbs) -> Errand? {
 }
 
 fn try_scouting(nest: Nest, ant: Ant, edit commons: Commons) -> Errand? {
-  if nest.ants.count(other => other.is_scout()) >= ant.habits().scouts { return none }
+  if nest.ants.count(other => other.is_scout()) >= heat.scouts_wanted(ant.species, commons.day()) {
+    return none
+  }
+
   :scouting(ant.last_find else errands.somewhere_near(ant, edit commons.dice))
 }

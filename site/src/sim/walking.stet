@@ -6,6 +6,7 @@ import ./ant { Ant }
 import ./commons { Commons }
 import ./day
 import ./ground { Ground, Patch }
+import ./heat
 import ./portions
 import ./square
 
@@ -21,17 +22,22 @@ pub fn walk(edit ant: Ant, goal: Vec2, pace: F32, edit commons: Commons) {
     best_way(ant, goal, commons.ground)
   }
 
-  step = min(ant.species.speed * pace * day.tick_seconds, distance)
+  step = min(stride_length(ant, commons.ground) * pace, distance)
 
   // She turns more sharply at the end, or she would circle her goal.
   turn(edit ant, way + commons.dice.within(0.45), if distance < 3 { 0.9 } else { step * 1.5 })
   shift(edit ant, ant.heading * step, edit commons)
 }
 
+// How far she goes in a tick, at her usual pace.
+fn stride_length(ant: Ant, ground: Ground) -> F32 {
+  ant.species.speed * heat.vigor(ant.species, ground.at(ant.at).heat) * day.tick_seconds
+}
+
 // She runs straight, whatever is underfoot.
 pub fn dash(edit ant: Ant, way: Vec2, pace: F32, edit commons: Commons) {
   turn(edit ant, way.normalize_or_zero() + commons.dice.within(0.5), 0.8)
-  shift(edit ant, ant.heading * (ant.species.speed * pace * day.tick_seconds), edit commons)
+  shift(edit ant, ant.heading * (stride_length(ant, commons.ground) * pace), edit commons)
 }
 
 // Moves her, whichever way she's facing.
@@ -88,5 +94,6 @@ fn score(ant: Ant, way: Vec2, to_goal: Vec2, care: F32, ground: Ground) -> F32 {
 // A scout is looking for something new, so only the others are drawn to their colony's roads.
 fn appeal(ant: Ant, patch: Patch) -> F32 {
   road = if ant.is_scout() { 0 } else { patch.stain(ant.species).sqrt() * 0.4 }
-  road - patch.exposure * ant.habits().crack_love
+  burn = min(heat.excess(ant.species, patch.heat) * 0.05, 0.4)
+  road - burn - patch.exposure * ant.habits().crack_love
 }

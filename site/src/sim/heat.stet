@@ -1,0 +1,50 @@
+// What hot and cold ground do to the ants.
+import shading { mix, saturate, smoothstep }
+import ../rules/species { Species }
+import ./ant { Ant }
+import ./commons { Commons }
+import ./day { Day }
+import ./habits
+
+// An ant gives up once her fever reaches 1. This is how fast each degree too many raises it.
+const fever_per_degree_second: F32 = 0.035
+const recovery_per_second: F32 = 0.12
+
+// The degrees by which this ground is too hot for a species, or 0 if it isn't.
+pub fn excess(species: Species, heat: F32) -> F32 { max(heat - species.tolerance, 0) }
+
+// The share of her usual speed that she can manage. A sun ant needs warm ground to get going.
+pub fn vigor(species: Species, heat: F32) -> F32 {
+  if species == :sun { mix(0.55, 1.6, smoothstep(24, 58, heat)) } else { 1 }
+}
+
+// Sun ants come out as the cobbles heat up, which is when half of the others' scouts stay in.
+pub fn scouts_wanted(species: Species, today: Day) -> Int {
+  stone = today.temperature(1)
+  share = if species == :sun {
+    mix(0.1, 1, smoothstep(27, 45, stone))
+  } else {
+    1 - saturate(excess(species, stone) / 10) * 0.5
+  }
+
+  (F32(habits.of(species).scouts) * share).round().to_int_clamped()
+}
+
+// Does one tick of warming or cooling. An ant who has had enough drops everything and makes for
+// home.
+pub fn feel(edit ant: Ant, edit commons: Commons) {
+  degrees = if ant.is_out() { excess(ant.species, commons.ground.at(ant.at).heat) } else { 0 }
+  change = if degrees > 0 { degrees * fever_per_degree_second } else { -recovery_per_second }
+  ant.fever = saturate(ant.fever + change * day.tick_seconds)
+  if ant.fever < 1 { return }
+
+  match ant.errand {
+    :scouting(_) | :approaching(_) => ant.begin(:returning)
+    :marching(id, _) | :gnawing(id) | :hauling(id) => ant.begin(:warning(id, :heat))
+    :carrying(id) => {
+      if commons.crumbs.pieces.get(id) is some(load) { commons.crumbs.move(id, load.at, false) }
+      ant.begin(:returning)
+    }
+    else => {}
+  }
+}
