@@ -49,8 +49,8 @@ pub fn tint(paving: Rgb, roads: Texture, wash: Texture, at: Vec2) -> Rgb {
   around = wash.sample((at + bleed * 2) / square.size).xyz()
 
   glowing = paving.mix(paving * rgb(1.7, 1.1, 0.8), smoothstep(34, 64, here.a))
-  washed = dye(glowing, around, smoothstep(0.008, 0.13, around.max_abs_component()) * 0.3)
-  dye(washed, here.xyz(), smoothstep(0.02, 0.55, here.xyz().max_abs_component()).sqrt() * 0.85)
+  washed = dye(glowing, around, smoothstep(0.01, 0.12, around.max_abs_component()) * 0.17)
+  dye(washed, here.xyz(), smoothstep(0.03, 0.5, here.xyz().max_abs_component()) * 0.85)
 }
 
 // The deepest stain gives most of the color, so that borders are sharp and not muddy.

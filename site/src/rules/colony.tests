@@ -38,13 +38,13 @@ test "a colony reinforces against rivals that it can match, and withdraws from m
 
 test "too many setbacks in a row break a colony's nerve, and time restores it" {
   var colony = raiding(:sun)
-  for _ in 0..2 {
+  for _ in 0..5 {
     expect colony.hear_setback(1, :heat, 50) == Decision.press_on
   }
 
   for second in 1..=3 { colony.forget(second) }
   expect colony.hear_setback(1, :heat, 50) == Decision.press_on
-  expect colony.raids.get(1)?.party == 7
+  expect colony.raids.get(1)?.party == 10
   expect colony.hear_setback(1, :heat, 50) == Decision.withdraw
 }
 

@@ -8,7 +8,7 @@ import shading { Vec2, vec2 }
 pub table Species | lift: Size | might: Size | party: Size | nerve: Size | speed: F32 | tolerance: F32 {
   quick | 10 | 1 | 24 | 6 | 13 | 46
   strong | 60 | 6 | 16 | 8 | 6 | 39
-  sun | 20 | 2 | 7 | 2 | 10 | 65
+  sun | 30 | 2 | 10 | 5 | 10 | 65
 }
 
 // A piece counts as home once it's this near to the middle of a nest.

@@ -65,3 +65,8 @@ pub fn Ant.is_holding(self, id: PieceId) -> Bool {
 pub fn Ant.distance_to(self, place: Vec2) -> F32 { (place - @at).length() }
 
 pub fn Ant.begin(edit self, errand: Errand) { (@errand, @ticks) = (errand, 0) }
+
+pub fn Ant.set_out(edit self, errand: Errand) {
+  @begin(errand)
+  (@heading, @last_find) = (-@heading, none)
+}

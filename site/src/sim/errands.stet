@@ -14,8 +14,8 @@ import ./square
 import ./walking { walk }
 
 const scouting_ticks = 30 * ticks_per_second
-const gnawing_ticks = 4 * ticks_per_second
-const waiting_ticks = 11 * ticks_per_second
+const gnawing_ticks = 3 * ticks_per_second
+const waiting_ticks = 12 * ticks_per_second
 const laden_pace: F32 = 0.8
 const urgent_pace: F32 = 1.25
 
@@ -40,16 +40,18 @@ pub fn pursue(edit ant: Ant, colony: Colony, edit commons: Commons) {
   }
 }
 
-// Somewhere to look for cake, within a walk of where she is.
-pub fn somewhere_near(ant: Ant, edit dice: Dice) -> Vec2 {
-  anywhere = vec2(dice.between(4, square.width - 4), dice.between(8, square.height - 8))
-  ant.at.mix(anywhere, dice.between(0.3, 1))
+// Somewhere to look next. Half the time she follows a whiff of cake, which gives only a rough idea.
+pub fn somewhere_to_look(ant: Ant, edit commons: Commons) -> Vec2 {
+  anywhere = vec2(commons.dice.between(0, square.width), commons.dice.between(0, square.height))
+  whiff = commons.crumbs.pieces.values().filter(piece => not piece.is_carried).min_by(piece => (piece.at - anywhere.mix(ant.at, 0.3)).length())
+  guess = if whiff is some(piece) and commons.dice.chance(0.5) { piece.at + commons.dice.within(14) } else { anywhere }
+  square.keep_inside(guess, 3)
 }
 
 fn scout(edit ant: Ant, toward: Vec2, edit commons: Commons) {
   walk(edit ant, toward, 1, edit commons)
   if ant.distance_to(toward) < 4 {
-    ant.errand = :scouting(somewhere_near(ant, edit commons.dice))
+    ant.errand = :scouting(somewhere_to_look(ant, edit commons))
   }
 
   if ant.ticks > scouting_ticks { ant.begin(:returning) }
@@ -113,7 +115,8 @@ fn gnaw(edit ant: Ant, id: PieceId, colony: Colony, edit commons: Commons) {
   // If a full party could haul it whole, she gives the others time to arrive.
   lift = ant.species.lift
   can_be_hauled = piece.weight <= lift * ant.species.party
-  if ant.ticks < (if can_be_hauled { waiting_ticks } else { gnawing_ticks }) { return }
+  patience = if can_be_hauled { waiting_ticks } else { gnawing_ticks }
+  if ant.ticks < patience or not commons.dice.chance(day.tick_seconds * 0.5) { return }
 
   weight = commons.dice.whole(lift * 2 / 3, lift)
   bite = commons.crumbs.break_off(id, weight, ant.at) else return ant.begin(:approaching(id))
@@ -125,5 +128,5 @@ fn gnaw(edit ant: Ant, id: PieceId, colony: Colony, edit commons: Commons) {
 fn shed_flake(ant: Ant, id: PieceId, edit commons: Commons) {
   if not commons.dice.chance(ant.habits().messiness) { return }
   at = square.keep_inside(ant.at - ant.heading * 2 + commons.dice.within(3), 2)
-  _ = commons.crumbs.break_off(id, commons.dice.whole(11, 20), at)
+  _ = commons.crumbs.break_off(id, commons.dice.whole(11, 30), at)
 }

@@ -8,7 +8,7 @@ import ./square { height, width }
 // Stone takes a few seconds to warm up or cool down.
 const warming_per_second: F32 = 0.45
 
-const fading_per_second: F32 = 0.022
+const fading_per_second: F32 = 0.03
 
 // A fainter stain than this doesn't hold the ground.
 const faintest_hold: F32 = 0.06

@@ -7,8 +7,8 @@ import ./day { Day }
 import ./habits
 
 // An ant gives up once her fever reaches 1. This is how fast each degree too many raises it.
-const fever_per_degree_second: F32 = 0.035
-const recovery_per_second: F32 = 0.12
+const fever_per_degree_second: F32 = 0.06
+const recovery_per_second: F32 = 0.06
 
 // The degrees by which this ground is too hot for a species, or 0 if it isn't.
 pub fn excess(species: Species, heat: F32) -> F32 { max(heat - species.tolerance, 0) }
@@ -18,13 +18,18 @@ pub fn vigor(species: Species, heat: F32) -> F32 {
   if species == :sun { mix(0.55, 1.6, smoothstep(24, 58, heat)) } else { 1 }
 }
 
-// Sun ants come out as the cobbles heat up, which is when half of the others' scouts stay in.
+// Sun ants won't join a raid until the cobbles are warm.
+pub fn is_too_cold(species: Species, today: Day) -> Bool {
+  species == :sun and today.temperature(1) < 27
+}
+
+// Sun ants come out as the cobbles heat up, which is when most of the others' scouts stay in.
 pub fn scouts_wanted(species: Species, today: Day) -> Int {
   stone = today.temperature(1)
   share = if species == :sun {
     mix(0.1, 1, smoothstep(27, 45, stone))
   } else {
-    1 - saturate(excess(species, stone) / 10) * 0.5
+    1 - saturate(excess(species, stone) / 10) * 0.7
   }
 
   (F32(habits.of(species).scouts) * share).round().to_int_clamped()

@@ -26,6 +26,6 @@ test "hot stone stops a strong ant first, then a quick one, and never a sun ant"
 }
 
 test "sun ants come out at noon, when the others hold back" {
-  expect Species.all.map(species => scouts_wanted(species, Day { hour: 6 })) == [30, 9, 4]
-  expect Species.all.map(species => scouts_wanted(species, Day { hour: 13 })) == [15, 5, 36]
+  expect Species.all.map(species => scouts_wanted(species, Day { hour: 6 })) == [40, 9, 4]
+  expect Species.all.map(species => scouts_wanted(species, Day { hour: 13 })) == [12, 3, 44]
 }

@@ -14,7 +14,6 @@ import ./senses { Presence }
 
 // Each ant sniffs the air once in this many ticks, and they take turns.
 const ticks_per_sniff = 6
-const ticks_per_departure = 7
 const shortest_rest = 30
 
 pub type Nest { pub readonly colony: Colony, pub readonly ants: List<Ant> }
@@ -52,7 +51,7 @@ pub fn Nest.step(edit self, crowd: [Presence], edit commons: Commons) {
     @colony.forget(commons.tick / day.ticks_per_second)
   }
 
-  if commons.tick % ticks_per_departure == 0 { @send_one_out(edit commons) }
+  if commons.tick % habits.of(@species()).ticks_apart == 0 { @send_out(edit commons) }
 }
 
 fn sniff(edit ant: Ant, colony: Colony, crowd: [Presence], commons: Commons) {
@@ -83,15 +82,22 @@ fn Nest.muster(self, id: PieceId) -> Size {
   @ants.count(ant => not ant.is_out() or ant.raid() == id)
 }
 
-fn Nest.send_one_out(edit self, edit commons: Commons) {
-  index = @ants.find_where(
-    ant => not ant.is_out() and ant.ticks >= shortest_rest and ant.fever < 0.2
-  ) else return
-  errand =
-    @raid_to_join(commons.crumbs) else try_scouting(self, @ants[index], edit commons) else return
-  edit ant = @ants[index]
-  ant.begin(errand)
-  (ant.heading, ant.last_find) = (-ant.heading, none)
+fn Nest.send_out(edit self, edit commons: Commons) {
+  if @ants.count(ant => ant.is_scout()) < heat.scouts_wanted(@species(), commons.day()) {
+    if edit @rested_ant() is some(ant) {
+      ant.set_out(:scouting(ant.last_find else errands.somewhere_to_look(ant, edit commons)))
+    }
+  }
+
+  if heat.is_too_cold(@species(), commons.day()) { return }
+  errand = @raid_to_join(commons.crumbs) else return
+  if edit @rested_ant() is some(ant) { ant.set_out(errand) }
+}
+
+fn Nest.rested_ant(self) -> edit Ant? {
+  @ants[
+    try @ants.find_where(ant => not ant.is_out() and ant.ticks >= shortest_rest and ant.fever < 0.2)
+  ]
 }
 
 // Of the raids that are short of ants, the one with the most cake for the shortest walk.
@@ -106,12 +112,4 @@ fn Nest.raid_to_join(self, crumbs: Crumbs) -> Errand? {
   }
 
   best
-}
-
-fn try_scouting(nest: Nest, ant: Ant, edit commons: Commons) -> Errand? {
-  if nest.ants.count(other => other.is_scout()) >= heat.scouts_wanted(ant.species, commons.day()) {
-    return none
-  }
-
-  :scouting(ant.last_find else errands.somewhere_near(ant, edit commons.dice))
 }

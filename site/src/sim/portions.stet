@@ -10,7 +10,7 @@ pub table Portion | lightest: Weight | heaviest: Weight {
   speck           | 4                | 10
   crumb           | 11               | 45
   morsel          | 150              | 380
-  slice           | 1200             | 1900
+  slice           | 1800             | 2600
 }
 
 // A piece that's let go over `at`. If that's outside the square, it lands just inside.

@@ -6,7 +6,10 @@ import ../rules/judgment { Odds }
 import ../rules/species { Species }
 import ./ant { Ant }
 import ./commons { Commons }
+import ./day
 import ./portions
+
+const fresh_ticks = 6 * day.ticks_per_second
 
 // An ant who's out of her nest.
 pub data Presence { species: Species, at: Vec2 }
@@ -41,15 +44,21 @@ pub fn smell(ant: Ant, colony: Colony, commons: Commons) -> PieceId? {
   var found: PieceId? = none, faintest: F32 = 1
   for id, piece in commons.crumbs.pieces {
     if piece.is_carried or piece.lands_at > commons.tick { continue }
-    faintness = ant.distance_to(piece.at) / scent_range(ant, piece)
+    faintness = ant.distance_to(piece.at) / scent_range(ant, piece, commons.tick)
     if faintness < faintest and not colony.knows_of(id) { (found, faintest) = (id, faintness) }
   }
 
   found
 }
 
-// Large pieces smell from farther away, and sun ants have a nose for leftovers.
-fn scent_range(ant: Ant, piece: Piece) -> F32 {
-  if ant.species == :sun and piece.is_leftover and piece.weight <= ant.species.lift { return 24 }
-  ant.habits().nose + F32(piece.weight).sqrt() * 0.15
+// Large pieces smell from farther away. Quick ants have a nose for cake that has just fallen, and
+// sun ants for leftovers.
+fn scent_range(ant: Ant, piece: Piece, tick: Int) -> F32 {
+  is_keen = match ant.species {
+    :quick => not piece.is_leftover and tick - piece.lands_at < fresh_ticks
+    :strong => false
+    :sun => piece.is_leftover and piece.weight <= ant.species.lift
+  }
+
+  ant.habits().nose * (1 + F32(piece.weight).sqrt() * 0.03) * (if is_keen { 3.5 } else { 1 })
 }

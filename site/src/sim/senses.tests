@@ -11,13 +11,27 @@ test "she weighs the ants within her range by their might, and counts herself" {
   expect danger == vec2(52, 50)
 }
 
-test "a sun ant smells a leftover from much farther than a fresh crumb" {
+test "a sun ant smells a leftover from much farther than any other crumb" {
   var commons = Commons(1)
   ant = Ant { species: :sun, at: vec2(50, 50) }
-  commons.crumbs.drop(Piece { weight: 15, at: vec2(62, 50) })
+  commons.crumbs.drop(Piece { weight: 15, at: vec2(62, 50), lands_at: -1000 })
   expect smell(ant, Colony(:sun), commons) is none
 
   leftover = commons.crumbs.drop(Piece { weight: 15, at: vec2(70, 50), is_leftover: true })
   expect smell(ant, Colony(:sun), commons) == leftover
   expect smell(Ant { ..ant, species: :quick }, Colony(:quick), commons) is none
+}
+
+test "a quick ant smells a piece from much farther while it's fresh" {
+  var commons = Commons(1)
+  ant = Ant { species: :quick, at: vec2(50, 50) }
+  fresh = commons.crumbs.drop(Piece { weight: 5, at: vec2(70, 50), lands_at: 10 })
+  expect smell(ant, Colony(:quick), commons) is none
+
+  commons.tick = 10
+  expect smell(ant, Colony(:quick), commons) == fresh
+  expect smell(Ant { ..ant, species: :strong }, Colony(:strong), commons) is none
+
+  commons.tick = 10 + 6 * day.ticks_per_second
+  expect smell(ant, Colony(:quick), commons) is none
 }

@@ -29,9 +29,11 @@ pub fn walk(edit ant: Ant, goal: Vec2, pace: F32, edit commons: Commons) {
   shift(edit ant, ant.heading * step, edit commons)
 }
 
-// How far she goes in a tick, at her usual pace.
+// How far she goes in a tick, at her usual pace. Each ant's differs a little, so columns spread
+// out.
 fn stride_length(ant: Ant, ground: Ground) -> F32 {
-  ant.species.speed * heat.vigor(ant.species, ground.at(ant.at).heat) * day.tick_seconds
+  ant.species.speed * (1 + ant.grip.x * 0.1) * heat.vigor(ant.species, ground.at(ant.at).heat)
+    * day.tick_seconds
 }
 
 // She runs straight, whatever is underfoot.
@@ -47,9 +49,10 @@ pub fn shift(edit ant: Ant, step: Vec2, edit commons: Commons) {
   commons.ground.stain(ant.at, ant.species, step.length() * stain_per_centimeter(ant))
 }
 
-// A road is made by ants who have found something. A scout who hasn't leaves hardly a trace.
+// A road is made by ants who have found something. The others leave hardly a trace.
 fn stain_per_centimeter(ant: Ant) -> F32 {
-  if ant.is_scout() or ant.is_retreating() { 0.012 } else { ant.habits().length * 0.08 }
+  has_purpose = ant.errand is :carrying(_) | :summoning(_) | :marching(_, _)
+  ant.habits().length * (if has_purpose and not ant.is_retreating() { 0.065 } else { 0.007 })
 }
 
 // She sidles around to her own place at the edge of a piece, faces it and tugs.
@@ -93,7 +96,7 @@ fn score(ant: Ant, way: Vec2, to_goal: Vec2, care: F32, ground: Ground) -> F32 {
 
 // A scout is looking for something new, so only the others are drawn to their colony's roads.
 fn appeal(ant: Ant, patch: Patch) -> F32 {
-  road = if ant.is_scout() { 0 } else { patch.stain(ant.species).sqrt() * 0.4 }
+  road = if ant.is_scout() { 0 } else { patch.stain(ant.species).sqrt() * 0.55 }
   burn = min(heat.excess(ant.species, patch.heat) * 0.05, 0.4)
   road - burn - patch.exposure * ant.habits().crack_love
 }

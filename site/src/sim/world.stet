@@ -12,7 +12,7 @@ import ./portions { Portion }
 const opening_ticks = 11 * day.ticks_per_second
 
 // The next cake comes by itself once there are fewer milligrams than this to fight over.
-const lean_weight = 900
+const lean_weight = 1500
 
 // No more is dropped while this many pieces lie in the square, which keeps each tick quick.
 pub const most_pieces = 700
@@ -97,9 +97,13 @@ pub fn World.step(edit self) {
   }
 
   @cake.roll(edit @commons.crumbs, @commons.tick)
-  crowd = @nests.flat_map(nest => nest.presences())
-  for edit nest in @nests { nest.step(crowd, edit @commons) }
+  @step_ants()
   if @commons.tick % day.ticks_per_second == 0 and @weight_in_square() < lean_weight {
     @send_cake()
   }
+}
+
+fn World.step_ants(edit self) {
+  crowd = @nests.flat_map(nest => nest.presences())
+  for edit nest in @nests { nest.step(crowd, edit @commons) }
 }

@@ -1,3 +1,5 @@
+import ../rules/crumbs { Piece }
+
 test "a handful of crumbs falls near the tap" {
   var world = World(1)
   before = world.commons.crumbs.pieces.size
@@ -11,4 +13,63 @@ test "a full square takes no more" {
   var world = World(1)
   for _ in 0..1000 { world.obey(:serve(:slice, vec2(20, 90))) }
   expect world.commons.crumbs.pieces.size == 700
+}
+
+// An empty square, with every ant at home.
+fn world_at(seed: Int, hour: Int) -> World {
+  var commons = Commons(seed, tick: (hour - 6) * day.ticks_per_day / 24)
+  cake = Cake(0, edit commons.dice)
+  World {
+    commons,
+    cake,
+    parasol: Parasol(vec2(0, 0)),
+    nests: Species.all.map(species => Nest(species)),
+  }
+}
+
+// No cake crosses meanwhile, and the ground stays as warm as it was.
+fn run_ants(edit world: World, seconds: Int) {
+  for _ in 0..seconds * day.ticks_per_second {
+    world.commons.tick += 1
+    world.step_ants()
+  }
+}
+
+// Drops a slice somewhere between the nests, on a cool afternoon. Returns the colony that's first
+// to call for help with it, and the one that has put the most lift into it 50 seconds later.
+fn contest(seed: Int) -> (Species?, Species?) {
+  var world = world_at(seed, hour: 17), first: Species? = none, work = [0, 0, 0]
+  run_ants(edit world, 20)
+  at = vec2(87, 60) + world.commons.dice.within(25)
+  slice = world.commons.crumbs.drop(Piece { weight: 2500, at, lands_at: world.commons.tick })
+  for _ in 0..50 {
+    run_ants(edit world, 1)
+    for nest in world.nests {
+      if nest.ants.any(ant => ant.errand == :summoning(slice)) { first = first else nest.species() }
+      work[Int(nest.species())] += nest.ants.count(ant => ant.is_holding(slice))
+        * nest.species().lift
+    }
+  }
+
+  (first, Species.all.max_by(species => work[Int(species)]))
+}
+
+test "quick ants usually find a slice first, and strong ants usually take it over" {
+  set_time_limit(5m)
+  contests = List.filled_by(12, contest)
+  expect contests.count(((first, _)) => first == Species.quick) >= 9
+  expect contests.count(((_, most)) => most == Species.strong) >= 9
+}
+
+// The leftovers are as far from each nest as from the others, and any ant could lift them.
+test "sun ants steal most of the leftovers at noon" {
+  set_time_limit(3m)
+  var world = world_at(1, hour: 12)
+  for _ in 0..60 {
+    at = vec2(87, 72) + world.commons.dice.within(9)
+    world.commons.crumbs.drop(Piece { weight: 10, at, is_leftover: true })
+  }
+
+  run_ants(edit world, 30)
+  expect world.commons.crumbs.score(:sun) > 300
 }
