@@ -70,3 +70,9 @@ pub fn Ant.set_out(edit self, errand: Errand) {
   @begin(errand)
   (@heading, @last_find) = (-@heading, none)
 }
+
+// She's safe in the nest, and forgets whatever she sensed outside.
+pub fn Ant.go_in(edit self) {
+  @begin(:resting)
+  (@fright, @odds) = (0, Odds { side: 0, rivals: 0 })
+}

@@ -73,8 +73,7 @@ fn Nest.welcome(edit self, index: Int, crumbs: Crumbs) {
     else => return
   }
 
-  @ants[index].begin(:resting)
-  @ants[index].fright = 0
+  @ants[index].go_in()
 }
 
 // The ants who are on this raid, or at home and free to join it.

@@ -1,0 +1,73 @@
+// Plays whole games with a meddling viewer, and checks the rules from outside at every tick.
+import shading { Vec2, vec2 }
+import ../rules/crumbs { Crumbs }
+import ../rules/species { Species }
+import ./ant { Ant }
+import ./day
+import ./dice { Dice }
+import ./square
+import ./world { Order, Serving, World }
+
+fn all_ants(world: World) -> List<Ant> { world.nests.flat_map(nest => nest.ants) }
+
+// Some of these places are outside the square, as a tap in a wide window can be.
+fn meddle(edit dice: Dice) -> Order {
+  at = vec2(dice.between(-30, 200), dice.between(-20, 120))
+  match dice.whole(0, 5) {
+    0 => :move_parasol(at)
+    1 => :serve(Serving.all[dice.whole(0, 2)], Species.all[dice.whole(0, 2)].nest())
+    2 => :serve_in_shade(:morsel)
+    else => :serve(Serving.all[dice.whole(0, 2)], at)
+  }
+}
+
+// A piece may be gnawed in the tick in which it's taken in, so this adds up what lay at each nest.
+fn check_scores(before: Crumbs, after: Crumbs) {
+  for species in Species.all {
+    at_nest = before.pieces.values().filter(piece => (piece.at - species.nest()).length() < 7)
+    expect 0 <= after.score(species) - before.score(species) <= at_nest.sum(piece => piece.weight)
+  }
+
+  scored = Species.all.sum(species => after.score(species))
+  expect after.fallen == scored + after.pieces.values().sum(piece => piece.weight)
+}
+
+fn check_loads(world: World) {
+  var carried = 0
+  for ant in all_ants(world) {
+    :carrying(id) = ant.errand else continue
+    load = world.commons.crumbs.pieces.get(id) else panic("an ant is carrying nothing")
+    expect load.is_carried and load.weight <= ant.species.lift and ant.distance_to(load.at) < 3
+    carried += 1
+  }
+
+  expect world.commons.crumbs.pieces.count((_, piece) => piece.is_carried) == carried
+}
+
+fn check_ant(before: Ant, after: Ant, crumbs: Crumbs) {
+  expect square.keep_inside(after.at, 1) == after.at and after.distance_to(before.at) < 0.5
+  if after.errand is :summoning(id) and before.errand != after.errand {
+    expect crumbs.weight_of(id) > after.species.lift and after.odds.rivals <= after.odds.side
+  }
+
+  if after.is_out() {
+    if after.odds.rivals > after.odds.side { expect after.is_retreating() }
+    expect after.ticks < 120 * day.ticks_per_second
+  }
+}
+
+test "the rules hold through a whole day of meddling" {
+  set_time_limit(10m)
+  seed = each(1, 2, 3)
+  var world = World(seed), dice = Dice(seed)
+  for tick in 0..day.ticks_per_day {
+    if tick % 600 == 0 { world.obey(meddle(edit dice)) }
+    (crumbs, ants) = (copy world.commons.crumbs, all_ants(world))
+    world.step()
+    check_scores(crumbs, world.commons.crumbs)
+    check_loads(world)
+    for index, ant in all_ants(world) { check_ant(ants[index], ant, crumbs) }
+  }
+
+  expect Species.all.all(species => world.commons.crumbs.score(species) > 3000)
+}
