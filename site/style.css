@@ -83,3 +83,11 @@ main > header, main > header .panel { pointer-events: none; }
   .colony .score { text-align: left; }
   .colony .ground { display: none; }
 }
+
+.headlines { position: fixed; inset: auto auto 10px 10px; display: grid; gap: 4px; justify-items: start; margin: 0; padding: 0; list-style: none; }
+.headlines li { margin: 0; padding: 3px 10px; border-left: 5px solid var(--colony); border-radius: 7px; font-size: 13px; pointer-events: none; }
+
+@media (max-width: 1180px) {
+  .headlines { position: static; }
+  .headlines li:not(:last-child) { display: none; }
+}

@@ -4,7 +4,7 @@ import widgets/shortcuts
 import widgets/tooltips
 import ./ui/controls
 import ./ui/play
-import ./ui/scoreboard { Scoreboard }
+import ./ui/scoreboard { Headlines, Scoreboard }
 
 view Page() {
   var keys = shortcuts.Listener()
@@ -24,7 +24,10 @@ view Page() {
       on.pointercancel={play.cancel(event)}
     ></canvas>
     <Scoreboard/>
-    <footer><controls.Toolbar/></footer>
+    <footer>
+      <Headlines/>
+      <controls.Toolbar/>
+    </footer>
     <tooltips.Tooltips/>
     if play.has_gpu == false {
       <p class="alert" role="alert">"This page needs a browser that has WebGPU."</p>

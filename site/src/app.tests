@@ -1,11 +1,14 @@
 import shading { Vec2, vec2 }
 import test_tabs { css, open_tab, wait }
 import ./looking {
-  brightness, color_of, hue_of, open_square, point_to, shows_sponge, tap, skip_ahead, world_after,
+  brightness, color_of, fast_forward, hue_of, open_square, point_to, shows_sponge, tap, skip_ahead,
+  world_after,
 }
+import ./draw/signs
 import ./sim/ant { Ant }
 import ./sim/square
 import ./sim/world { World }
+import ./ui/headlines
 
 with test_tabs
 
@@ -95,8 +98,8 @@ test "each colony's nest and ants are drawn in its color" {
 test "each colony's roads are stained in its color" {
   set_time_limit(12m)
   tab = open_square()
-  skip_ahead(tab, 15s)
-  world = world_after(15s)
+  fast_forward(tab, 28s)
+  world = world_after(28s)
   for nest in world.nests {
     places = List.filled_by(120 * 60, k => vec2(F32(k % 120) + 50.5, F32(k / 120) + 20.5))
     clear = places.filter(
@@ -112,10 +115,10 @@ test "each colony's roads are stained in its color" {
 test "the scoreboard shows what each colony has brought home, and holds still in a pause" {
   set_time_limit(12m)
   tab = open_square()
-  skip_ahead(tab, 10s)
+  fast_forward(tab, 20s)
   tab.click("Pause")
-  skip_ahead(tab, 5s)
-  world = world_after(10s)
+  skip_ahead(tab, 1s)
+  world = world_after(20s)
   scores = [
     world.commons.crumbs.score(:quick), world.commons.crumbs.score(:strong),
     world.commons.crumbs.score(:sun),
@@ -125,5 +128,31 @@ test "the scoreboard shows what each colony has brought home, and holds still in
   expect tab.texts(css(".score")) == scores.map(score => "{score.with_commas()} mg")
   expect tab.texts(css(".left"))
     == ["{(world.commons.crumbs.fallen - scores.sum()).with_commas()} mg left"]
-  expect tab.texts(css(".weather")) == ["07:40 · stone 28 °C"]
+  expect tab.texts(css(".weather")) == ["08:30 · stone 30 °C"]
+}
+
+test "retreats and calls for help are marked, and the news is told" {
+  set_time_limit(12m)
+  tab = open_square()
+  fast_forward(tab, 28s)
+  tab.click("Pause")
+  skip_ahead(tab, 100ms)
+  world = world_after(28s)
+
+  fleeing = world.nests[0].ants.last_where(ant => ant.fright > 8) else panic("nobody is retreating")
+  expect brightness(color_of(tab, fleeing.at + vec2(0.4, -1.7))) > 205
+
+  ripples = world.commons.news.events.filter_map(event => signs.ripple(event, world.commons.tick))
+  ripple = ripples.max_by(ripple => ripple.opacity) else panic("there's no ripple")
+  expect List
+    .filled_by(3, k => shading.direction(F32(k) * 2) * ripple.radius)
+    .all(offset => brightness(color_of(tab, ripple.at + offset)) > 180)
+
+  told = headlines.latest(world.commons.news.events).map(headline => headline.text)
+  expect told.size > 1 and tab.texts(css(".headlines li")) == told[told.size - 1..]
+
+  // A wider window has room for the earlier ones too.
+  tab.set_gpu_drawing(false)
+  tab.resize(1280, 720)
+  expect tab.texts(css(".headlines li")) == told
 }

@@ -28,6 +28,13 @@ pub fn skip_ahead(tab: BrowserTab, time: Duration) {
   wait(100ms)
 }
 
+// Lets the world run for this long, in a quarter of the frames.
+pub fn fast_forward(tab: BrowserTab, time: Duration) {
+  tab.click("Fast forward")
+  skip_ahead(tab, time / 4)
+  tab.click("Fast forward")
+}
+
 pub fn color_of(tab: BrowserTab, place: Vec2) -> TestColor {
   tab.color_at(css("canvas"), F64(place.x * scale), F64(place.y * scale))
 }

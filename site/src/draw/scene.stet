@@ -13,6 +13,7 @@ import ./ground_map { GroundMap }
 import ./lace
 import ./light { Light }
 import ./mounds { Mound }
+import ./signs
 import ./sponge
 import ./trolley { Trolley }
 
@@ -32,6 +33,7 @@ pub fn draw(canvas: HTMLCanvasElement, world: World, camera: Camera) {
     draw_cake(edit pass, world, light)
     draw_ants(edit pass, world, light)
     draw_daylight(edit pass, world, light)
+    draw_signs(edit pass, world, is_turned, light)
     draw_overhead(edit pass, world, light)
   })
 
@@ -90,6 +92,24 @@ fn draw_daylight(edit pass: RenderPass, world: World, light: Light) {
   pass.fill_with_alpha(:multiply, pixel => {
     (light.sky + light.sun * lace.sunshine_at(pixel.position_2d() - shade, light)).opaque()
   })
+}
+
+fn draw_signs(edit pass: RenderPass, world: World, is_turned: Bool, light: Light) {
+  ripples = world.commons.news.events.filter_map(event => signs.ripple(event, world.commons.tick))
+  pass.draw_quads(
+    gpu.Buffer.of(ripples),
+    :alpha,
+    ripple => ripple.quad(),
+    (pixel, ripple) => ripple.color_at(pixel.position_2d(), light),
+  )
+
+  badges = world.nests.flat_map(nest => nest.ants.filter_map(ant => signs.badge(ant, is_turned)))
+  pass.draw_quads(
+    gpu.Buffer.of(badges),
+    :alpha,
+    badge => badge.quad(),
+    (pixel, badge) => badge.color_at(pixel.uv, light),
+  )
 }
 
 // These are above any shade, so they light themselves.

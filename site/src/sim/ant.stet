@@ -21,7 +21,8 @@ pub type Errand =
 // `heading` has a length of 1. `ticks` counts from the start of her errand, and `stride` is the
 // angle that her legs have reached in their cycle. She goes back to her `last_find` to look for
 // more. `grip` is the side on which she takes hold of a large piece, so that a party surrounds it.
-// `odds` is what she last sensed. For `fright` more ticks, she runs in the direction `escape`. Her `fever` rises from 0 to 1 on hot ground.
+// `odds` is what she last sensed. For `fright` more ticks, she runs in the direction `escape`. Her
+// `fever` rises from 0 to 1 on hot ground.
 pub data Ant {
   species: Species,
   at: Vec2,

@@ -6,7 +6,6 @@ import ../rules/judgment { judge }
 import ./ant { Ant }
 import ./commons { Commons }
 import ./day { ticks_per_second }
-import ./dice { Dice }
 import ./portions
 import ./retreat
 import ./senses
@@ -43,16 +42,21 @@ pub fn pursue(edit ant: Ant, colony: Colony, edit commons: Commons) {
 // Somewhere to look next. Half the time she follows a whiff of cake, which gives only a rough idea.
 pub fn somewhere_to_look(ant: Ant, edit commons: Commons) -> Vec2 {
   anywhere = vec2(commons.dice.between(0, square.width), commons.dice.between(0, square.height))
-  whiff = commons.crumbs.pieces.values().filter(piece => not piece.is_carried).min_by(piece => (piece.at - anywhere.mix(ant.at, 0.3)).length())
-  guess = if whiff is some(piece) and commons.dice.chance(0.5) { piece.at + commons.dice.within(14) } else { anywhere }
+  whiff = commons.crumbs.pieces.values()
+    .filter(piece => not piece.is_carried)
+    .min_by(piece => (piece.at - anywhere.mix(ant.at, 0.3)).length())
+  guess = if whiff is some(piece) and commons.dice.chance(0.5) {
+    piece.at + commons.dice.within(14)
+  } else {
+    anywhere
+  }
+
   square.keep_inside(guess, 3)
 }
 
 fn scout(edit ant: Ant, toward: Vec2, edit commons: Commons) {
   walk(edit ant, toward, 1, edit commons)
-  if ant.distance_to(toward) < 4 {
-    ant.errand = :scouting(somewhere_to_look(ant, edit commons))
-  }
+  if ant.distance_to(toward) < 4 { ant.errand = :scouting(somewhere_to_look(ant, edit commons)) }
 
   if ant.ticks > scouting_ticks { ant.begin(:returning) }
 }
@@ -68,7 +72,10 @@ fn approach(edit ant: Ant, id: PieceId, edit commons: Commons) {
   if not senses.can_touch(ant, piece) { return walk(edit ant, piece.at, 1, edit commons) }
   match judge(ant.species, piece.weight, ant.odds) {
     :carry => pick_up(edit ant, id, edit commons)
-    :summon => ant.begin(:summoning(id))
+    :summon => {
+      ant.begin(:summoning(id))
+      commons.announce(ant.species, :summons, id)
+    }
     :concede => ant.begin(:returning)
   }
 }

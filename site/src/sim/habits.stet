@@ -1,9 +1,9 @@
 // The ways of each species that no rule depends on.
 import ../rules/species { Species }
 
-// Ants leave the nest `ticks_apart`. Lengths are in centimeters. `nose` is how far she smells cake, `wariness` is how far she senses other ants, and `crack_love` is how much she'd
-// rather walk in a crack than over a cobble. `messiness` is her chance of shedding a flake with a
-// bite.
+// Ants leave the nest `ticks_apart`. Lengths are in centimeters. `nose` is how far she smells cake,
+// `wariness` is how far she senses other ants, and `crack_love` is how much she'd rather walk in a
+// crack than over a cobble. `messiness` is her chance of shedding a flake with a bite.
 pub data Habits {
   ants: Size,
   scouts: Size,

@@ -28,6 +28,7 @@ pub fn haul(edit ants: [Ant], species: Species, id: PieceId, edit commons: Commo
   if not can_lift { return }
   commons.crumbs.move(id, piece.at + step, false)
   if commons.crumbs.bring_home(id, species) {
+    commons.news.add(commons.tick, species, :hauls_home, piece)
     for edit ant in ants {
       if ant.is_holding(id) { ant.begin(:returning) }
     }

@@ -1,5 +1,5 @@
 // A colony's ants, who bring it their news, rest and are sent out again.
-import ../rules/colony { Colony }
+import ../rules/colony { Colony, Decision }
 import ../rules/crumbs { Crumbs, PieceId }
 import ../rules/species { Species }
 import ./ant { Ant, Errand }
@@ -46,7 +46,7 @@ pub fn Nest.step(edit self, crowd: [Presence], edit commons: Commons) {
     errands.pursue(edit ant, @colony, edit commons)
   }
 
-  for index in 0..@ants.size { @welcome(index, commons.crumbs) }
+  for index in 0..@ants.size { @welcome(index, edit commons) }
   if commons.tick % day.ticks_per_second == 0 {
     @colony.forget(commons.tick / day.ticks_per_second)
   }
@@ -64,11 +64,14 @@ fn sniff(edit ant: Ant, colony: Colony, crowd: [Presence], commons: Commons) {
 }
 
 // An ant who was making for home, and has got there, gives her news and goes in.
-fn Nest.welcome(edit self, index: Int, crumbs: Crumbs) {
+fn Nest.welcome(edit self, index: Int, edit commons: Commons) {
   if not @species().is_home(@ants[index].at) { return }
   match @ants[index].errand {
-    :summoning(id) => _ = @colony.hear_find(id, crumbs.weight_of(id))
-    :warning(id, setback) => _ = @colony.hear_setback(id, setback, @muster(id))
+    :summoning(id) => _ = @colony.hear_find(id, commons.crumbs.weight_of(id))
+    :warning(id, setback) => if @colony.hear_setback(id, setback, @muster(id))
+        == Decision.withdraw {
+      commons.announce(@species(), :withdraws(setback), id)
+    }
     :returning => {}
     else => return
   }

@@ -4,6 +4,7 @@ import ../rules/species { Species }
 import ./cake { Cake }
 import ./commons { Commons }
 import ./day { Day }
+import ./holders { Holders }
 import ./nest { Nest }
 import ./parasol { Parasol }
 import ./portions { Portion }
@@ -29,6 +30,7 @@ pub type World {
   pub readonly cake: Cake,
   pub readonly parasol: Parasol,
   pub readonly nests: List<Nest>,
+  holders: Holders = Holders(),
   cakes_sent: Size = 1,
 }
 
@@ -106,4 +108,8 @@ pub fn World.step(edit self) {
 fn World.step_ants(edit self) {
   crowd = @nests.flat_map(nest => nest.presences())
   for edit nest in @nests { nest.step(crowd, edit @commons) }
+  if @commons.tick % day.ticks_per_second == 0 {
+    @holders.update(@nests, edit @commons)
+    @commons.news.forget(@commons.tick)
+  }
 }

@@ -1,4 +1,6 @@
 import ../rules/crumbs { Piece }
+import ./news { Deed }
+import ./square
 
 test "a handful of crumbs falls near the tap" {
   var world = World(1)
@@ -72,4 +74,35 @@ test "sun ants steal most of the leftovers at noon" {
 
   run_ants(edit world, 30)
   expect world.commons.crumbs.score(:sun) > 300
+}
+
+// The deeds about a slice that lies on top of a cobble for a minute.
+fn deeds_over_slice(hour: Int, is_shaded: Bool) -> Set<(Species, Deed)> {
+  var world = world_at(1, hour), deeds = Set<(Species, Deed)>()
+  places = List.filled_by(400, k => vec2(F32(k % 20) + 80.5, F32(k / 20) + 62.5))
+  at = places.max_by(place => square.paving_at(place).depth) else panic("no places")
+  if is_shaded {
+    for _ in 0..20 { world.commons.ground.weather(world.day(), at, 1) }
+  }
+
+  world.commons.crumbs.drop(Piece { weight: 2600, at, lands_at: world.commons.tick })
+  for _ in 0..60 {
+    run_ants(edit world, 1)
+    for event in world.commons.news.events {
+      if event.weight > 300 { deeds.add((event.species, event.deed)) }
+    }
+  }
+
+  deeds
+}
+
+test "the news tells of a slice that changes hands" {
+  deeds = deeds_over_slice(17, false)
+  expect deeds.has((:quick, :summons)) and deeds.has((:strong, :takes_over(:quick)))
+}
+
+test "at noon the strong ants give up a slice to the heat, unless it's in the shade" {
+  expect deeds_over_slice(12, false).has((:strong, :withdraws(:heat)))
+  shaded = deeds_over_slice(12, true)
+  expect shaded.has((:strong, :summons)) and not shaded.has((:strong, :withdraws(:heat)))
 }

@@ -1,4 +1,4 @@
-// The title, the weather and a card for each colony.
+// The title, the weather, a card for each colony, and the news.
 import ./play
 import ./standings { Standing, milligrams }
 
@@ -22,8 +22,16 @@ view Card(colony: Standing) {
   <li class="panel colony {colony.species.name}">
     <h2>{standings.name(colony.species)}</h2>
     <strong class="score">{milligrams(colony.score)}</strong>
-    <small class="doing">"{colony.ants_out} out"</small>
+    <small class="doing">{colony.doing}</small>
     <small class="ground">"{colony.ground}% of ground"</small>
     <span class="share" style.width="{colony.ground}%"></span>
   </li>
+}
+
+pub view Headlines() {
+  <ul class="headlines" aria-label="News">
+    for index, headline in play.standings.headlines key index {
+      <li class="panel {headline.species.name}">{headline.text}</li>
+    }
+  </ul>
 }

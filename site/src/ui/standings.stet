@@ -1,15 +1,20 @@
 // What the scoreboard says about the world.
 import ../rules/species { Species }
+import ../sim/day { Day }
+import ../sim/heat
+import ../sim/nest { Nest }
 import ../sim/world { World }
+import ./headlines { Headline }
 
 // `ground` is the colony's percentage of all the ground that's held.
-pub data Standing { key species: Species, score: Int, ground: Int, ants_out: Int }
+pub data Standing { key species: Species, score: Int, ground: Int, doing: Text }
 
 pub data Standings {
   colonies: List<Standing> = [],
   weight_in_square: Int = 0,
   clock: Text = "",
   stone_heat: Int = 0,
+  headlines: List<Headline> = [],
 }
 
 pub fn Standings.of(world: World) -> Standings {
@@ -18,7 +23,7 @@ pub fn Standings.of(world: World) -> Standings {
     species: nest.species(),
     score: world.commons.crumbs.score(nest.species()),
     ground: held[Int(nest.species())] * 100 / max(held.sum(), 1),
-    ants_out: nest.ants.count(ant => ant.is_out()),
+    doing: doing(nest, world.day()),
   })
 
   Standings {
@@ -26,6 +31,18 @@ pub fn Standings.of(world: World) -> Standings {
     weight_in_square: world.weight_in_square(),
     clock: clock(world.day().hour),
     stone_heat: world.day().temperature(1).round().to_int_clamped(),
+    headlines: headlines.latest(world.commons.news.events),
+  }
+}
+
+fn doing(nest: Nest, today: Day) -> Text {
+  raids = Set.of(nest.ants.filter_map(ant => ant.raid())).size
+  if raids > 0 { return "Raiding {raids.with_noun("piece", "pieces")}" }
+  if heat.is_too_cold(nest.species(), today) { return "Awaiting the sun" }
+  if heat.excess(nest.species(), today.temperature(1)) > 5 {
+    "Shunning the heat"
+  } else {
+    "Scouting"
   }
 }
 
