@@ -91,3 +91,7 @@ main > header, main > header .panel { pointer-events: none; }
   .headlines { position: static; }
   .headlines li:not(:last-child) { display: none; }
 }
+
+.caption { display: grid; gap: 2px; justify-items: center; width: min(26rem, 100%); padding: 8px 12px; border-top: 4px solid var(--colony); text-align: center; }
+.caption p { margin: 0; font-weight: 600; }
+.caption small { margin-bottom: 3px; font-variant-numeric: tabular-nums; color: #68574a; }

@@ -3,6 +3,8 @@ import browser
 import widgets/shortcuts
 import widgets/tooltips
 import ./ui/controls
+import ./ui/following
+import ./ui/hands
 import ./ui/play
 import ./ui/scoreboard { Headlines, Scoreboard }
 
@@ -16,16 +18,18 @@ view Page() {
     <canvas
       role="img"
       aria-label="A cobbled square, where three colonies of ants compete for fallen cake."
-      class.grab={play.is_over_parasol}
+      class.grab={hands.is_over_parasol}
       on.mount={play.show_on(element)}
-      on.pointerdown={play.press(event)}
-      on.pointermove={play.move(event)}
-      on.pointerup={play.lift(event)}
-      on.pointercancel={play.cancel(event)}
+      on.pointerdown={hands.press(event)}
+      on.pointermove={hands.move(event)}
+      on.pointerup={hands.lift(event)}
+      on.pointercancel={hands.cancel(event)}
+      on.wheel={hands.turn_wheel(event)}
     ></canvas>
     <Scoreboard/>
     <footer>
       <Headlines/>
+      <following.Caption/>
       <controls.Toolbar/>
     </footer>
     <tooltips.Tooltips/>

@@ -5,10 +5,12 @@ import ./looking {
   world_after,
 }
 import ./draw/signs
+import ./rules/species { Species }
 import ./sim/ant { Ant }
 import ./sim/square
 import ./sim/world { World }
 import ./ui/headlines
+import ./ui/thoughts
 
 with test_tabs
 
@@ -155,4 +157,27 @@ test "retreats and calls for help are marked, and the news is told" {
   tab.set_gpu_drawing(false)
   tab.resize(1280, 720)
   expect tab.texts(css(".headlines li")) == told
+}
+
+test "the camera follows a scout, and the page says what she's doing" {
+  set_time_limit(12m)
+  tab = open_square()
+  tab.set_gpu_drawing(false)
+  tab.click("Pause")
+  tab.click("Follow a scout")
+  tab.click("Strong ants")
+  skip_ahead(tab, 2s)
+  world = world_after(0s)
+  scout = world.nests[1].ants.first_where(ant => ant.is_scout()) else panic("no scouts")
+
+  // She's in the middle of the window, three and a half times her usual size.
+  gaster = square.size / 2 - scout.heading * (scout.habits().length * 0.3 * 3.5)
+  expect hue_of(color_of(tab, gaster)) == Species.strong
+  expect tab.texts(css(".thought")) == [thoughts.describe(scout, world.commons.crumbs)]
+  expect tab.texts(css(".odds")) == [thoughts.odds(scout)]
+
+  tab.press("0")
+  skip_ahead(tab, 2s)
+  expect tab.count(css(".thought")) == 0
+  expect brightness(color_of(tab, Species.quick.nest())) < 20
 }

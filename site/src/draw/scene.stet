@@ -3,6 +3,7 @@ import browser
 import gpu
 import graphics { Frame, RenderPass }
 import shading { Rgb, Vec2, black, exp, transparent, vec2 }
+import ../sim/ant { Ant }
 import ../sim/day
 import ../sim/square
 import ../sim/world { World }
@@ -17,7 +18,8 @@ import ./signs
 import ./sponge
 import ./trolley { Trolley }
 
-pub fn draw(canvas: HTMLCanvasElement, world: World, camera: Camera) {
+// `followed` is the ant that the viewer is following, if there is one.
+pub fn draw(canvas: HTMLCanvasElement, world: World, camera: Camera, followed: Ant?) {
   var frame = Frame.new(canvas)
   (view, is_turned) = (camera.view(), camera.is_turned())
   (width, height) = (max(frame.width, frame.height), min(frame.width, frame.height))
@@ -33,8 +35,8 @@ pub fn draw(canvas: HTMLCanvasElement, world: World, camera: Camera) {
     draw_cake(edit pass, world, light)
     draw_ants(edit pass, world, light)
     draw_daylight(edit pass, world, light)
-    draw_signs(edit pass, world, is_turned, light)
-    draw_overhead(edit pass, world, light)
+    draw_signs(edit pass, world, followed, is_turned, light)
+    draw_overhead(edit pass, world, camera.zoom, light)
   })
 
   frame.render_to_screen(black, (edit pass) => pass.fill(pixel => {
@@ -94,8 +96,9 @@ fn draw_daylight(edit pass: RenderPass, world: World, light: Light) {
   })
 }
 
-fn draw_signs(edit pass: RenderPass, world: World, is_turned: Bool, light: Light) {
-  ripples = world.commons.news.events.filter_map(event => signs.ripple(event, world.commons.tick))
+fn draw_signs(edit pass: RenderPass, world: World, followed: Ant?, is_turned: Bool, light: Light) {
+  var ripples = world.commons.news.events.filter_map(event => signs.ripple(event, world.commons.tick))
+  if followed is some(ant) { ripples.push(signs.halo(ant)) }
   pass.draw_quads(
     gpu.Buffer.of(ripples),
     :alpha,
@@ -113,7 +116,7 @@ fn draw_signs(edit pass: RenderPass, world: World, is_turned: Bool, light: Light
 }
 
 // These are above any shade, so they light themselves.
-fn draw_overhead(edit pass: RenderPass, world: World, light: Light) {
+fn draw_overhead(edit pass: RenderPass, world: World, zoom: F32, light: Light) {
   if not world.cake.is_gone() {
     pass.draw_quads(
       gpu.Buffer.of([Trolley(world.cake)]),
@@ -127,7 +130,7 @@ fn draw_overhead(edit pass: RenderPass, world: World, light: Light) {
     gpu.Buffer.of([world.parasol.at]),
     :alpha,
     center => lace.quad(center),
-    (pixel, center) => lace.canopy_at(pixel.position_2d() - center, light),
+    (pixel, center) => lace.canopy_at(pixel.position_2d() - center, zoom, light),
   )
 }
 

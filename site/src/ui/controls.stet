@@ -2,6 +2,8 @@
 import icons { Icon }
 import widgets/shortcuts { Command }
 import ../sim/world { Serving }
+import ./following
+import ./hands
 import ./play
 
 pub type Action =
@@ -9,6 +11,8 @@ pub type Action =
   | drop_in_shade
   | nudge(x: Int, y: Int)
   | send_cake
+  | follow
+  | show_all
   | pause
   | hurry
 
@@ -22,16 +26,20 @@ pub const commands: List<Command<Action>> = [
   Command { id: :nudge(0, -1), label: "Move the parasol up", keys: "up" },
   Command { id: :nudge(0, 1), label: "Move the parasol down", keys: "down" },
   Command { id: :send_cake, label: "Send another cake", keys: "c" },
+  Command { id: :follow, label: "Follow a scout", keys: "s" },
+  Command { id: :show_all, label: "Show the whole square", keys: "0" },
   Command { id: :pause, label: "Pause", keys: "p" },
   Command { id: :hurry, label: "Fast forward", keys: "f" },
 ]
 
 pub fn run(chosen: Action) {
   match chosen {
-    :choose(serving) => play.choose(serving)
-    :drop_in_shade => play.drop_in_shade()
-    :nudge(x, y) => play.nudge_parasol(x, y)
-    :send_cake => play.send_cake()
+    :choose(serving) => hands.choose(serving)
+    :drop_in_shade => hands.drop_in_shade()
+    :nudge(x, y) => hands.nudge_parasol(x, y)
+    :send_cake => hands.send_cake()
+    :follow => hands.toggle_following()
+    :show_all => hands.show_all()
     :pause => play.toggle_pace(:paused)
     :hurry => play.toggle_pace(:fast)
   }
@@ -40,16 +48,19 @@ pub fn run(chosen: Action) {
 pub view Toolbar() {
   <div class="toolbar panel">
     <div class="segmented" role="group" aria-label="What to drop">
-      <button aria-pressed={play.serving == :crumbs} on.click={run(:choose(:crumbs))}>
+      <button aria-pressed={hands.serving == :crumbs} on.click={run(:choose(:crumbs))}>
         "Crumbs"
       </button>
-      <button aria-pressed={play.serving == :morsel} on.click={run(:choose(:morsel))}>
+      <button aria-pressed={hands.serving == :morsel} on.click={run(:choose(:morsel))}>
         "Morsel"
       </button>
-      <button aria-pressed={play.serving == :slice} on.click={run(:choose(:slice))}>"Slice"</button>
+      <button aria-pressed={hands.serving == :slice} on.click={run(:choose(:slice))}>"Slice"</button>
     </div>
     <Tool label="Send another cake" disabled={play.is_cake_crossing} on.click={run(:send_cake)}>
       <Icon name={icons.cake}/>
+    </Tool>
+    <Tool label="Follow a scout" aria-pressed={following.species is not none} on.click={run(:follow)}>
+      <Icon name={icons.scan_eye}/>
     </Tool>
     <Tool label="Pause" aria-pressed={play.pace == :paused} on.click={run(:pause)}>
       <Icon name={icons.pause}/>

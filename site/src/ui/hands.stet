@@ -1,0 +1,105 @@
+// Turns the pointer and the keys into orders for the world, and moves of the camera.
+import extra/gestures { Motion }
+import shading { Vec2, vec2 }
+import ../draw/camera { Camera }
+import ../sim/parasol
+import ../sim/world { Order, Serving }
+import ./following
+
+const following_zoom: F32 = 3.5
+
+pub var serving = Serving.morsel
+pub var camera = Camera()
+pub var is_over_parasol = false
+
+var orders: List<Order> = []
+var pointers = gestures.Pointers()
+var parasol_at = Vec2.zero()
+
+// While the parasol is held, this is the way from the pointer to its middle.
+var grip: Vec2? = none
+
+// The zoom that the camera is gliding to, until the viewer takes it in hand.
+var wanted_zoom: F32? = none
+
+// ## For the loop
+
+pub fn take_orders() -> List<Order> { replace(edit @orders, []) }
+
+pub fn see_parasol(at: Vec2) { @parasol_at = at }
+
+pub fn aim_camera(window: Vec2, followed: Vec2?, seconds: F32) {
+  @camera.resize(window)
+  @camera.glide(followed else @camera.place_under(window / 2), @wanted_zoom else @camera.zoom, min(seconds * 5, 1))
+}
+
+// ## For the buttons and keys
+
+pub fn choose(chosen: Serving) { @serving = chosen }
+
+pub fn send_cake() { @orders.push(:send_cake) }
+
+pub fn drop_in_shade() { @orders.push(:serve_in_shade(@serving)) }
+
+// x and y are steps across and down the window.
+pub fn nudge_parasol(x: Int, y: Int) {
+  move_parasol(@parasol_at + @camera.turn(vec2(F32(x), F32(y))) * 4)
+}
+
+pub fn toggle_following() {
+  if following.species is not none { return show_all() }
+  following.start(:quick)
+  @wanted_zoom = following_zoom
+}
+
+pub fn show_all() {
+  following.stop()
+  @wanted_zoom = 1
+}
+
+// ## For the canvas
+
+pub fn press(event: PointerEvent) {
+  @pointers.press(event)
+  can_grip = @pointers.count() == 1 and is_on_parasol(event)
+  @grip = if can_grip { @parasol_at - place_of(event) } else { none }
+}
+
+// A drag moves the parasol if it began there, and otherwise moves the camera.
+pub fn move(event: PointerEvent) {
+  @is_over_parasol = is_on_parasol(event)
+  motion = @pointers.move(event) else return
+  if @grip is some(grip) { return move_parasol(place_of(event) + grip) }
+  following.stop()
+  move_camera(motion)
+}
+
+// A tap drops cake, even through the parasol.
+pub fn lift(event: PointerEvent) {
+  @grip = none
+  if @pointers.lift(event) { @orders.push(:serve(@serving, place_of(event))) }
+}
+
+pub fn cancel(event: PointerEvent) {
+  @grip = none
+  @pointers.cancel(event)
+}
+
+pub fn turn_wheel(event: PointerEvent) {
+  event.prevent_default()
+  move_camera(gestures.wheel(event, always_zooms: true))
+}
+
+fn move_camera(motion: Motion) {
+  @wanted_zoom = none
+  @camera.drag(vec2(F32(motion.x), F32(motion.y)), vec2(F32(motion.dx), F32(motion.dy)), F32(motion.scale))
+}
+
+fn move_parasol(to: Vec2) {
+  @parasol_at = to
+  @orders.push(:move_parasol(to))
+}
+
+fn place_of(event: PointerEvent) -> Vec2 { @camera.place_under(vec2(F32(event.x), F32(event.y))) }
+
+fn is_on_parasol(event: PointerEvent) -> Bool { (place_of(event) - @parasol_at).length() < parasol.radius }
