@@ -4,6 +4,9 @@ import ./looking {
   brightness, color_of, fast_forward, hue_of, open_square, point_to, shows_sponge, tap, skip_ahead,
   world_after,
 }
+import ./draw/lanterns
+import ./draw/light { Light }
+import ./draw/petals
 import ./draw/signs
 import ./rules/species { Species }
 import ./sim/ant { Ant }
@@ -180,4 +183,24 @@ test "the camera follows a scout, and the page says what she's doing" {
   skip_ahead(tab, 2s)
   expect tab.count(css(".thought")) == 0
   expect brightness(color_of(tab, Species.quick.nest())) < 20
+}
+
+test "the cobbles glow at noon, and the lanterns light a blue square at night" {
+  set_time_limit(20m)
+  tab = open_square()
+  places = List.filled_by(120, k => vec2(F32(k) + 20, 96))
+  cobble = places.max_by(at => square.paving_at(at).depth) else panic("no places")
+  petal = petals.all.first_where(petal => 90 < petal.at.y < 98) else panic("no petals")
+  (morning, pink) = (color_of(tab, cobble), color_of(tab, petal.at))
+  expect pink.r > pink.g + 25
+
+  fast_forward(tab, 76s)
+  noon = color_of(tab, cobble)
+  expect noon.r - noon.b > morning.r - morning.b + 10
+
+  fast_forward(tab, 124s)
+  night = color_of(tab, cobble)
+  lantern = lanterns.all(Light.new(world_after(200s).day(), 1, 211.3))[13]
+  expect night.b > night.r and brightness(night) < brightness(morning) - 30
+  expect brightness(color_of(tab, lantern.at)) > 230
 }

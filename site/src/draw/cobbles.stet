@@ -6,7 +6,7 @@ import ./light { Light }
 pub fn color_at(at: Vec2, paving: Paving, light: Light) -> Rgb {
   grit = noise(at.rotate(vec2(4.1, 3.2))) * 0.6 + noise(at.rotate(vec2(6.3, -10.7))) * 0.4
   stone(at, paving, grit, light)
-    .mix(earth(at, paving, grit, light), light.coverage(paving.depth + (grit - 0.5) * 0.12))
+    .mix(earth(at, paving, grit), light.coverage(paving.depth + (grit - 0.5) * 0.12))
 }
 
 fn stone(at: Vec2, paving: Paving, grit: F32, light: Light) -> Rgb {
@@ -24,9 +24,9 @@ fn stone(at: Vec2, paving: Paving, grit: F32, light: Light) -> Rgb {
     * (brightness * light.relief(dome + dents) * (0.78 + 0.22 * smoothstep(0, 1.4, paving.depth)))
 }
 
-fn earth(at: Vec2, paving: Paving, grit: F32, light: Light) -> Rgb {
+fn earth(at: Vec2, paving: Paving, grit: F32) -> Rgb {
   moss = smoothstep(0.6, 0.75, noise(at * 0.07 + 5) * 0.6 + noise(at * 0.5) * 0.25 + grit * 0.2)
-  shelter = smoothstep(0.1, -0.5 - max(paving.outward.dot(light.shadow), 0), paving.depth)
+  shelter = smoothstep(0.1, -0.6, paving.depth)
   rgb(0.19, 0.17, 0.14).mix(rgb(0.11, 0.155, 0.07), moss)
     * ((0.6 + grit * 0.7) * (0.5 + shelter * 0.5))
 }

@@ -42,7 +42,7 @@ fn blurred(roads: Texture, uv: Vec2) -> Rgb {
   sum.rgb() / wash_samples
 }
 
-pub fn tint(paving: Rgb, roads: Texture, wash: Texture, at: Vec2) -> Rgb {
+pub fn tint(paving: Rgb, roads: Texture, wash: Texture, at: Vec2, night: F32) -> Rgb {
   // The stains bleed unevenly, like ink on wet paper, which also hides the patches' corners.
   bleed = (vec2(noise(at * 1.3), noise(at * 1.3 + 17)) - 0.5) * 0.7
   here = roads.sample((at + bleed) / square.size)
@@ -50,7 +50,10 @@ pub fn tint(paving: Rgb, roads: Texture, wash: Texture, at: Vec2) -> Rgb {
 
   glowing = paving.mix(paving * rgb(1.7, 1.1, 0.8), smoothstep(34, 64, here.a))
   washed = dye(glowing, around, smoothstep(0.01, 0.12, around.max_abs_component()) * 0.17)
-  dye(washed, here.xyz(), smoothstep(0.03, 0.5, here.xyz().max_abs_component()) * 0.85)
+  road = smoothstep(0.03, 0.5, here.xyz().max_abs_component())
+
+  // The roads shine a little at night, so that the ants on them can still be seen.
+  dye(washed, here.xyz(), road * 0.85) * (1 + road * night * 1.6)
 }
 
 // The deepest stain gives most of the color, so that borders are sharp and not muddy.

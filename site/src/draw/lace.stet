@@ -30,14 +30,16 @@ fn Panel.thread(self) -> F32 {
 
 pub fn quad(center: Vec2) -> Quad { Quad.square(center, parasol.radius * 1.1) }
 
-// `offset` is measured from the middle of the canopy. It fades as the camera's `zoom` passes under it.
+// `offset` is measured from the middle of the canopy. It fades as the camera's `zoom` passes under
+// it.
 pub fn canopy_at(offset: Vec2, zoom: F32, light: Light) -> Rgba {
   panel = panel_at(offset, light)
   rib = light.coverage(panel.across * offset.length() * tau / (2 * ribs) - 0.13)
   knob = light.coverage(offset.length() - 0.8)
   cloth = rgb(1.15, 1.05, 1) * light.relief(offset / parasol.radius * (0.4 + panel.across * 0.4))
-  color = cloth.mix(rgb(0.75, 0.5, 0.25), max(rib * 0.6, knob)) * (light.sun + light.sky)
-  opacity = max(mix(0.1, 0.8, panel.thread()), max(rib, knob)) * mix(1, 0.15, smoothstep(1.5, 3.5, zoom))
+  color = cloth.mix(rgb(0.75, 0.5, 0.25), max(rib * 0.6, knob)) * light.overhead()
+  opacity =
+    max(mix(0.1, 0.8, panel.thread()), max(rib, knob)) * mix(1, 0.15, smoothstep(1.5, 3.5, zoom))
   color.with_alpha(opacity * light.coverage((panel.along - 1) * parasol.radius))
 }
 

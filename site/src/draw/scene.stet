@@ -1,8 +1,8 @@
 // Draws a frame, from the ground up.
 import browser
 import gpu
-import graphics { Frame, RenderPass }
-import shading { Rgb, Vec2, black, exp, transparent, vec2 }
+import graphics { Frame, RenderPass, Texture }
+import shading { Camera2d, Rgb, Vec2, black, exp, transparent, vec2 }
 import ../sim/ant { Ant }
 import ../sim/day
 import ../sim/square
@@ -12,8 +12,10 @@ import ./camera { Camera }
 import ./cobbles
 import ./ground_map { GroundMap }
 import ./lace
+import ./lanterns
 import ./light { Light }
 import ./mounds { Mound }
+import ./petals
 import ./signs
 import ./sponge
 import ./trolley { Trolley }
@@ -28,13 +30,14 @@ pub fn draw(canvas: HTMLCanvasElement, world: World, camera: Camera, followed: A
   time = F32(world.commons.tick % day.ticks_per_day) * day.tick_seconds
   light = Light.new(world.day(), view.size.x / F32(width), time)
   map = ground_map.draw(edit frame, world.commons.ground)
+  lamplight = draw_lamplight(edit frame, view, light)
   picture = frame.render_to_texture(width, height, transparent, (edit pass) => {
     pass.camera = view
     draw_ground(edit pass, map, light)
     draw_mounds(edit pass, world, light)
     draw_cake(edit pass, world, light)
     draw_ants(edit pass, world, light)
-    draw_daylight(edit pass, world, light)
+    draw_lighting(edit pass, world, lamplight, light)
     draw_signs(edit pass, world, followed, is_turned, light)
     draw_overhead(edit pass, world, camera.zoom, light)
   })
@@ -48,8 +51,15 @@ pub fn draw(canvas: HTMLCanvasElement, world: World, camera: Camera, followed: A
 fn draw_ground(edit pass: RenderPass, map: GroundMap, light: Light) {
   pass.fill(pixel => {
     at = pixel.position_2d()
-    ground_map.tint(cobbles.color_at(at, square.paving_at(at), light), map.roads, map.wash, at)
+    ground_map.tint(cobbles.color_at(at, square.paving_at(at), light), map.roads, map.wash, at, light.night)
   })
+
+  pass.draw_quads(
+    gpu.Buffer.of(petals.all),
+    :premultiplied,
+    petal => petal.quad(),
+    (pixel, petal) => petal.color_at(pixel.position_2d(), light),
+  )
 }
 
 fn draw_cake(edit pass: RenderPass, world: World, light: Light) {
@@ -89,15 +99,31 @@ fn draw_ants(edit pass: RenderPass, world: World, light: Light) {
   )
 }
 
-fn draw_daylight(edit pass: RenderPass, world: World, light: Light) {
+// The pools are soft, so a small texture will do.
+fn draw_lamplight(edit frame: Frame, view: Camera2d, light: Light) -> Texture {
+  frame.render_to_texture(256, 160, transparent, (edit pass) => {
+    pass.camera = view
+    pass.draw_quads(
+      gpu.Buffer.of(lanterns.all(light)),
+      :add,
+      lantern => lantern.pool_quad(),
+      (pixel, lantern) => lantern.pool_at(pixel.position_2d()),
+    )
+  })
+}
+
+// Everything so far was drawn as if in white light.
+fn draw_lighting(edit pass: RenderPass, world: World, lamplight: Texture, light: Light) {
   shade = world.parasol.shade_center(world.day())
   pass.fill_with_alpha(:multiply, pixel => {
-    (light.sky + light.sun * lace.sunshine_at(pixel.position_2d() - shade, light)).opaque()
+    sunshine = light.sun * lace.sunshine_at(pixel.position_2d() - shade, light)
+    (light.sky + sunshine + pixel.sample(lamplight, pixel.uv).rgb()).opaque()
   })
 }
 
 fn draw_signs(edit pass: RenderPass, world: World, followed: Ant?, is_turned: Bool, light: Light) {
-  var ripples = world.commons.news.events.filter_map(event => signs.ripple(event, world.commons.tick))
+  var ripples =
+    world.commons.news.events.filter_map(event => signs.ripple(event, world.commons.tick))
   if followed is some(ant) { ripples.push(signs.halo(ant)) }
   pass.draw_quads(
     gpu.Buffer.of(ripples),
@@ -131,6 +157,12 @@ fn draw_overhead(edit pass: RenderPass, world: World, zoom: F32, light: Light) {
     :alpha,
     center => lace.quad(center),
     (pixel, center) => lace.canopy_at(pixel.position_2d() - center, zoom, light),
+  )
+  pass.draw_quads(
+    gpu.Buffer.of(lanterns.all(light)),
+    :add,
+    lantern => lantern.quad(),
+    (pixel, lantern) => lantern.glow_at(pixel.position_2d()),
   )
 }
 

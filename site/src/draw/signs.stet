@@ -25,7 +25,9 @@ pub fn ripple(event: Event, tick: Int) -> Ripple? {
 }
 
 // The ring around the ant that the viewer is following, inside which she senses other ants.
-pub fn halo(ant: Ant) -> Ripple { Ripple { at: ant.at, radius: ant.habits().wariness, opacity: 0.3, color: white } }
+pub fn halo(ant: Ant) -> Ripple {
+  Ripple { at: ant.at, radius: ant.habits().wariness, opacity: 0.3, color: white }
+}
 
 pub fn Ripple.quad(self) -> Quad { Quad.square(@at, @radius + 1) }
 

@@ -41,7 +41,7 @@ pub fn Trolley.color_at(self, at: Vec2, light: Light) -> Rgba {
     color = over(color, berries_at(offset, radius - 1.8, F32(12 - tier * 4), light))
   }
 
-  over(color, rose_at(at - @at, light)) * (light.sun + light.sky).opaque()
+  over(color, rose_at(at - @at, light)) * light.overhead().opaque()
 }
 
 // Lays a color over a premultiplied one, and gives a premultiplied one.

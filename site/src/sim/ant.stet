@@ -18,24 +18,20 @@ pub type Errand =
   | warning(PieceId, Setback)
   | returning
 
-// `heading` has a length of 1. `ticks` counts from the start of her errand, and `stride` is the
-// angle that her legs have reached in their cycle. She goes back to her `last_find` to look for
-// more. `grip` is the side on which she takes hold of a large piece, so that a party surrounds it.
-// `odds` is what she last sensed. For `fright` more ticks, she runs in the direction `escape`. Her
-// `fever` rises from 0 to 1 on hot ground.
 pub data Ant {
   species: Species,
   at: Vec2,
-  heading: Vec2 = vec2(1, 0),
+  heading: Vec2 = vec2(1, 0),  // This has a length of 1.
   errand: Errand = :resting,
-  ticks: Int = 0,
-  stride: F32 = 0,
-  last_find: Vec2? = none,
-  grip: Vec2 = vec2(1, 0),
-  odds: Odds = Odds { side: 0, rivals: 0 },
-  fever: F32 = 0,
-  fright: Int = 0,
-  escape: Vec2 = vec2(1, 0),
+  ticks: Int = 0,  // These count from the start of her errand.
+  stride: F32 = 0,  // The angle that her legs have reached in their cycle.
+  last_find: Vec2? = none,  // She goes back there to look for more.
+  grip: Vec2 = vec2(1, 0),  // Her side of a large piece, so that a party surrounds it.
+  odds: Odds = Odds { side: 0, rivals: 0 },  // What she last sensed.
+  jostle: Vec2 = Vec2.zero(),  // The way that her neighbors are nudging her.
+  fever: F32 = 0,  // This rises from 0 to 1 on hot ground.
+  fright: Int = 0,  // The ticks for which she'll go on retreating.
+  escape: Vec2 = vec2(1, 0),  // The way that she retreats.
 }
 
 pub fn Ant.new(species: Species, number: Int) -> Ant {

@@ -31,11 +31,17 @@ pub type Ground { pub readonly patches: List<Patch> } where patches.size == widt
 
 pub fn Ground.new(today: Day) -> Ground {
   patches = List.filled_by(width * height, index => {
-    exposure = square.paving_at(center_of(index)).exposure()
+    at = center_of(index)
+    exposure = if is_on_mound(at) { 0 } else { square.paving_at(at).exposure() }
     Patch { exposure, heat: today.temperature(exposure) }
   })
 
   Ground { patches }
+}
+
+// The sand around a nest stays as cool as a crack.
+fn is_on_mound(at: Vec2) -> Bool {
+  Species.all.any(species => (at - species.nest()).length() < 5.5)
 }
 
 fn center_of(index: Int) -> Vec2 { vec2(F32(index % width) + 0.5, F32(index / width) + 0.5) }

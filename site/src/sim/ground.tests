@@ -8,7 +8,7 @@ test "at noon the cobbles are hot and the cracks are cool" {
   ground = Ground(noon)
   for index, patch in ground.patches {
     depth = square.paving_at(center_of(index)).depth
-    if depth > 2 { expect patch.heat > 60 }
+    if depth > 2 and not is_on_mound(center_of(index)) { expect patch.heat > 60 }
     if depth < 0 { expect patch.heat < 33 }
   }
 }
@@ -36,4 +36,8 @@ test "a road changes hands when rivals use it, and fades when nobody does" {
 
   for _ in 0..120 { ground.weather(noon, road, 1) }
   expect ground.at(road).holder() is none
+}
+
+test "the sand around each nest stays cool at noon" {
+  expect Ground(noon).at(each(Species.quick, :strong, :sun).nest() + vec2(3, 0)).heat < 30
 }

@@ -8,7 +8,10 @@ import ./habits
 
 // An ant gives up once her fever reaches 1. This is how fast each degree too many raises it.
 const fever_per_degree_second: F32 = 0.06
-const recovery_per_second: F32 = 0.06
+
+// She soon gets over a short dash across hot stone, but once she's home she takes a long rest.
+const recovery_outside: F32 = 0.2
+const recovery_at_home: F32 = 0.06
 
 // The degrees by which this ground is too hot for a species, or 0 if it isn't.
 pub fn excess(species: Species, heat: F32) -> F32 { max(heat - species.tolerance, 0) }
@@ -38,8 +41,9 @@ pub fn scouts_wanted(species: Species, today: Day) -> Int {
 // Does one tick of warming or cooling. An ant who has had enough drops everything and makes for
 // home.
 pub fn feel(edit ant: Ant, edit commons: Commons) {
-  degrees = if ant.is_out() { excess(ant.species, commons.ground.at(ant.at).heat) } else { 0 }
-  change = if degrees > 0 { degrees * fever_per_degree_second } else { -recovery_per_second }
+  degrees = if ant.is_out() { excess(ant.species, heat_felt(ant, commons)) } else { 0 }
+  recovery = if ant.is_out() { recovery_outside } else { recovery_at_home }
+  change = if degrees > 0 { degrees * fever_per_degree_second } else { -recovery }
   ant.fever = saturate(ant.fever + change * day.tick_seconds)
   if ant.fever < 1 { return }
 
@@ -52,4 +56,14 @@ pub fn feel(edit ant: Ant, edit commons: Commons) {
     }
     else => {}
   }
+}
+
+// An ant who's working at a piece leans over the ground that it lies on, so she feels some of that
+// too.
+fn heat_felt(ant: Ant, commons: Commons) -> F32 {
+  underfoot = commons.ground.at(ant.at).heat
+  id = ant.raid() else return underfoot
+  if not ant.is_holding(id) { return underfoot }
+  piece = commons.crumbs.pieces.get(id) else return underfoot
+  mix(underfoot, commons.ground.at(piece.at).heat, 0.5)
 }

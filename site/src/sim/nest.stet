@@ -59,6 +59,7 @@ fn sniff(edit ant: Ant, colony: Colony, crowd: [Presence], commons: Commons) {
     if senses.smell(ant, colony, commons) is some(id) { ant.begin(:approaching(id)) }
   }
 
+  ant.jostle = senses.way_out_of_crush(ant, crowd)
   (odds, danger) = senses.look_around(ant, crowd)
   retreat.weigh_up(edit ant, odds, danger)
 }

@@ -31,6 +31,18 @@ pub fn look_around(ant: Ant, crowd: [Presence]) -> (Odds, Vec2) {
   (odds, ant.at + pull / F32(max(odds.rivals, 1)))
 }
 
+// The way out of any crush of ants that she's in, with a length of up to 1.
+pub fn way_out_of_crush(ant: Ant, crowd: [Presence]) -> Vec2 {
+  room = ant.habits().length * 0.9
+  var push = Vec2.zero()
+  for other in crowd {
+    apart = ant.at - other.at
+    if apart.length_squared() < room * room { push += apart.normalize_or_zero() }
+  }
+
+  push / max(push.length(), 1)
+}
+
 // How far she is from the edge of a piece.
 pub fn gap(ant: Ant, piece: Piece) -> F32 {
   ant.distance_to(piece.at) - portions.radius(piece.weight)

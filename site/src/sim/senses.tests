@@ -35,3 +35,9 @@ test "a quick ant smells a piece from much farther while it's fresh" {
   commons.tick = 10 + 6 * day.ticks_per_second
   expect smell(ant, Colony(:quick), commons) is none
 }
+
+test "she's nudged away from an ant who's too close, and not by herself or one who's farther off" {
+  ant = Ant { species: :quick, at: vec2(50, 50) }
+  crowd = [standing(:quick, 50), standing(:quick, 51), standing(:quick, 47)]
+  expect way_out_of_crush(ant, crowd) == vec2(-1, 0)
+}

@@ -44,10 +44,12 @@ fn check_loads(world: World) {
   expect world.commons.crumbs.pieces.count((_, piece) => piece.is_carried) == carried
 }
 
-fn check_ant(before: Ant, after: Ant, crumbs: Crumbs) {
+// A flake can be shed and found in one tick, so a piece is weighed both before the tick and after.
+fn check_ant(before: Ant, after: Ant, earlier: Crumbs, later: Crumbs) {
   expect square.keep_inside(after.at, 1) == after.at and after.distance_to(before.at) < 0.5
   if after.errand is :summoning(id) and before.errand != after.errand {
-    expect crumbs.weight_of(id) > after.species.lift and after.odds.rivals <= after.odds.side
+    weight = max(earlier.weight_of(id), later.weight_of(id))
+    expect weight > after.species.lift and after.odds.rivals <= after.odds.side
   }
 
   if after.is_out() {
@@ -66,7 +68,7 @@ test "the rules hold through a whole day of meddling" {
     world.step()
     check_scores(crumbs, world.commons.crumbs)
     check_loads(world)
-    for index, ant in all_ants(world) { check_ant(ants[index], ant, crumbs) }
+    for index, ant in all_ants(world) { check_ant(ants[index], ant, crumbs, world.commons.crumbs) }
   }
 
   expect Species.all.all(species => world.commons.crumbs.score(species) > 3000)

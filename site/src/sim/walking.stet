@@ -22,10 +22,16 @@ pub fn walk(edit ant: Ant, goal: Vec2, pace: F32, edit commons: Commons) {
     best_way(ant, goal, commons.ground)
   }
 
-  step = min(stride_length(ant, commons.ground) * pace, distance)
+  // She hangs back from an ant in front and hurries from one behind, which keeps a column in file.
+  spacing = 1 + ant.jostle.dot(ant.heading) * 0.3
+  step = min(stride_length(ant, commons.ground) * pace * spacing, distance)
 
   // She turns more sharply at the end, or she would circle her goal.
-  turn(edit ant, way + commons.dice.within(0.45), if distance < 3 { 0.9 } else { step * 1.5 })
+  turn(
+    edit ant,
+    way + ant.jostle * 0.3 + commons.dice.within(0.45),
+    if distance < 3 { 0.9 } else { step * 1.5 },
+  )
   shift(edit ant, ant.heading * step, edit commons)
 }
 
@@ -97,6 +103,6 @@ fn score(ant: Ant, way: Vec2, to_goal: Vec2, care: F32, ground: Ground) -> F32 {
 // A scout is looking for something new, so only the others are drawn to their colony's roads.
 fn appeal(ant: Ant, patch: Patch) -> F32 {
   road = if ant.is_scout() { 0 } else { patch.stain(ant.species).sqrt() * 0.55 }
-  burn = min(heat.excess(ant.species, patch.heat) * 0.05, 0.4)
+  burn = min(heat.excess(ant.species, patch.heat) * 0.1, 0.7)
   road - burn - patch.exposure * ant.habits().crack_love
 }

@@ -76,9 +76,10 @@ test "sun ants steal most of the leftovers at noon" {
   expect world.commons.crumbs.score(:sun) > 300
 }
 
-// The deeds about a slice that lies on top of a cobble for a minute.
-fn deeds_over_slice(hour: Int, is_shaded: Bool) -> Set<(Species, Deed)> {
-  var world = world_at(1, hour), deeds = Set<(Species, Deed)>()
+// The deeds about a slice that lies on top of a cobble for a minute. Any that come after a crew has
+// hauled it away, and so out of any shade, are left out.
+fn deeds_over_slice(seed: Int, hour: Int, is_shaded: Bool) -> Set<(Species, Deed)> {
+  var world = world_at(seed, hour), deeds = Set<(Species, Deed)>()
   places = List.filled_by(400, k => vec2(F32(k % 20) + 80.5, F32(k / 20) + 62.5))
   at = places.max_by(place => square.paving_at(place).depth) else panic("no places")
   if is_shaded {
@@ -89,7 +90,8 @@ fn deeds_over_slice(hour: Int, is_shaded: Bool) -> Set<(Species, Deed)> {
   for _ in 0..60 {
     run_ants(edit world, 1)
     for event in world.commons.news.events {
-      if event.weight > 300 { deeds.add((event.species, event.deed)) }
+      is_where_it_fell = (event.at - at).length() < parasol.radius
+      if event.weight > 300 and is_where_it_fell { deeds.add((event.species, event.deed)) }
     }
   }
 
@@ -97,12 +99,18 @@ fn deeds_over_slice(hour: Int, is_shaded: Bool) -> Set<(Species, Deed)> {
 }
 
 test "the news tells of a slice that changes hands" {
-  deeds = deeds_over_slice(17, false)
+  deeds = deeds_over_slice(1, 17, false)
   expect deeds.has((:quick, :summons)) and deeds.has((:strong, :takes_over(:quick)))
 }
 
-test "at noon the strong ants give up a slice to the heat, unless it's in the shade" {
-  expect deeds_over_slice(12, false).has((:strong, :withdraws(:heat)))
-  shaded = deeds_over_slice(12, true)
-  expect shaded.has((:strong, :summons)) and not shaded.has((:strong, :withdraws(:heat)))
+// Now and then their rivals drive them off before the heat does.
+test "at noon the strong ants usually give up a slice to the heat, unless it's in the shade" {
+  set_time_limit(5m)
+  sunlit = List.filled_by(6, seed => deeds_over_slice(seed, 12, false))
+  expect sunlit.count(deeds => deeds.has((:strong, :withdraws(:heat)))) >= 4
+
+  shaded = List.filled_by(6, seed => deeds_over_slice(seed, 12, true))
+  expect shaded.all(
+    deeds => deeds.has((:strong, :summons)) and not deeds.has((:strong, :withdraws(:heat)))
+  )
 }

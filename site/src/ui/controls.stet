@@ -54,12 +54,18 @@ pub view Toolbar() {
       <button aria-pressed={hands.serving == :morsel} on.click={run(:choose(:morsel))}>
         "Morsel"
       </button>
-      <button aria-pressed={hands.serving == :slice} on.click={run(:choose(:slice))}>"Slice"</button>
+      <button aria-pressed={hands.serving == :slice} on.click={run(:choose(:slice))}>
+        "Slice"
+      </button>
     </div>
     <Tool label="Send another cake" disabled={play.is_cake_crossing} on.click={run(:send_cake)}>
       <Icon name={icons.cake}/>
     </Tool>
-    <Tool label="Follow a scout" aria-pressed={following.species is not none} on.click={run(:follow)}>
+    <Tool
+      label="Follow a scout"
+      aria-pressed={following.species is not none}
+      on.click={run(:follow)}
+    >
       <Icon name={icons.scan_eye}/>
     </Tool>
     <Tool label="Pause" aria-pressed={play.pace == :paused} on.click={run(:pause)}>

@@ -16,7 +16,8 @@ pub fn start(chosen: Species) { (@species, @number) = (chosen, none) }
 
 pub fn stop() { @species = none }
 
-// Returns her as she is now. When she goes into the nest, one of her colony's scouts takes her place.
+// Returns her as she is now. When she goes into the nest, one of her colony's scouts takes her
+// place.
 pub fn update(world: World) -> Ant? {
   ants = world.nests[Int(try @species)].ants
   if @number is none or not ants[@number else 0].is_out() {
@@ -30,12 +31,15 @@ pub fn update(world: World) -> Ant? {
 
 pub view Caption() {
   followed = @species else return
+
   <section class="panel caption {followed.name}" aria-label="The ant that you're following">
     <p class="thought">{@thought}</p>
     <small class="odds">{@odds}</small>
     <div class="segmented" role="group" aria-label="Whose scout to follow">
       for choice in Species.all {
-        <button class="small" aria-pressed={choice == followed} on.click={start(choice)}>{standings.name(choice)}</button>
+        <button class="small" aria-pressed={choice == followed} on.click={start(choice)}>
+          {standings.name(choice)}
+        </button>
       }
     </div>
   </section>

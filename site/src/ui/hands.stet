@@ -1,6 +1,6 @@
 // Turns the pointer and the keys into orders for the world, and moves of the camera.
-import extra/gestures { Motion }
 import shading { Vec2, vec2 }
+import extra/gestures { Motion }
 import ../draw/camera { Camera }
 import ../sim/parasol
 import ../sim/world { Order, Serving }
@@ -30,7 +30,11 @@ pub fn see_parasol(at: Vec2) { @parasol_at = at }
 
 pub fn aim_camera(window: Vec2, followed: Vec2?, seconds: F32) {
   @camera.resize(window)
-  @camera.glide(followed else @camera.place_under(window / 2), @wanted_zoom else @camera.zoom, min(seconds * 5, 1))
+  @camera.glide(
+    followed else @camera.place_under(window / 2),
+    @wanted_zoom else @camera.zoom,
+    min(seconds * 5, 1),
+  )
 }
 
 // ## For the buttons and keys
@@ -92,7 +96,11 @@ pub fn turn_wheel(event: PointerEvent) {
 
 fn move_camera(motion: Motion) {
   @wanted_zoom = none
-  @camera.drag(vec2(F32(motion.x), F32(motion.y)), vec2(F32(motion.dx), F32(motion.dy)), F32(motion.scale))
+  @camera.drag(
+    vec2(F32(motion.x), F32(motion.y)),
+    vec2(F32(motion.dx), F32(motion.dy)),
+    F32(motion.scale),
+  )
 }
 
 fn move_parasol(to: Vec2) {
@@ -102,4 +110,6 @@ fn move_parasol(to: Vec2) {
 
 fn place_of(event: PointerEvent) -> Vec2 { @camera.place_under(vec2(F32(event.x), F32(event.y))) }
 
-fn is_on_parasol(event: PointerEvent) -> Bool { (place_of(event) - @parasol_at).length() < parasol.radius }
+fn is_on_parasol(event: PointerEvent) -> Bool {
+  (place_of(event) - @parasol_at).length() < parasol.radius
+}
