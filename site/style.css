@@ -95,3 +95,10 @@ main > header, main > header .panel { pointer-events: none; }
 .caption { display: grid; gap: 2px; justify-items: center; width: min(26rem, 100%); padding: 8px 12px; border-top: 4px solid var(--colony); text-align: center; }
 .caption p { margin: 0; font-weight: 600; }
 .caption small { margin-bottom: 3px; font-variant-numeric: tabular-nums; color: #68574a; }
+
+.hint { margin: 0; padding: 4px 12px; font-size: 14px; color: white; background: rgb(40 28 22 / 80%); pointer-events: none; }
+
+.guide { max-width: min(34rem, 100vw - 20px); }
+.guide .species { padding-left: 10px; border-left: 4px solid var(--colony); }
+.guide .species strong { color: var(--colony); }
+.guide .species small { display: block; color: #68574a; }

@@ -1,10 +1,12 @@
 // The page: the square, with the scores and the controls over it.
 import browser
 import widgets/shortcuts
+import widgets/toasts
 import widgets/tooltips
 import ./ui/controls
 import ./ui/following
 import ./ui/hands
+import ./ui/help
 import ./ui/play
 import ./ui/scoreboard { Headlines, Scoreboard }
 
@@ -29,9 +31,12 @@ view Page() {
     <Scoreboard/>
     <footer>
       <Headlines/>
+      <help.Hint/>
       <following.Caption/>
       <controls.Toolbar/>
     </footer>
+    <help.Guide/>
+    <toasts.ToastList/>
     <tooltips.Tooltips/>
     if play.has_gpu == false {
       <p class="alert" role="alert">"This page needs a browser that has WebGPU."</p>

@@ -136,19 +136,37 @@ test "the scoreboard shows what each colony has brought home, and holds still in
   expect tab.texts(css(".weather")) == ["08:30 · stone 30 °C"]
 }
 
+fn plainest_ripple(world: World) -> signs.Ripple? {
+  world.commons.news.events
+    .filter_map(event => signs.ripple(event, world.commons.tick))
+    .first_where(ripple => ripple.opacity > 0.9)
+}
+
+// The first moment from 20 seconds on that has a ripple and several headlines.
+fn eventful_moment() -> Duration {
+  for seconds in 20..60 by 2 {
+    world = world_after(1s * seconds)
+    if plainest_ripple(world) is not none and headlines.latest(world.commons.news.events).size > 1 {
+      return 1s * seconds
+    }
+  }
+
+  panic("nothing happened")
+}
+
 test "retreats and calls for help are marked, and the news is told" {
   set_time_limit(12m)
+  moment = eventful_moment()
   tab = open_square()
-  fast_forward(tab, 28s)
+  fast_forward(tab, moment)
   tab.click("Pause")
   skip_ahead(tab, 100ms)
-  world = world_after(28s)
+  world = world_after(moment)
 
   fleeing = world.nests[0].ants.last_where(ant => ant.fright > 8) else panic("nobody is retreating")
   expect brightness(color_of(tab, fleeing.at + vec2(0.4, -1.7))) > 205
 
-  ripples = world.commons.news.events.filter_map(event => signs.ripple(event, world.commons.tick))
-  ripple = ripples.max_by(ripple => ripple.opacity) else panic("there's no ripple")
+  ripple = plainest_ripple(world) else panic("there's no ripple")
   expect List
     .filled_by(3, k => shading.direction(F32(k) * 2) * ripple.radius)
     .all(offset => brightness(color_of(tab, ripple.at + offset)) > 180)
@@ -165,12 +183,13 @@ test "retreats and calls for help are marked, and the news is told" {
 test "the camera follows a scout, and the page says what she's doing" {
   set_time_limit(12m)
   tab = open_square()
+  fast_forward(tab, 8s)  // By then the cake has gone, and can't hide her.
   tab.set_gpu_drawing(false)
   tab.click("Pause")
   tab.click("Follow a scout")
   tab.click("Strong ants")
   skip_ahead(tab, 2s)
-  world = world_after(0s)
+  world = world_after(8s)
   scout = world.nests[1].ants.first_where(ant => ant.is_scout()) else panic("no scouts")
 
   // She's in the middle of the window, three and a half times her usual size.
@@ -203,4 +222,37 @@ test "the cobbles glow at noon, and the lanterns light a blue square at night" {
   lantern = lanterns.all(Light.new(world_after(200s).day(), 1, 211.3))[13]
   expect night.b > night.r and brightness(night) < brightness(morning) - 30
   expect brightness(color_of(tab, lantern.at)) > 230
+}
+
+test "the guide gives each species' figures" {
+  tab = open_tab("/")
+  tab.click("How it works")
+  expect tab.texts(css(".species small")) == [
+    "Lifts 10 mg · might 1 · stands 46 °C",
+    "Lifts 60 mg · might 6 · stands 39 °C",
+    "Lifts 30 mg · might 2 · stands 65 °C",
+  ]
+  tab.click("Back to the square")
+  expect tab.count(css(".species")) == 0
+}
+
+test "the hint shrinks as the viewer tries things" {
+  tab = open_tab("/")
+  expect tab.is_visible("Tap to drop cake. Drag the parasol to cool the stone.")
+  tab.press("d")
+  expect tab.is_visible("Drag the parasol to cool the stone.")
+  tab.press("left")
+  expect tab.count(css(".hint")) == 0
+}
+
+test "the game goes on from where it was after the GPU is lost" {
+  set_time_limit(12m)
+  tab = open_square()
+  tap(tab, vec2(160, 88))
+  skip_ahead(tab, 700ms)
+  tab.click("Pause")
+  tab.set_gpu_drawing(false)
+  tab.lose_gpu(missing_for: 1s)
+  skip_ahead(tab, 3s)
+  expect shows_sponge(tab, vec2(160, 88), 1)
 }

@@ -51,7 +51,13 @@ pub fn draw(canvas: HTMLCanvasElement, world: World, camera: Camera, followed: A
 fn draw_ground(edit pass: RenderPass, map: GroundMap, light: Light) {
   pass.fill(pixel => {
     at = pixel.position_2d()
-    ground_map.tint(cobbles.color_at(at, square.paving_at(at), light), map.roads, map.wash, at, light.night)
+    ground_map.tint(
+      cobbles.color_at(at, square.paving_at(at), light),
+      map.roads,
+      map.wash,
+      at,
+      light.night,
+    )
   })
 
   pass.draw_quads(

@@ -4,6 +4,7 @@ import widgets/shortcuts { Command }
 import ../sim/world { Serving }
 import ./following
 import ./hands
+import ./help
 import ./play
 
 pub type Action =
@@ -15,6 +16,7 @@ pub type Action =
   | show_all
   | pause
   | hurry
+  | explain
 
 pub const commands: List<Command<Action>> = [
   Command { id: :choose(:crumbs), label: "Drop crumbs", keys: "1" },
@@ -30,6 +32,7 @@ pub const commands: List<Command<Action>> = [
   Command { id: :show_all, label: "Show the whole square", keys: "0" },
   Command { id: :pause, label: "Pause", keys: "p" },
   Command { id: :hurry, label: "Fast forward", keys: "f" },
+  Command { id: :explain, label: "How it works", keys: "?" },
 ]
 
 pub fn run(chosen: Action) {
@@ -42,6 +45,7 @@ pub fn run(chosen: Action) {
     :show_all => hands.show_all()
     :pause => play.toggle_pace(:paused)
     :hurry => play.toggle_pace(:fast)
+    :explain => help.open()
   }
 }
 
@@ -74,6 +78,7 @@ pub view Toolbar() {
     <Tool label="Fast forward" aria-pressed={play.pace == :fast} on.click={run(:hurry)}>
       <Icon name={icons.fast_forward}/>
     </Tool>
+    <Tool label="How it works" on.click={run(:explain)}><Icon name={icons.info}/></Tool>
   </div>
 }
 

@@ -11,6 +11,8 @@ const following_zoom: F32 = 3.5
 pub var serving = Serving.morsel
 pub var camera = Camera()
 pub var is_over_parasol = false
+pub var has_dropped_cake = false
+pub var has_moved_parasol = false
 
 var orders: List<Order> = []
 var pointers = gestures.Pointers()
@@ -43,7 +45,7 @@ pub fn choose(chosen: Serving) { @serving = chosen }
 
 pub fn send_cake() { @orders.push(:send_cake) }
 
-pub fn drop_in_shade() { @orders.push(:serve_in_shade(@serving)) }
+pub fn drop_in_shade() { drop_cake(:serve_in_shade(@serving)) }
 
 // x and y are steps across and down the window.
 pub fn nudge_parasol(x: Int, y: Int) {
@@ -81,7 +83,7 @@ pub fn move(event: PointerEvent) {
 // A tap drops cake, even through the parasol.
 pub fn lift(event: PointerEvent) {
   @grip = none
-  if @pointers.lift(event) { @orders.push(:serve(@serving, place_of(event))) }
+  if @pointers.lift(event) { drop_cake(:serve(@serving, place_of(event))) }
 }
 
 pub fn cancel(event: PointerEvent) {
@@ -103,8 +105,13 @@ fn move_camera(motion: Motion) {
   )
 }
 
+fn drop_cake(order: Order) {
+  @has_dropped_cake = true
+  @orders.push(order)
+}
+
 fn move_parasol(to: Vec2) {
-  @parasol_at = to
+  (@parasol_at, @has_moved_parasol) = (to, true)
   @orders.push(:move_parasol(to))
 }
 

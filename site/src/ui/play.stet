@@ -3,6 +3,7 @@ import browser
 import gpu
 import graphics
 import shading { vec2 }
+import widgets/toasts
 import ../draw/scene
 import ../sim/day
 import ../sim/world { World }
@@ -61,7 +62,14 @@ task run_world {
     elapsed_ms = min(now - replace(edit last_frame, now), longest_frame_ms)
     if @has_gpu != true { continue }
 
-    for order in hands.take_orders() { world.obey(order) }
+    for order in hands.take_orders() {
+      if world.is_full() and order is not :move_parasol(_) {
+        toasts.show("The square is full. Let the ants clear some of it.", duration: 2s)
+      }
+
+      world.obey(order)
+    }
+
     ticks_due += elapsed_ms / 1000.0 * day.ticks_per_second * @pace.rate
     while ticks_due >= 1.0 {
       world.step()

@@ -1,0 +1,55 @@
+// Explains the square to someone who has just arrived.
+import widgets/dialog { Dialog }
+import widgets/shortcuts
+import ../rules/species { Species }
+import ./controls
+import ./hands
+import ./standings
+
+var is_open = false
+
+pub fn open() { @is_open = true }
+
+table character(species: Species) -> Str {
+  :quick  => "They smell fresh cake from far off and get there first, but they're easily scared."
+  :strong => "They come late, drive the others off and leave a mess. Hot stone is too much for them."
+  :sun    => "They're sluggish until the cobbles heat up. Then they run straight over them to steal the leftovers."
+}
+
+// It goes once the viewer has tried both things.
+pub view Hint() {
+  if hands.has_dropped_cake and hands.has_moved_parasol { return }
+  <p class="panel hint">
+    if not hands.has_dropped_cake { "Tap to drop cake. " }
+    if not hands.has_moved_parasol { "Drag the parasol to cool the stone." }
+  </p>
+}
+
+pub view Guide() {
+  if not @is_open { return }
+  <Dialog class="guide" aria-label="How it works" on.close={@is_open = false}>
+    <h2>"How it works"</h2>
+    <p>
+      "A scout carries what she can lift, and runs home for help with what she can't. Any ant "
+      "retreats (!) when the rivals near her have more might than her side. Her colony then sends "
+      "more ants, or withdraws. Its score is the weight that it has brought home."
+    </p>
+    for species in Species.all {
+      <p class="species {species.name}">
+        <strong>{standings.name(species)}</strong>
+        " {character(species)}"
+        <small>
+          "Lifts {species.lift} mg · might {species.might} · stands {species.tolerance.to_fixed(0)} °C"
+        </small>
+      </p>
+    }
+    <p>"Scroll or pinch to look closer, and drag the ground to look around."</p>
+    <details>
+      <summary>"Keys"</summary>
+      <shortcuts.Sheet commands={controls.commands}/>
+    </details>
+    <footer>
+      <button class="primary" on.click={@is_open = false}>"Back to the square"</button>
+    </footer>
+  </Dialog>
+}
