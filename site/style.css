@@ -102,3 +102,8 @@ main > header, main > header .panel { pointer-events: none; }
 .guide .species { padding-left: 10px; border-left: 4px solid var(--colony); }
 .guide .species strong { color: var(--colony); }
 .guide .species small { display: block; color: #68574a; }
+
+@media (max-width: 420px) {
+  .toolbar { gap: 0; }
+  .toolbar .segmented button { padding-inline: 6px; font-size: 13px; }
+}

@@ -256,3 +256,16 @@ test "the game goes on from where it was after the GPU is lost" {
   skip_ahead(tab, 3s)
   expect shows_sponge(tab, vec2(160, 88), 1)
 }
+
+test "a phone shows the square on its side, with the buttons in one row" {
+  set_time_limit(12m)
+  tab = open_square()
+  tab.set_gpu_drawing(false)
+  tab.resize(375, 660)
+  skip_ahead(tab, 200ms)
+
+  // The square is 100 cm across the window, and the hole is a nest's only black.
+  hole = Species.sun.nest() * 3.75
+  expect brightness(tab.color_at(css("canvas"), F64(hole.y), F64(hole.x))) < 40
+  expect tab.bounding_box(css(".toolbar")).height < 60
+}

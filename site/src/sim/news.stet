@@ -17,7 +17,13 @@ pub type News { pub readonly events: List<Event> = [] }
 
 pub fn News.new() -> News { News {} }
 
+// Several scouts often find a piece at once, and that's only news the first time.
 pub fn News.add(edit self, tick: Int, species: Species, deed: Deed, piece: Piece) {
+  is_echo = @events.any(
+    event => (event.species, event.deed, event.at) == (species, deed, piece.at)
+      and tick - event.tick < day.ticks_per_second
+  )
+  if is_echo { return }
   @events.push(Event { tick, species, deed, at: piece.at, weight: piece.weight })
 }
 

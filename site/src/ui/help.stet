@@ -11,9 +11,9 @@ var is_open = false
 pub fn open() { @is_open = true }
 
 table character(species: Species) -> Str {
-  :quick  => "They smell fresh cake from far off and get there first, but they're easily scared."
-  :strong => "They come late, drive the others off and leave a mess. Hot stone is too much for them."
-  :sun    => "They're sluggish until the cobbles heat up. Then they run straight over them to steal the leftovers."
+  :quick  => "smell fresh cake from far off and get there first, but they're easily scared."
+  :strong => "come late, drive the others off and leave a mess. Hot stone is too much for them."
+  :sun    => "are sluggish until the cobbles heat up. Then they run straight over them to steal the leftovers."
 }
 
 // It goes once the viewer has tried both things.
