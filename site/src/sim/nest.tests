@@ -79,3 +79,94 @@ test "a colony withdraws when its party is driven off, and the whole party leave
 
   expect nest.colony.shunned.has(slice) and not nest.ants.any(ant => ant.raid() == slice)
 }
+
+const middle = vec2(87, 70)
+
+// The quick ants, all rested and at home, with a raid on each piece in the square.
+fn raiders(commons: Commons) -> Nest {
+  var nest = Nest(:quick)
+  for edit ant in nest.ants { ant.ticks = shortest_rest }
+  for id, piece in commons.crumbs.pieces { _ = nest.colony.hear_find(id, piece.weight) }
+  nest
+}
+
+// A strong colony of one ant, who has just picked up this crumb.
+fn carrier_of(crumb: PieceId, edit commons: Commons) -> Nest {
+  at = commons.crumbs.pieces.get(crumb)?.at else panic("there's no such crumb")
+  var ant = Ant { species: :strong, at, errand: :approaching(crumb) }
+  errands.pursue(edit ant, Colony(:strong), edit commons)
+  expect ant.errand == :carrying(crumb)
+  Nest { colony: Colony(:strong), ants: [ant] }
+}
+
+// Does one tick for both colonies, and returns the piece that each new quick recruit set out for.
+fn step_both(edit quick: Nest, edit strong: Nest, edit commons: Commons) -> List<PieceId> {
+  (before, crowd) = (copy quick.ants, quick.presences() + strong.presences())
+  commons.tick += 1
+  quick.step(crowd, edit commons)
+  strong.step(crowd, edit commons)
+
+  var calls = List<PieceId>()
+  for index, ant in quick.ants {
+    if not before[index].is_out() and ant.raid() is some(id) { calls.push(id) }
+  }
+
+  calls
+}
+
+test "nobody sets out for a crumb that a rival is carrying home, and that's no withdrawal" {
+  var commons = Commons(1)
+  crumb = commons.crumbs.drop(Piece { weight: 30, at: middle })
+  var quick = raiders(commons), strong = carrier_of(crumb, edit commons)
+  while commons.crumbs.pieces.has(crumb) {
+    expect step_both(edit quick, edit strong, edit commons).is_empty()
+    expect quick.colony.shunned.is_empty() and commons.news.events.is_empty()
+  }
+
+  expect commons.crumbs.score(:strong) == 30
+}
+
+// The slice is so far off that the crumb would be the better raid, if it were lying there.
+test "while a crumb is carried, the recruits go to the colony's other raid" {
+  var commons = Commons(1), calls = List<PieceId>()
+  crumb = commons.crumbs.drop(Piece { weight: 30, at: Species.quick.nest() + vec2(4, 0) })
+  slice = commons.crumbs.drop(Piece { weight: 1800, at: vec2(170, 8) })
+  var quick = raiders(commons), strong = carrier_of(crumb, edit commons)
+  while commons.crumbs.pieces.has(crumb) {
+    calls.append(step_both(edit quick, edit strong, edit commons))
+  }
+
+  expect calls.size >= 24 and calls.all(id => id == slice)
+}
+
+// It's noon, and the cobbles are soon too much for her.
+test "a crumb is raided again once its carrier has overheated and dropped it" {
+  var commons = Commons(1, tick: day.ticks_per_day / 4), calls = List<PieceId>()
+  crumb = commons.crumbs.drop(Piece { weight: 30, at: middle })
+  var quick = raiders(commons), strong = carrier_of(crumb, edit commons)
+  while strong.ants[0].errand == :carrying(crumb) {
+    expect step_both(edit quick, edit strong, edit commons).is_empty()
+  }
+
+  expect strong.ants[0].fever == 1 and commons.crumbs.pieces.has(crumb)
+  for _ in 0..day.ticks_per_second {
+    calls.append(step_both(edit quick, edit strong, edit commons))
+  }
+
+  expect calls == List.filled(6, crumb)
+}
+
+test "recruits still set out for a morsel that a rival crew is hauling" {
+  var commons = Commons(1), calls = List<PieceId>()
+  morsel = commons.crumbs.drop(Piece { weight: 350, at: middle })
+  hauler = Ant { species: :strong, at: middle, errand: :hauling(morsel) }
+  var quick = raiders(commons)
+  var strong = Nest { colony: Colony(:strong), ants: List.filled(6, hauler) }
+  _ = strong.colony.hear_find(morsel, 350)
+  for _ in 0..day.ticks_per_second {
+    calls.append(step_both(edit quick, edit strong, edit commons))
+    expect strong.ants.all(ant => ant.errand == :hauling(morsel))
+  }
+
+  expect calls == List.filled(7, morsel)
+}
