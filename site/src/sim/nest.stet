@@ -32,6 +32,13 @@ pub fn Nest.presences(self) -> List<Presence> {
 }
 
 pub fn Nest.step(edit self, crowd: [Presence], edit commons: Commons) {
+  // An ant only leaves the nest to help with a piece that's in the square, and in nobody's jaws.
+  claim every index, ant in @ants {
+    if not (old @ants)[index].is_out() and ant.raid() is some(id) {
+      commons.crumbs.pieces.get(id) is some(piece) and not piece.is_carried
+    }
+  }
+
   for id in @colony.raids.keys() {
     hauling.haul(edit @ants, @colony.species, id, edit commons)
     @colony.hear_weight(id, commons.crumbs.weight_of(id))
@@ -46,7 +53,13 @@ pub fn Nest.step(edit self, crowd: [Presence], edit commons: Commons) {
     errands.pursue(edit ant, @colony, edit commons)
   }
 
-  for index in 0..@ants.size { @welcome(index, edit commons) }
+  for index in 0..@ants.size {
+    invariant @ants.size == old @ants.size
+    invariant every k, ant in @ants { (old @ants)[k].is_out() or not ant.is_out() }
+
+    @welcome(index, edit commons)
+  }
+
   if commons.tick % day.ticks_per_second == 0 {
     @colony.forget(commons.tick / day.ticks_per_second)
   }
@@ -86,6 +99,13 @@ fn Nest.muster(self, id: PieceId) -> Size {
 }
 
 fn Nest.send_out(edit self, edit commons: Commons) {
+  claim @ants.size == old @ants.size
+  claim every index, ant in @ants {
+    if ant.raid() != (old @ants)[index].raid() and ant.raid() is some(id) {
+      commons.crumbs.pieces.get(id) is some(piece) and not piece.is_carried
+    }
+  }
+
   if @ants.count(ant => ant.is_scout()) < heat.scouts_wanted(@species(), commons.day()) {
     if edit @rested_ant() is some(ant) {
       ant.set_out(:scouting(ant.last_find else errands.somewhere_to_look(ant, edit commons)))
