@@ -123,11 +123,13 @@ fn Nest.rested_ant(self) -> edit Ant? {
   ]
 }
 
-// Of the raids that are short of ants, the one with the most cake for the shortest walk.
+// Of the raids that are short of ants, the one with the most cake for the shortest walk. A raid
+// waits while an ant carries its piece, since she may yet drop it.
 fn Nest.raid_to_join(self, crumbs: Crumbs) -> Errand? {
   var best: Errand? = none, best_worth: F32 = 0
   for id, raid in @colony.raids {
     piece = crumbs.pieces.get(id) else continue
+    if piece.is_carried { continue }
     worth = F32(piece.weight).sqrt() / ((piece.at - @species().nest()).length() + 10)
     if worth > best_worth and @ants.count(ant => ant.raid() == id) < raid.party {
       (best, best_worth) = (:marching(id, piece.at), worth)
