@@ -204,6 +204,24 @@ test "the camera follows a scout, and the page says what she's doing" {
   expect brightness(color_of(tab, Species.quick.nest())) < 20
 }
 
+test "whenever the caption says that she's outmatched, the odds under it say so too" {
+  set_time_limit(12m)
+  tab = open_square()
+  tab.set_gpu_drawing(false)
+  tab.click("Follow a scout")
+  var retreats = 0
+  for _ in 0..600 {
+    wait(100ms)
+    if tab.texts(css(".thought")) != ["She's outmatched, and retreats."] { continue }
+    figures =
+      tab.texts(css(".odds"))[0].split_text(" ").filter_map(word => word.replace(",", "").to_int())
+    expect figures is [side, rivals] and rivals > side
+    retreats += 1
+  }
+
+  expect retreats >= 5
+}
+
 test "the cobbles glow at noon, and the lanterns light a blue square at night" {
   set_time_limit(20m)
   tab = open_square()
