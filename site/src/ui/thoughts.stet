@@ -1,5 +1,6 @@
 // Says what the ant that the viewer is following has in mind.
 import ../rules/crumbs { Crumbs }
+import ../rules/judgment { Odds }
 import ../sim/ant { Ant }
 import ./standings { milligrams }
 
@@ -29,5 +30,14 @@ pub fn odds(ant: Ant) -> Text {
     "No rivals near"
   } else {
     "Her side {ant.odds.side}, rivals {ant.odds.rivals}"
+  }
+}
+
+// The caption never says that she's outmatched over odds that say otherwise.
+pub proof fn lines_agree(ant: Ant, crumbs: Crumbs) {
+  claim if describe(ant, crumbs) == "She's outmatched, and retreats." {
+    any told: Odds {
+      told.rivals > told.side and odds(ant) == "Her side {told.side}, rivals {told.rivals}"
+    }
   }
 }

@@ -50,3 +50,19 @@ test "the odds that are told in a retreat only change when she's outmatched agai
   expect caption_after(edit ant, 3, 3, edit commons) == (fleeing, "Her side 1, rivals 6")
   expect caption_after(edit ant, 2, 4, edit commons) == (fleeing, "Her side 2, rivals 4")
 }
+
+type Might = Int where 0 <= it <= 4
+
+// A retreat lasts half a second, so it's over at the end of the fifth tenth.
+test "the caption gives the odds that last outmatched her while she runs, and else the latest" (
+  sensed: List<(Might, Might)>,
+) {
+  var ant = scout(), commons = Commons(1), cause = "", tenths_left = 0
+  for (friends, rivals) in sensed {
+    line = if rivals == 0 { "No rivals near" } else { "Her side {friends + 1}, rivals {rivals}" }
+    if rivals > friends + 1 { (cause, tenths_left) = (line, 5) }
+    tenths_left -= 1
+    expected = if tenths_left > 0 { (fleeing, cause) } else { ("She's scouting for cake.", line) }
+    expect caption_after(edit ant, friends + 1, rivals, edit commons) == expected
+  }
+}
