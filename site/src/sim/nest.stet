@@ -126,6 +126,10 @@ fn Nest.rested_ant(self) -> edit Ant? {
 // Of the raids that are short of ants, the one with the most cake for the shortest walk. A raid
 // waits while an ant carries its piece, since she may yet drop it.
 fn Nest.raid_to_join(self, crumbs: Crumbs) -> Errand? {
+  claim if result is some(errand) {
+    errand is :marching(id, _) and crumbs.pieces.get(id) is some(piece) and not piece.is_carried
+  }
+
   var best: Errand? = none, best_worth: F32 = 0
   for id, raid in @colony.raids {
     piece = crumbs.pieces.get(id) else continue
