@@ -32,7 +32,8 @@ pub data Ant {
   fever: F32 = 0,  // This rises from 0 to 1 on hot ground.
   fright: Int = 0,  // The ticks for which she'll go on retreating.
   escape: Vec2 = vec2(1, 0),  // The way that she retreats.
-}
+  alarm: Odds = Odds { side: 0, rivals: 0 },  // The odds by which she was last outmatched.
+} where fright <= 0 or alarm.rivals > alarm.side
 
 pub fn Ant.new(species: Species, number: Int) -> Ant {
   grip = direction(F32(number) * 2.4)

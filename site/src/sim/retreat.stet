@@ -16,7 +16,9 @@ const contested_range: F32 = 14
 pub fn weigh_up(edit ant: Ant, odds: Odds, danger: Vec2) {
   // Whatever she's doing, she retreats if she's outmatched, and is undisturbed if she isn't.
   claim if odds.rivals > odds.side {
-    ant.is_retreating() and ant.errand is not :approaching(_) | :gnawing(_) | :hauling(_)
+    ant.is_retreating()
+      and ant.alarm == odds
+      and ant.errand is not :approaching(_) | :gnawing(_) | :hauling(_)
   } else {
     identical(ant, Ant { ..old ant, odds })
   }
@@ -26,8 +28,10 @@ pub fn weigh_up(edit ant: Ant, odds: Odds, danger: Vec2) {
 }
 
 fn give_way(edit ant: Ant, danger: Vec2) {
+  require ant.odds.is_outmatched()
+
   ant.escape = (ant.at - danger).normalize() else -ant.heading
-  ant.fright = fright_ticks
+  (ant.alarm, ant.fright) = (ant.odds, fright_ticks)
   elsewhere = square.keep_inside(ant.at + ant.escape * 25, 5)
   match ant.errand {
     :scouting(_) => ant.errand = :scouting(elsewhere)

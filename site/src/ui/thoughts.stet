@@ -25,13 +25,13 @@ pub fn describe(ant: Ant, crumbs: Crumbs) -> Text {
   }
 }
 
+// She soon outruns her rivals, so a retreat is told with the odds that caused it.
 pub fn odds(ant: Ant) -> Text {
-  if ant.odds.rivals == 0 {
-    "No rivals near"
-  } else {
-    "Her side {ant.odds.side}, rivals {ant.odds.rivals}"
-  }
+  if ant.is_retreating() { return compare(ant.alarm) }
+  if ant.odds.rivals == 0 { "No rivals near" } else { compare(ant.odds) }
 }
+
+fn compare(might: Odds) -> Text { "Her side {might.side}, rivals {might.rivals}" }
 
 // The caption never says that she's outmatched over odds that say otherwise.
 pub proof fn lines_agree(ant: Ant, crumbs: Crumbs) {

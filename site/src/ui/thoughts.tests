@@ -11,7 +11,8 @@ test "a retreat is told before anything else, with the odds that caused it" {
   expect describe(calm, crumbs) == "She can manage 9 mg alone, and carries it home."
   expect odds(calm) == "No rivals near"
 
-  scared = Ant { ..calm, fright: 5, odds: Odds { side: 2, rivals: 6 } }
+  var scared = copy calm
+  retreat.weigh_up(edit scared, Odds { side: 2, rivals: 6 }, vec2(2, 0))
   expect describe(scared, crumbs) == "She's outmatched, and retreats."
   expect odds(scared) == "Her side 2, rivals 6"
 }
