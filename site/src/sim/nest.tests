@@ -170,3 +170,10 @@ test "recruits still set out for a morsel that a rival crew is hauling" {
 
   expect calls == List.filled(7, morsel)
 }
+
+// A colony with this many ants in the nest, and the others out on this errand.
+pub fn with_ants_home(species: Species, home: Int, errand: Errand) -> Nest {
+  var nest = Nest(species)
+  for index in home..nest.ants.size { nest.ants[index].begin(errand) }
+  nest
+}

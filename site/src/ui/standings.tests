@@ -1,3 +1,7 @@
+import shading { vec2 }
+import ../sim/ant { Errand }
+import ../sim/nest { with_ants_home }
+
 test clock {
   0     => "00:00"
   8.5   => "08:30"
@@ -13,4 +17,16 @@ test "a colony with no raid says why it's quiet" {
     == ["Scouting", "Scouting", "Awaiting the sun"]
   expect Species.all.map(species => doing(Nest(species), Day { hour: 13 }))
     == ["Shunning the heat", "Shunning the heat", "Scouting"]
+}
+
+const scouting = Errand.scouting(vec2(80, 50))
+
+test "a colony is only said to shun the heat if at least half of it is at home" {
+  expect doing(with_ants_home(:quick, 65, scouting), Day { hour: 13 }) == "Shunning the heat"
+  expect doing(with_ants_home(:quick, 64, scouting), Day { hour: 13 }) == "Scouting"
+}
+
+test "a colony is only said to await the sun if at least half of it is at home" {
+  expect doing(with_ants_home(:sun, 40, scouting), Day { hour: 1 }) == "Awaiting the sun"
+  expect doing(with_ants_home(:sun, 39, scouting), Day { hour: 1 }) == "Scouting"
 }
