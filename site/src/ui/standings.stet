@@ -36,6 +36,11 @@ pub fn Standings.of(world: World) -> Standings {
 }
 
 fn doing(nest: Nest, today: Day) -> Text {
+  // A colony is never said to be keeping indoors while most of its ants are out.
+  claim if result == "Shunning the heat" or result == "Awaiting the sun" {
+    nest.ants.count(ant => ant.errand != :resting) * 2 <= nest.ants.size
+  }
+
   raids = Set.of(nest.ants.filter_map(ant => ant.raid())).size
   if raids > 0 { return "Raiding {raids.with_noun("piece", "pieces")}" }
   if heat.is_too_cold(nest.species(), today) { return "Awaiting the sun" }

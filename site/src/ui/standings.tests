@@ -30,3 +30,14 @@ test "a colony is only said to await the sun if at least half of it is at home" 
   expect doing(with_ants_home(:sun, 40, scouting), Day { hour: 1 }) == "Awaiting the sun"
   expect doing(with_ants_home(:sun, 39, scouting), Day { hour: 1 }) == "Scouting"
 }
+
+test "at any hour, a card tells of a raid first, and of the weather only with half the ants at home" {
+  (species, today) = (Species.all[each(0..3)], Day { hour: F32(each(0..24)) })
+  (all, when_all_home) = (Nest(species).ants.size, doing(Nest(species), today))
+  for home in 0..all {
+    expected = if home >= all - home { when_all_home } else { "Scouting" }
+    expect doing(with_ants_home(species, home, scouting), today) == expected
+    expect doing(with_ants_home(species, home, :returning), today) == expected
+    expect doing(with_ants_home(species, home, :gnawing(1)), today) == "Raiding 1 piece"
+  }
+}
