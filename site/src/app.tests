@@ -136,6 +136,22 @@ test "the scoreboard shows what each colony has brought home, and holds still in
   expect tab.texts(css(".weather")) == ["08:30 · stone 30 °C"]
 }
 
+// At both moments the stone is far too hot for the 48 strong ants, and none of them is on a raid.
+test "a card says that a colony shuns the heat only once half of it has gone in" {
+  set_time_limit(12m)
+  tab = open_square()
+  fast_forward(tab, 90s)
+  tab.click("Pause")
+  skip_ahead(tab, 100ms)
+  expect world_after(90s).nests[1].ants.count(ant => ant.is_out()) == 27
+  expect tab.texts(css(".weather")) == ["14:00 · stone 60 °C"]
+  expect tab.texts(css(".strong .doing")) == ["Scouting"]
+
+  fast_forward(tab, 10s)
+  expect world_after(100s).nests[1].ants.count(ant => ant.is_out()) == 6
+  expect tab.texts(css(".strong .doing")) == ["Shunning the heat"]
+}
+
 fn plainest_ripple(world: World) -> signs.Ripple? {
   world.commons.news.events
     .filter_map(event => signs.ripple(event, world.commons.tick))

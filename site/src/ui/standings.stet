@@ -43,6 +43,7 @@ fn doing(nest: Nest, today: Day) -> Text {
 
   raids = Set.of(nest.ants.filter_map(ant => ant.raid())).size
   if raids > 0 { return "Raiding {raids.with_noun("piece", "pieces")}" }
+  if nest.ants.count(ant => ant.is_out()) * 2 > nest.ants.size { return "Scouting" }
   if heat.is_too_cold(nest.species(), today) { return "Awaiting the sun" }
   if heat.excess(nest.species(), today.temperature(1)) > 5 {
     "Shunning the heat"
