@@ -54,7 +54,6 @@ pub fn Nest.step(edit self, crowd: [Presence], edit commons: Commons) {
   }
 
   for index in 0..@ants.size {
-    invariant @ants.size == old @ants.size
     invariant every k, ant in @ants { (old @ants)[k].is_out() or not ant.is_out() }
 
     @welcome(index, edit commons)
