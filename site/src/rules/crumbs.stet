@@ -41,8 +41,14 @@ pub fn Crumbs.score(self, species: Species) -> Int { @scores[Int(species)] }
 
 pub fn Crumbs.weight_of(self, id: PieceId) -> Int { @pieces.get(id)?.weight else 0 }
 
+// Whether a piece has the same weight, place and marks in both, or is in neither.
+pub spec fn is_untouched(id: PieceId, before: Crumbs, after: Crumbs) -> Bool {
+  identical(after.pieces.get(id), before.pieces.get(id))
+}
+
 pub fn Crumbs.drop(edit self, piece: Piece) -> ignorable PieceId {
-  claim not (old @pieces).has(result) and @weight_of(result) == piece.weight
+  claim not (old @pieces).has(result) and identical(@pieces.get(result), some(piece))
+  claim every other: PieceId { other == result or is_untouched(other, old self, self) }
   claim @fallen == old @fallen + piece.weight and @scores == old @scores
 
   @fallen += piece.weight
@@ -58,9 +64,16 @@ pub fn Crumbs.break_off(edit self, id: PieceId, weight: Weight, at: Vec2) -> Pie
     not (old @pieces).has(part)
       and @weight_of(part) == weight
       and @weight_of(id) + @weight_of(part) == old @weight_of(id)
+      and identical(@pieces.get(part)?.at, some(at))
+      and identical(@pieces.get(id)?.at, (old @pieces).get(id)?.at)
+  } else {
+    identical(self, old self)
   }
 
-  claim every other, piece in old @pieces { other == id or @weight_of(other) == piece.weight }
+  claim every other: PieceId {
+    other == id or result == other or is_untouched(other, old self, self)
+  }
+
   claim @fallen == old @fallen and @scores == old @scores
 
   whole = try @pieces.get(id)
@@ -73,7 +86,12 @@ pub fn Crumbs.break_off(edit self, id: PieceId, weight: Weight, at: Vec2) -> Pie
 }
 
 pub fn Crumbs.move(edit self, id: PieceId, to: Vec2, is_carried: Bool) {
-  claim every other: PieceId { @weight_of(other) == old @weight_of(other) }
+  claim @weight_of(id) == old @weight_of(id)
+  claim if @pieces.get(id) is some(piece) {
+    identical(piece.at, to) and piece.is_carried == is_carried
+  }
+
+  claim every other: PieceId { other == id or is_untouched(other, old self, self) }
   claim @fallen == old @fallen and @scores == old @scores
 
   piece = @pieces.get(id) else return
@@ -86,6 +104,7 @@ pub fn Crumbs.bring_home(edit self, id: PieceId, species: Species) -> ignorable 
   claim @score(species) == old @score(species) + (if result { old @weight_of(id) } else { 0 })
   claim every rival: Species { rival == species or @score(rival) == old @score(rival) }
   claim if result { not @pieces.has(id) } else { identical(self, old self) }
+  claim every other: PieceId { other == id or is_untouched(other, old self, self) }
   claim @fallen == old @fallen
 
   piece = @pieces.get(id) else return false

@@ -28,3 +28,12 @@ test "a piece scores once, at the nest, for the colony whose nest it is" {
   expect not crumbs.bring_home(crumb, :sun)
   expect Species.all.map(species => crumbs.score(species)) == [0, 0, 9]
 }
+
+test "a doorstep reaches a centimeter and a half from its nest, in every direction" {
+  (species, way) = (Species.all[each(0..3)], shading.direction(F32(each(0..7))))
+  var crumbs = Crumbs()
+  near = crumbs.drop(Piece { weight: 9, at: species.nest() + way * 1.49 })
+  far = crumbs.drop(Piece { weight: 5, at: species.nest() + way * 1.51 })
+  expect crumbs.bring_home(near, species) and not crumbs.bring_home(far, species)
+  expect (crumbs.score(species), crumbs.weight_of(far)) == (9, 5)
+}
