@@ -3,6 +3,10 @@
 import shading { Vec2 }
 import ./species { Species }
 
+// No more is dropped while this many pieces lie in the square, which keeps each tick quick. The ants
+// can still make more, by breaking the ones that are there.
+const most_pieces = 700
+
 // Weights are whole milligrams, so nothing is lost to rounding.
 pub type Weight = Int where it >= 1
 pub type PieceId = Int
@@ -41,12 +45,15 @@ pub fn Crumbs.score(self, species: Species) -> Int { @scores[Int(species)] }
 
 pub fn Crumbs.weight_of(self, id: PieceId) -> Int { @pieces.get(id)?.weight else 0 }
 
+pub fn Crumbs.is_full(self) -> Bool { @pieces.size >= most_pieces }
+
 // Whether a piece has the same weight, place and marks in both, or is in neither.
 pub spec fn is_untouched(id: PieceId, before: Crumbs, after: Crumbs) -> Bool {
   identical(after.pieces.get(id), before.pieces.get(id))
 }
 
 pub fn Crumbs.drop(edit self, piece: Piece) -> ignorable PieceId {
+  proved require @pieces.size < 700
   claim not (old @pieces).has(result) and identical(@pieces.get(result), some(piece))
   claim every other: PieceId { other == result or is_untouched(other, old self, self) }
   claim @fallen == old @fallen + piece.weight and @scores == old @scores

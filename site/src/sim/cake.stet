@@ -36,6 +36,7 @@ fn Cake.place_after(self, ticks: Int) -> Vec2 {
 pub fn Cake.roll(edit self, edit crumbs: Crumbs, tick: Int) {
   if @is_gone() { return }
   @ticks += 1
+  if crumbs.is_full() { return }
   portion = shed_after(@ticks) else return
   at = @at() - @heading() * 14 + @dice.within(10)
   if 3 < at.x < square.width - 3 { crumbs.drop(portion.piece(at, @flavor(), tick, edit @dice)) }

@@ -15,9 +15,6 @@ const opening_ticks = 11 * day.ticks_per_second
 // The next cake comes by itself once there are fewer milligrams than this to fight over.
 const lean_weight = 1500
 
-// No more is dropped while this many pieces lie in the square, which keeps each tick quick.
-pub const most_pieces = 700
-
 const ticks_per_weather = 10
 
 pub type Serving = crumbs | morsel | slice
@@ -55,7 +52,7 @@ pub fn World.weight_in_square(self) -> Int {
   @commons.crumbs.pieces.values().sum(piece => piece.weight)
 }
 
-pub fn World.is_full(self) -> Bool { @commons.crumbs.pieces.size >= most_pieces }
+pub fn World.is_full(self) -> Bool { @commons.crumbs.is_full() }
 
 pub fn World.obey(edit self, order: Order) {
   match order {
@@ -67,9 +64,15 @@ pub fn World.obey(edit self, order: Order) {
 }
 
 fn World.serve(edit self, serving: Serving, at: Vec2) {
-  if @is_full() { return }
+  // As much of the serving falls as there's room for.
+  spec before = (old @commons).crumbs.pieces.size
+  spec room = max(700 - before, 0)
+  claim @commons.crumbs.pieces.size == before + min(if serving == :crumbs { 12 } else { 1 }, room)
+
   match serving {
     :crumbs => for k in 0..12 {
+      invariant @commons.crumbs.pieces.size == before + min(k, room)
+
       @drop(if k < 8 { :speck } else { :crumb }, at + @commons.dice.within(6))
     }
     :morsel => @drop(:morsel, at)
@@ -78,6 +81,7 @@ fn World.serve(edit self, serving: Serving, at: Vec2) {
 }
 
 fn World.drop(edit self, portion: Portion, at: Vec2) {
+  if @is_full() { return }
   @commons.crumbs.drop(portion.piece(at, @cake.flavor(), @commons.tick, edit @commons.dice))
 }
 

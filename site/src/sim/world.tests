@@ -17,6 +17,34 @@ test "a full square takes no more" {
   expect world.commons.crumbs.pieces.size == 700
 }
 
+// The opening square, with its cake still crossing, and slices added to make this many pieces.
+fn world_with(pieces: Int) -> World {
+  var world = World(1)
+  for _ in world.commons.crumbs.pieces.size..pieces { world.obey(:serve(:slice, vec2(20, 90))) }
+  world
+}
+
+test "a handful of crumbs stops falling once the square is full" {
+  (before, after) = each((687, 699), (688, 700), (689, 700), (699, 700), (700, 700))
+  var world = world_with(before)
+  world.obey(:serve(:crumbs, vec2(20, 90)))
+  expect world.commons.crumbs.pieces.size == after
+}
+
+test "a crossing cake sheds nothing on a full square, and goes on once there's room" {
+  var world = world_with(700), full_ticks = 0
+  fallen_at_first = world.commons.crumbs.fallen
+  while not world.cake.is_gone() {
+    (pieces, fallen) = (world.commons.crumbs.pieces.size, world.commons.crumbs.fallen)
+    world.step()
+    if pieces < 700 { continue }
+    expect world.commons.crumbs.fallen == fallen
+    full_ticks += 1
+  }
+
+  expect full_ticks > 100 and world.commons.crumbs.fallen > fallen_at_first
+}
+
 // An empty square, with every ant at home.
 fn world_at(seed: Int, hour: Int) -> World {
   var commons = Commons(seed, tick: (hour - 6) * day.ticks_per_day / 24)
