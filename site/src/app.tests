@@ -13,6 +13,7 @@ import ./sim/ant { Ant }
 import ./sim/square
 import ./sim/world { World }
 import ./ui/headlines
+import ./ui/standings { Standings }
 import ./ui/thoughts
 
 with test_tabs
@@ -136,19 +137,36 @@ test "the scoreboard shows what each colony has brought home, and holds still in
   expect tab.texts(css(".weather")) == ["08:30 · stone 30 °C"]
 }
 
-// At both moments the stone is far too hot for the 48 strong ants, and none of them is on a raid.
+// The first moment after `start` at which the stone is far too hot for the 48 strong ants, none of
+// them is on a raid, and most of them are out, or else aren't.
+fn hot_moment(start: Duration, is_most_out: Bool) -> Duration {
+  for seconds in 2..60 by 2 {
+    world = world_after(start + 1s * seconds)
+    ants = world.nests[1].ants
+    is_idle = world.day().temperature(1) > 50 and ants.all(ant => ant.raid() is none)
+    if is_idle and (ants.count(ant => ant.is_out()) > 24) == is_most_out {
+      return start + 1s * seconds
+    }
+  }
+
+  panic("there's no such moment")
+}
+
 test "a card says that a colony shuns the heat only once half of it has gone in" {
   set_time_limit(12m)
+  mostly_out = hot_moment(50s, true)
+  mostly_in = hot_moment(mostly_out, false)
   tab = open_square()
-  fast_forward(tab, 90s)
+  fast_forward(tab, mostly_out)
   tab.click("Pause")
   skip_ahead(tab, 100ms)
-  expect world_after(90s).nests[1].ants.count(ant => ant.is_out()) == 27
-  expect tab.texts(css(".weather")) == ["14:00 · stone 60 °C"]
+  then = Standings.of(world_after(mostly_out))
+  expect tab.texts(css(".weather")) == ["{then.clock} · stone {then.stone_heat} °C"]
   expect tab.texts(css(".strong .doing")) == ["Scouting"]
 
-  fast_forward(tab, 10s)
-  expect world_after(100s).nests[1].ants.count(ant => ant.is_out()) == 6
+  fast_forward(tab, mostly_in - mostly_out)
+  tab.click("Pause")
+  skip_ahead(tab, 100ms)
   expect tab.texts(css(".strong .doing")) == ["Shunning the heat"]
 }
 

@@ -3,8 +3,8 @@
 import shading { Vec2 }
 import ./species { Species }
 
-// No more is dropped while this many pieces lie in the square, which keeps each tick quick. The ants
-// can still make more, by breaking the ones that are there.
+// No more is dropped while this many pieces lie in the square, which keeps each tick quick. The
+// ants can still make more, by breaking the ones that are there.
 const most_pieces = 700
 
 // Weights are whole milligrams, so nothing is lost to rounding.

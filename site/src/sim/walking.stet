@@ -84,8 +84,10 @@ fn move_legs(edit ant: Ant, distance: F32) {
 fn best_way(ant: Ant, goal: Vec2, ground: Ground) -> Vec2 {
   to_goal = (goal - ant.at).normalize_or_zero()
 
-  // Near her goal she'll cross any ground, since cake may lie in the middle of a cobble.
-  care = smoothstep(4, 10, ant.distance_to(goal))
+  // Near her goal she'll cross any ground, since cake may lie in the middle of a cobble. So she
+  // will at the square's edge, or a crack that ends there would hold her for good.
+  is_at_edge = square.keep_inside(ant.at, 1 + feeler_length) != ant.at
+  care = if is_at_edge { 0 } else { smoothstep(4, 10, ant.distance_to(goal)) }
   var best = ant.heading, best_score = score(ant, ant.heading, to_goal, care, ground)
   for feeler in feelers {
     way = ant.heading.rotate(feeler)
