@@ -15,11 +15,15 @@ import ./walking { walk }
 const scouting_ticks = 30 * ticks_per_second
 const gnawing_ticks = 3 * ticks_per_second
 const waiting_ticks = 12 * ticks_per_second
+const longest_errand_ticks = 90 * ticks_per_second
 const laden_pace: F32 = 0.8
 const urgent_pace: F32 = 1.25
 
 // Does one tick of her errand.
 pub fn pursue(edit ant: Ant, colony: Colony, edit commons: Commons) {
+  claim ant.errand == :resting or ant.ticks <= 90 * 60
+
+  if ant.is_out() and ant.ticks >= longest_errand_ticks { give_up(edit ant, edit commons) }
   ant.ticks += 1
   if ant.is_retreating() {
     retreat.flee(edit ant, edit commons)
@@ -37,6 +41,24 @@ pub fn pursue(edit ant: Ant, colony: Colony, edit commons: Commons) {
     :gnawing(id) | :hauling(id) => gnaw(edit ant, id, colony, edit commons)
     :returning => walk(edit ant, ant.species.nest(), 1, edit commons)
   }
+}
+
+// Rivals can bar her way for as long as they like. If it's the way home, she tries again later.
+fn give_up(edit ant: Ant, edit commons: Commons) {
+  if ant.errand is :summoning(_) | :warning(_, _) | :returning {
+    ant.begin(:scouting(somewhere_to_look(ant, edit commons)))
+  } else {
+    head_home(edit ant, edit commons)
+  }
+}
+
+// She leaves any load where it is.
+pub fn head_home(edit ant: Ant, edit commons: Commons) {
+  if ant.errand is :carrying(id) and commons.crumbs.pieces.get(id) is some(load) {
+    commons.crumbs.move(id, load.at, false)
+  }
+
+  ant.begin(:returning)
 }
 
 // Somewhere to look next. Half the time she follows a whiff of cake, which gives only a rough idea.
@@ -118,6 +140,7 @@ fn gnaw(edit ant: Ant, id: PieceId, colony: Colony, edit commons: Commons) {
   piece = lying(commons, id) else return ant.begin(:scouting(ant.at))
   if not colony.raids.has(id) { return leave_raid(edit ant, id, colony) }
   walking.hold_on(edit ant, piece)
+  if ant.errand is :hauling(_) { return }
 
   // If a full party could haul it whole, she gives the others time to arrive.
   lift = ant.species.lift

@@ -18,7 +18,7 @@ pub fn haul(edit ants: [Ant], species: Species, id: PieceId, edit commons: Commo
   for edit ant in ants {
     if not ant.is_holding(id) { continue }
     if can_lift {
-      ant.begin(:hauling(id))
+      if ant.errand is :gnawing(_) { ant.begin(:hauling(id)) }
       walking.shift(edit ant, step, edit commons)
     } else if ant.errand is :hauling(_) {
       ant.begin(:gnawing(id))

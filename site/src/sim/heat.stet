@@ -4,6 +4,7 @@ import ../rules/species { Species }
 import ./ant { Ant }
 import ./commons { Commons }
 import ./day { Day }
+import ./errands
 import ./habits
 
 // An ant gives up once her fever reaches 1. This is how fast each degree too many raises it.
@@ -48,12 +49,8 @@ pub fn feel(edit ant: Ant, edit commons: Commons) {
   if ant.fever < 1 { return }
 
   match ant.errand {
-    :scouting(_) | :approaching(_) => ant.begin(:returning)
+    :scouting(_) | :approaching(_) | :carrying(_) => errands.head_home(edit ant, edit commons)
     :marching(id, _) | :gnawing(id) | :hauling(id) => ant.begin(:warning(id, :heat))
-    :carrying(id) => {
-      if commons.crumbs.pieces.get(id) is some(load) { commons.crumbs.move(id, load.at, false) }
-      ant.begin(:returning)
-    }
     else => {}
   }
 }

@@ -17,6 +17,8 @@ const ticks_per_sniff = 6
 const shortest_rest = 30
 
 pub type Nest { pub readonly colony: Colony, pub readonly ants: List<Ant> }
+  // No errand outside the nest lasts two minutes, at 60 ticks to the second.
+  claim every ant in @ants { ant.errand == :resting or ant.ticks < 120 * 60 }
 
 pub fn Nest.new(species: Species) -> Nest {
   Nest {
@@ -67,13 +69,12 @@ pub fn Nest.step(edit self, crowd: [Presence], edit commons: Commons) {
 }
 
 fn sniff(edit ant: Ant, colony: Colony, crowd: [Presence], commons: Commons) {
-  if ant.errand is :scouting(_) and not ant.is_retreating() {
-    if senses.smell(ant, colony, commons) is some(id) { ant.begin(:approaching(id)) }
-  }
-
   ant.jostle = senses.way_out_of_crush(ant, crowd)
   (odds, danger) = senses.look_around(ant, crowd)
   retreat.weigh_up(edit ant, odds, danger)
+  if ant.errand is :scouting(_) and not ant.is_retreating() {
+    if senses.smell(ant, colony, commons) is some(id) { ant.begin(:approaching(id)) }
+  }
 }
 
 // An ant who was making for home, and has got there, gives her news and goes in.

@@ -177,3 +177,53 @@ pub fn with_ants_home(species: Species, home: Int, errand: Errand) -> Nest {
   for index in home..nest.ants.size { nest.ants[index].begin(errand) }
   nest
 }
+
+// A ring of strong ants, too close together for a quick one to slip between them.
+fn cordon(center: shading.Vec2, radius: F32) -> List<Presence> {
+  List.filled_by(120, k => Presence {
+    species: :strong,
+    at: center + shading.direction(F32(k)) * radius,
+  })
+}
+
+// Runs a colony of one ant until she begins something else, for three minutes at most. Returns the
+// seconds that she kept at it, and her next errand.
+fn keep_at_it(
+  ant: Ant,
+  colony: Colony,
+  rivals: [Presence],
+  edit commons: Commons,
+) -> (Int, Errand) {
+  var nest = Nest { colony, ants: [ant] }, ticks = 0
+  while nest.ants[0].errand == ant.errand and ticks < 180 * 60 {
+    (commons.tick, ticks) = (commons.tick + 1, ticks + 1)
+    nest.step(nest.presences() + rivals, edit commons)
+  }
+
+  (ticks / 60, nest.ants[0].errand)
+}
+
+test "a recruit who's turned back again and again gives up, and goes home" {
+  var commons = Commons(1)
+  slice = commons.crumbs.drop(Piece { weight: 2000, at: middle })
+  recruit = Ant { species: :quick, at: Species.quick.nest(), errand: :marching(slice, middle) }
+  expect keep_at_it(recruit, raiders(commons).colony, cordon(middle, 20), edit commons)
+    == (90, :returning)
+}
+
+test "an ant who can't get home goes scouting, and tries again later" {
+  var commons = Commons(1)
+  errand = each(Errand.returning, :summoning(0), :warning(0, :heat))
+  ant = Ant { species: :quick, at: middle, errand }
+  expect keep_at_it(ant, Colony(:quick), cordon(Species.quick.nest(), 12), edit commons)
+    is (90, :scouting(_))
+}
+
+test "an ant who can't get her load home puts it down" {
+  var commons = Commons(1)
+  load = commons.crumbs.drop(Piece { weight: 9, at: middle, is_carried: true })
+  ant = Ant { species: :quick, at: middle, errand: :carrying(load) }
+  expect keep_at_it(ant, Colony(:quick), cordon(Species.quick.nest(), 12), edit commons)
+    == (90, :returning)
+  expect commons.crumbs.pieces.get(load) is some(Piece { weight: 9, is_carried: false, .. })
+}

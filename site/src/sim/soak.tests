@@ -2,7 +2,7 @@
 import shading { Vec2, vec2 }
 import ../rules/crumbs { Crumbs }
 import ../rules/species { Species }
-import ./ant { Ant }
+import ./ant { Ant, Errand }
 import ./day
 import ./dice { Dice }
 import ./square
@@ -55,6 +55,19 @@ fn check_ant(before: Ant, after: Ant, earlier: Crumbs, later: Crumbs) {
   if after.is_out() {
     if after.odds.rivals > after.odds.side { expect after.is_retreating() }
     expect after.ticks < 120 * day.ticks_per_second
+  }
+
+  // The limit on an errand rests on her clock, so that may only start again when the errand
+  // changes.
+  expect not is_same(before.errand, after.errand) or after.ticks == before.ticks + 1
+}
+
+// She's still at the same errand if all that has changed is the place that she's making for.
+fn is_same(before: Errand, after: Errand) -> Bool {
+  match (before, after) {
+    (:scouting(_), :scouting(_)) => true
+    (:marching(piece, _), :marching(other, _)) => piece == other
+    else => before == after
   }
 }
 
