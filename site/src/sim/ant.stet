@@ -48,6 +48,8 @@ pub fn Ant.is_retreating(self) -> Bool { @fright > 0 }
 
 pub fn Ant.is_scout(self) -> Bool { @errand is :scouting(_) | :approaching(_) }
 
+pub spec fn Ant.is_at_food(self) -> Bool { @errand is :approaching(_) | :gnawing(_) | :hauling(_) }
+
 // The piece that she was recruited for, if she's on her way to it or working at it.
 pub fn Ant.raid(self) -> PieceId? {
   match @errand {

@@ -19,6 +19,8 @@ const shortest_rest = 30
 pub type Nest { pub readonly colony: Colony, pub readonly ants: List<Ant> }
   // No errand outside the nest lasts two minutes, at 60 ticks to the second.
   claim every ant in @ants { ant.errand == :resting or ant.ticks < 120 * 60 }
+  // No ant goes up to a piece, or works at one, while she's retreating.
+  claim every ant in @ants { not ant.is_retreating() or not ant.is_at_food() }
 
 pub fn Nest.new(species: Species) -> Nest {
   Nest {
@@ -69,6 +71,12 @@ pub fn Nest.step(edit self, crowd: [Presence], edit commons: Commons) {
 }
 
 fn sniff(edit ant: Ant, colony: Colony, crowd: [Presence], commons: Commons) {
+  // She takes fright when the rivals around her have more might than her side, and only then.
+  spec side = senses.might_near(old ant, crowd, true)
+  spec rivals = senses.might_near(old ant, crowd, false)
+  claim ant.odds.side == side and ant.odds.rivals == rivals
+  claim if rivals > side { ant.is_retreating() } else { ant.fright == old ant.fright }
+
   ant.jostle = senses.way_out_of_crush(ant, crowd)
   (odds, danger) = senses.look_around(ant, crowd)
   retreat.weigh_up(edit ant, odds, danger)

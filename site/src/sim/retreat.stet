@@ -23,8 +23,23 @@ pub fn weigh_up(edit ant: Ant, odds: Odds, danger: Vec2) {
     identical(ant, Ant { ..old ant, odds })
   }
 
+  claim if odds.rivals > odds.side { is_next_errand(old ant, odds.rivals, ant.errand) }
+  claim ant.odds == odds and ant.species == old ant.species and identical(ant.at, old ant.at)
+
   ant.odds = odds
   if odds.is_outmatched() { give_way(edit ant, danger) }
+}
+
+// What becomes of an ant who's outmatched by this much might. A recruit reports it if she's at her
+// piece or within 14 cm of it, and a scout goes on scouting. The rest keep their errand, and so any
+// load or news.
+spec fn is_next_errand(ant: Ant, rivals: Int, next: Errand) -> Bool {
+  match ant.errand {
+    :gnawing(id) | :hauling(id) => next == :warning(id, :rivals(rivals))
+    :marching(id, toward) if ant.distance_to(toward) < 14 => next == :warning(id, :rivals(rivals))
+    :scouting(_) | :approaching(_) => next is :scouting(_)
+    else => identical(next, ant.errand)
+  }
 }
 
 fn give_way(edit ant: Ant, danger: Vec2) {

@@ -14,8 +14,24 @@ const fresh_ticks = 6 * day.ticks_per_second
 // An ant who's out of her nest.
 pub data Presence { species: Species, at: Vec2 }
 
+// The might of those in a crowd who are within her range, and are on her side, or else aren't.
+pub spec fn might_near(ant: Ant, crowd: [Presence], is_her_side: Bool) -> Int {
+  range = ant.habits().wariness
+  crowd.sum(other => {
+    is_too_far = (other.at - ant.at).length_squared() > range * range
+    if is_too_far or (other.species == ant.species) != is_her_side {
+      0
+    } else {
+      other.species.might
+    }
+  })
+}
+
 // Returns the odds, and the middle of the rivals. `crowd` includes her.
 pub fn look_around(ant: Ant, crowd: [Presence]) -> (Odds, Vec2) {
+  claim result.0.side == might_near(ant, crowd, true)
+  claim result.0.rivals == might_near(ant, crowd, false)
+
   range = ant.habits().wariness
   var odds = Odds { side: 0, rivals: 0 }, pull = Vec2.zero()
   for other in crowd {

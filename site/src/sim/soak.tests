@@ -1,6 +1,7 @@
 // Plays whole games with a meddling viewer, and checks the rules from outside at every tick.
 import shading { Vec2, vec2 }
 import ../rules/crumbs { Crumbs }
+import ../rules/judgment { Odds }
 import ../rules/species { Species }
 import ./ant { Ant, Errand }
 import ./day
@@ -71,6 +72,47 @@ fn is_same(before: Errand, after: Errand) -> Bool {
   }
 }
 
+// These two are written out, so that the count below doesn't rest on the ants' own figures.
+table might(species: Species) -> Int {
+  :quick  => 1
+  :strong => 6
+  :sun    => 2
+}
+
+table range(species: Species) -> F32 {
+  :quick or :strong => 5
+  :sun              => 3.5
+}
+
+fn count_around(ant: Ant, ants: [Ant], reach: F32) -> Odds {
+  near = ants.filter(other => other.errand != :resting and ant.distance_to(other.at) <= reach)
+  side = near.count(other => other.species == ant.species) * might(ant.species)
+  Odds { side, rivals: near.sum(other => might(other.species)) - side }
+}
+
+// `ants` is all of them, as they stood before the tick. A hauler takes a step before she looks.
+fn check_senses(before: Ant, after: Ant, ants: [Ant], is_her_turn: Bool) {
+  if not before.is_out() or not after.is_out() { return }
+  if not is_her_turn {
+    expect after.odds == before.odds and after.fright == max(before.fright - 1, 0)
+    return
+  }
+
+  slack: F32 = if before.errand is :gnawing(_) | :hauling(_) { 0.11 } else { 0.001 }
+  least = count_around(before, ants, range(before.species) - slack)
+  most = count_around(before, ants, range(before.species) + slack)
+  expect least.side <= after.odds.side <= most.side
+  expect least.rivals <= after.odds.rivals <= most.rivals
+  expect (after.fright > before.fright) == (after.odds.rivals > after.odds.side)
+}
+
+// Each ant looks around her ten times a second, and a nest's ants take turns.
+fn whose_turn(world: World) -> List<Bool> {
+  world.nests.flat_map(
+    nest => List.filled_by(nest.ants.size, k => (world.commons.tick + k) % 6 == 0)
+  )
+}
+
 test "the rules hold through a whole day of meddling" {
   set_time_limit(10m)
   seed = each(1, 2, 3)
@@ -81,7 +123,11 @@ test "the rules hold through a whole day of meddling" {
     world.step()
     check_scores(crumbs, world.commons.crumbs)
     check_loads(world)
-    for index, ant in all_ants(world) { check_ant(ants[index], ant, crumbs, world.commons.crumbs) }
+    turns = whose_turn(world)
+    for index, ant in all_ants(world) {
+      check_ant(ants[index], ant, crumbs, world.commons.crumbs)
+      check_senses(ants[index], ant, ants, turns[index])
+    }
   }
 
   expect Species.all.all(species => world.commons.crumbs.score(species) > 3000)
