@@ -28,10 +28,16 @@ pub fn Colony.new(species: Species) -> Colony { Colony { species } }
 
 pub fn Colony.knows_of(self, id: PieceId) -> Bool { @raids.has(id) or @shunned.has(id) }
 
+// Whether a colony has the same mind about a piece in both.
+spec fn is_unchanged(id: PieceId, before: Colony, after: Colony) -> Bool {
+  after.raids.get(id) == before.raids.get(id) and after.shunned.get(id) == before.shunned.get(id)
+}
+
 // A scout has come home and asked for help. Returns true if that starts a raid.
 pub fn Colony.hear_find(edit self, id: PieceId, weight: Int) -> Bool {
   claim result == (weight > @species.lift and not (old @raids).has(id) and not @shunned.has(id))
   claim if result { @raids.get(id)?.weight == weight } else { identical(self, old self) }
+  claim every other: PieceId { other == id or is_unchanged(other, old self, self) }
 
   if weight <= @species.lift or @knows_of(id) { return false }
 
@@ -43,6 +49,9 @@ pub fn Colony.hear_find(edit self, id: PieceId, weight: Int) -> Bool {
 // A raid ends once its piece is gone, or has been whittled down to one ant's load.
 pub fn Colony.hear_weight(edit self, id: PieceId, weight: Int) {
   claim @raids.has(id) == ((old @raids).has(id) and weight > @species.lift)
+  claim if @raids.get(id) is some(raid) { raid.weight == weight }
+  claim identical(@shunned, old @shunned)
+  claim every other: PieceId { other == id or is_unchanged(other, old self, self) }
 
   raid = @raids.get(id) else return
   if weight <= @species.lift {
@@ -67,7 +76,7 @@ pub fn Colony.hear_setback(edit self, id: PieceId, setback: Setback, muster: Siz
   }
 
   claim if result == Decision.press_on { @raids.has(id) }
-  claim every other, raid in old @raids { other == id or @raids.get(other) == raid }
+  claim every other: PieceId { other == id or is_unchanged(other, old self, self) }
 
   raid = try @raids.get(id)
   rivals = match setback {
@@ -89,6 +98,16 @@ pub fn Colony.hear_setback(edit self, id: PieceId, setback: Setback, muster: Siz
 
 // Call this once a second. It takes three for a colony to get over one setback.
 pub fn Colony.forget(edit self, second: Int) {
+  // Time ends no raid, and takes just one second off each piece that's shunned.
+  claim every id: PieceId { @raids.has(id) == (old @raids).has(id) }
+  claim every id: PieceId {
+    if (old @shunned).get(id) is some(left) and left > 1 {
+      @shunned.get(id) == left - 1
+    } else {
+      not @shunned.has(id)
+    }
+  }
+
   if second % 3 == 0 {
     for _, edit raid in @raids { raid.setbacks = max(raid.setbacks - 1, 0) }
   }

@@ -87,6 +87,28 @@ fn sniff(edit ant: Ant, colony: Colony, crowd: [Presence], commons: Commons) {
 
 // An ant who was making for home, and has got there, gives her news and goes in.
 fn Nest.welcome(edit self, index: Int, edit commons: Commons) {
+  spec messenger = (old @ants)[index]
+  spec is_home = (old @colony).species.is_home(messenger.at)
+
+  // The colony withdraws if the rivals outweigh all who are in the nest or on that raid, or if its
+  // nerve is used up.
+  claim if is_home
+      and messenger.errand is :warning(id, setback)
+      and (old @colony).raids.get(id) is some(raid) {
+    at_hand = (old @ants).count(ant => is_at_hand(ant.errand, id))
+    is_hopeless = setback is :rivals(might) and might > at_hand * @species().might
+    withdraws = is_hopeless or raid.setbacks == @species().nerve
+    @colony.shunned.has(id) == withdraws and @colony.raids.has(id) == (not withdraws)
+  }
+
+  // A call for help starts a raid, unless the piece has become light or the colony knows of it.
+  claim if is_home and messenger.errand is :summoning(id) and not (old @colony).knows_of(id) {
+    @colony.raids.has(id) == (commons.crumbs.weight_of(id) > @species().lift)
+  }
+
+  // News only counts once she's home with it.
+  claim if not is_home { identical(self, old self) }
+
   if not @species().is_home(@ants[index].at) { return }
   match @ants[index].errand {
     :summoning(id) => _ = @colony.hear_find(id, commons.crumbs.weight_of(id))
@@ -101,7 +123,15 @@ fn Nest.welcome(edit self, index: Int, edit commons: Commons) {
   @ants[index].go_in()
 }
 
-// The ants who are on this raid, or at home and free to join it.
+spec fn is_at_hand(errand: Errand, piece: PieceId) -> Bool {
+  match errand {
+    :resting => true
+    :marching(id, _) | :gnawing(id) | :hauling(id) => id == piece
+    else => false
+  }
+}
+
+// The ants who are on this raid, or at home, even if they have yet to rest or cool down.
 fn Nest.muster(self, id: PieceId) -> Size {
   @ants.count(ant => not ant.is_out() or ant.raid() == id)
 }

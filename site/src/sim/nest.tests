@@ -227,3 +227,52 @@ test "an ant who can't get her load home puts it down" {
     == (90, :returning)
   expect commons.crumbs.pieces.get(load) is some(Piece { weight: 9, is_carried: false, .. })
 }
+
+// Of these quick ants, two are at home and three are on the raid on piece 1. The first has just got
+// home from it, with news of this much might.
+fn hears_of_rivals(might: Int) -> Colony {
+  errands: List<Errand> = [
+    :warning(1, :rivals(might)),
+    :resting,
+    :resting,
+    :marching(1, middle),
+    :gnawing(1),
+    :hauling(1),
+    :marching(2, middle),
+    :gnawing(2),
+    :hauling(2),
+    :scouting(middle),
+    :approaching(1),
+    :carrying(3),
+    :summoning(1),
+    :warning(1, :heat),
+    :returning,
+  ]
+  var nest = Nest {
+    colony: Colony(:quick),
+    ants: errands.map(errand => Ant { species: :quick, at: Species.quick.nest(), errand }),
+  }
+
+  var commons = Commons(1)
+  nest.ants[2].fever = 1
+  _ = nest.colony.hear_find(1, 1000)
+  _ = nest.colony.hear_find(2, 1000)
+  expect nest.muster(1) == 5
+
+  nest.welcome(0, edit commons)
+  nest.colony
+}
+
+test "a colony musters the ants at home and those on that raid, and withdraws from more might" {
+  (matched, outmatched) = (hears_of_rivals(5), hears_of_rivals(6))
+  expect matched.raids.keys() == [1, 2] and matched.shunned.is_empty()
+  expect outmatched.raids.keys() == [2] and outmatched.shunned.keys() == [1]
+}
+
+test "a nest shuns a piece for 25 seconds by the clock" {
+  var nest = Nest { colony: hears_of_rivals(6), ants: [] }, commons = Commons(1)
+  run_for(edit nest, edit commons, 24)
+  expect nest.colony.shunned.has(1)
+  run_for(edit nest, edit commons, 1)
+  expect not nest.colony.shunned.has(1)
+}
