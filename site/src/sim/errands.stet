@@ -23,6 +23,22 @@ const urgent_pace: F32 = 1.25
 pub fn pursue(edit ant: Ant, colony: Colony, edit commons: Commons) {
   claim ant.errand == :resting or ant.ticks <= 90 * 60
 
+  // She only runs for help with a piece that's really too heavy for her, and never when outmatched.
+  claim if ant.errand is :summoning(id) and old ant.errand != :summoning(id) {
+    commons.crumbs.weight_of(id) > ant.species.lift and ant.odds.rivals <= ant.odds.side
+  }
+
+  // She only picks up what she can lift, and never takes it from another's jaws.
+  claim if ant.errand is :carrying(id) and old ant.errand != :carrying(id) {
+    commons.crumbs.pieces.get(id) is some(load)
+      and load.is_carried
+      and load.weight <= ant.species.lift
+      and (old commons).crumbs.pieces.get(id)?.is_carried != true
+  }
+
+  // Unless she's retreating, she leaves a raid as soon as her colony has given it up.
+  claim if ant.raid() is some(id) and not (old ant).is_retreating() { colony.raids.has(id) }
+
   if ant.is_out() and ant.ticks >= longest_errand_ticks { give_up(edit ant, edit commons) }
   ant.ticks += 1
   if ant.is_retreating() {
@@ -90,6 +106,13 @@ fn lying(commons: Commons, id: PieceId) -> Piece? {
 }
 
 fn approach(edit ant: Ant, id: PieceId, edit commons: Commons) {
+  // A scout who has reached a piece, and isn't outmatched, carries it if she can and else calls.
+  claim if lying(old commons, id) is some(piece)
+      and senses.can_touch(old ant, piece)
+      and ant.odds.rivals <= ant.odds.side {
+    ant.errand == if piece.weight <= ant.species.lift { :carrying(id) } else { :summoning(id) }
+  }
+
   piece = lying(commons, id) else return ant.begin(:scouting(ant.at))
   if not senses.can_touch(ant, piece) { return walk(edit ant, piece.at, 1, edit commons) }
   match judge(ant.species, piece.weight, ant.odds) {
