@@ -52,6 +52,16 @@ pub spec fn is_untouched(id: PieceId, before: Crumbs, after: Crumbs) -> Bool {
   identical(after.pieces.get(id), before.pieces.get(id))
 }
 
+// Whether no cake has fallen meanwhile, and no score has changed, except that this one may have
+// risen.
+pub spec fn is_only_gain(species: Species, before: Crumbs, after: Crumbs) -> Bool {
+  after.fallen == before.fallen
+    and after.score(species) >= before.score(species)
+    and every rival: Species {
+      rival == species or after.score(rival) == before.score(rival)
+    }
+}
+
 pub fn Crumbs.drop(edit self, piece: Piece) -> ignorable PieceId {
   proved require @pieces.size < 700
   claim not (old @pieces).has(result) and identical(@pieces.get(result), some(piece))

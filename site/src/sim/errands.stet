@@ -1,7 +1,7 @@
 // What an ant does next, for each errand that she can be on.
 import shading { Vec2, vec2 }
 import ../rules/colony { Colony }
-import ../rules/crumbs { Piece, PieceId }
+import ../rules/crumbs { Piece, PieceId, is_only_gain }
 import ../rules/judgment { judge }
 import ./ant { Ant }
 import ./commons { Commons }
@@ -38,6 +38,13 @@ pub fn pursue(edit ant: Ant, colony: Colony, edit commons: Commons) {
 
   // Unless she's retreating, she leaves a raid as soon as her colony has given it up.
   claim if ant.raid() is some(id) and not (old ant).is_retreating() { colony.raids.has(id) }
+
+  // She only scores for her own colony, and only by the load that she was carrying.
+  claim ant.species == old ant.species
+    and is_only_gain(ant.species, old commons.crumbs, commons.crumbs)
+  claim if commons.crumbs.score(ant.species) != (old commons).crumbs.score(ant.species) {
+    (old ant).errand is :carrying(id) and not commons.crumbs.pieces.has(id)
+  }
 
   if ant.is_out() and ant.ticks >= longest_errand_ticks { give_up(edit ant, edit commons) }
   ant.ticks += 1

@@ -1,5 +1,5 @@
 // A crew that's strong enough drags a piece home whole.
-import ../rules/crumbs { PieceId }
+import ../rules/crumbs { PieceId, is_only_gain, is_untouched }
 import ../rules/species { Species }
 import ./ant { Ant }
 import ./commons { Commons }
@@ -10,6 +10,12 @@ const hauling_pace: F32 = 0.5
 
 // Does nothing unless the ants that hold the piece can lift it between them.
 pub fn haul(edit ants: [Ant], species: Species, id: PieceId, edit commons: Commons) {
+  spec crew = (old ants).count(ant => ant.is_holding(id))
+  spec before = (old commons).crumbs
+  claim if crew * species.lift < before.weight_of(id) { identical(commons.crumbs, before) }
+  claim every other: PieceId { other == id or is_untouched(other, before, commons.crumbs) }
+  claim is_only_gain(species, before, commons.crumbs)
+
   piece = commons.crumbs.pieces.get(id) else return
   can_lift =
     not piece.is_carried and ants.count(ant => ant.is_holding(id)) * species.lift >= piece.weight

@@ -1,6 +1,6 @@
 // A colony's ants, who bring it their news, rest and are sent out again.
 import ../rules/colony { Colony, Decision }
-import ../rules/crumbs { Crumbs, PieceId }
+import ../rules/crumbs { Crumbs, PieceId, is_only_gain }
 import ../rules/species { Species }
 import ./ant { Ant, Errand }
 import ./commons { Commons }
@@ -17,6 +17,7 @@ const ticks_per_sniff = 6
 const shortest_rest = 30
 
 pub type Nest { pub readonly colony: Colony, pub readonly ants: List<Ant> }
+  claim every ant in @ants { ant.species == @colony.species }
   // No errand outside the nest lasts two minutes, at 60 ticks to the second.
   claim every ant in @ants { ant.errand == :resting or ant.ticks < 120 * 60 }
   // No ant goes up to a piece, or works at one, while she's retreating.
@@ -42,6 +43,11 @@ pub fn Nest.step(edit self, crowd: [Presence], edit commons: Commons) {
       commons.crumbs.pieces.get(id) is some(piece) and not piece.is_carried
     }
   }
+
+  // A colony's ants make no cake, and never change a rival's score or lower their own.
+  claim @species() == old @species()
+    and is_only_gain(@species(), old commons.crumbs, commons.crumbs)
+  claim @ants.size == old @ants.size
 
   for id in @colony.raids.keys() {
     hauling.haul(edit @ants, @colony.species, id, edit commons)

@@ -55,6 +55,10 @@ pub fn World.weight_in_square(self) -> Int {
 pub fn World.is_full(self) -> Bool { @commons.crumbs.is_full() }
 
 pub fn World.obey(edit self, order: Order) {
+  claim every species: Species {
+    @commons.crumbs.score(species) == old @commons.crumbs.score(species)
+  }
+
   match order {
     :serve(serving, at) => @serve(serving, at)
     :serve_in_shade(serving) => @serve(serving, @parasol.shade_center(@day()))
@@ -93,6 +97,14 @@ fn World.send_cake(edit self) {
 
 // Moves the world on by one tick.
 pub fn World.step(edit self) {
+  claim every species: Species {
+    @commons.crumbs.score(species) >= old @commons.crumbs.score(species)
+  }
+
+  claim if old @commons.crumbs.pieces.size >= 700 {
+    @commons.crumbs.fallen == old @commons.crumbs.fallen
+  }
+
   @commons.tick += 1
   if @commons.tick % ticks_per_weather == 0 {
     @commons.ground.weather(
