@@ -1,11 +1,12 @@
 // Plays whole games with a meddling viewer, and checks the rules from outside at every tick.
 import shading { Vec2, vec2 }
-import ../rules/crumbs { Crumbs }
+import ../rules/crumbs { Crumbs, Piece, PieceId }
 import ../rules/judgment { Odds }
 import ../rules/species { Species }
 import ./ant { Ant, Errand }
 import ./day
 import ./dice { Dice }
+import ./senses
 import ./square
 import ./world { Order, Serving, World }
 
@@ -31,6 +32,60 @@ fn check_scores(before: Crumbs, after: Crumbs) {
 
   scored = Species.all.sum(species => after.score(species))
   expect after.fallen == scored + after.pieces.values().sum(piece => piece.weight)
+}
+
+// Whether a colony has enough ants right at a piece, and holding it, to lift it.
+fn can_haul(species: Species, id: PieceId, piece: Piece, ants: [Ant]) -> Bool {
+  crew =
+    ants.count(ant => ant.species == species and ant.is_holding(id) and senses.gap(ant, piece) < 3)
+  crew * species.lift >= piece.weight
+}
+
+// A piece on the ground only moves if a crew can lift it, and then at half their speed. `ants` are
+// as they were before the tick.
+fn check_pieces(before: Crumbs, after: Crumbs, ants: [Ant]) {
+  for id, piece in before.pieces {
+    later = after.pieces.get(id) else continue
+    expect later.weight <= piece.weight
+
+    // An ant who picks it up swings it around to her jaws.
+    if piece.is_carried or later.is_carried {
+      expect (later.at - piece.at).length() < 6
+      continue
+    }
+
+    if later.at == piece.at { continue }
+    crews = Species.all.filter(species => can_haul(species, id, later, ants))
+    expect not crews.is_empty()
+    expect (later.at - piece.at).length() < crews.sum(species => species.speed / 2 / 60) + 0.001
+  }
+}
+
+// The colony whose own ants have got a piece to their nest, in their jaws or as a crew.
+fn taker(id: PieceId, piece: Piece, ants: [Ant]) -> Species? {
+  Species.all.first_where(species => {
+    distance = (piece.at - species.nest()).length()
+    is_in_jaws = ants.any(ant => ant.species == species and ant.errand == :carrying(id))
+    if is_in_jaws { distance < 4 } else { distance < 1.7 and can_haul(species, id, piece, ants) }
+  })
+}
+
+// Each piece that has gone is in its taker's score, less any part that was just broken off it.
+fn check_deliveries(before: Crumbs, after: Crumbs, ants: [Ant]) {
+  var due = [0, 0, 0]
+  for id, piece in before.pieces {
+    if after.pieces.has(id) { continue }
+    species = taker(id, piece, ants) else panic("a piece has gone, and nobody took it home")
+    due[Int(species)] += piece.weight
+  }
+
+  broken_off = after.pieces
+    .filter((id, piece) => piece.is_leftover and not before.pieces.has(id))
+    .values()
+    .sum(piece => piece.weight)
+  for species in Species.all {
+    expect 0 <= due[Int(species)] - (after.score(species) - before.score(species)) <= broken_off
+  }
 }
 
 fn check_loads(world: World) {
@@ -113,22 +168,53 @@ fn whose_turn(world: World) -> List<Bool> {
   )
 }
 
+fn check_step(edit world: World) {
+  (crumbs, ants) = (copy world.commons.crumbs, all_ants(world))
+  world.step()
+  check_scores(crumbs, world.commons.crumbs)
+  check_pieces(crumbs, world.commons.crumbs, ants)
+  check_deliveries(crumbs, world.commons.crumbs, ants)
+  check_loads(world)
+  turns = whose_turn(world)
+  for index, ant in all_ants(world) {
+    check_ant(ants[index], ant, crumbs, world.commons.crumbs)
+    check_senses(ants[index], ant, ants, turns[index])
+  }
+}
+
 test "the rules hold through a whole day of meddling" {
   set_time_limit(10m)
   seed = each(1, 2, 3)
   var world = World(seed), dice = Dice(seed)
   for tick in 0..day.ticks_per_day {
     if tick % 600 == 0 { world.obey(meddle(edit dice)) }
-    (crumbs, ants) = (copy world.commons.crumbs, all_ants(world))
-    world.step()
-    check_scores(crumbs, world.commons.crumbs)
-    check_loads(world)
-    turns = whose_turn(world)
-    for index, ant in all_ants(world) {
-      check_ant(ants[index], ant, crumbs, world.commons.crumbs)
-      check_senses(ants[index], ant, ants, turns[index])
-    }
+    check_step(edit world)
   }
 
   expect Species.all.all(species => world.commons.crumbs.score(species) > 3000)
+}
+
+test "the rules hold through five days of the untouched game, and cakes keep coming" {
+  set_time_limit(10m)
+  var world = World(1)
+  for _ in 0..5 {
+    fallen = world.commons.crumbs.fallen
+    for _ in 0..day.ticks_per_day { check_step(edit world) }
+    expect world.commons.crumbs.fallen > fallen
+  }
+}
+
+test "the rules hold while a viewer keeps the square full" {
+  set_time_limit(10m)
+  var world = World(4), dice = Dice(4), full_ticks = 0
+  for tick in 0..90 * day.ticks_per_second {
+    if tick % 10 == 0 {
+      world.obey(if dice.chance(0.1) { :send_cake } else { meddle(edit dice) })
+    }
+
+    if world.commons.crumbs.pieces.size >= 700 { full_ticks += 1 }
+    check_step(edit world)
+  }
+
+  expect full_ticks > 30 * day.ticks_per_second
 }
