@@ -178,6 +178,13 @@ pub fn with_ants_home(species: Species, home: Int, errand: Errand) -> Nest {
   nest
 }
 
+pub fn with_errands(species: Species, errands: [Errand]) -> Nest {
+  Nest {
+    colony: Colony(species),
+    ants: errands.map(errand => Ant { species, at: species.nest(), errand }),
+  }
+}
+
 // A ring of strong ants, too close together for a quick one to slip between them.
 fn cordon(center: shading.Vec2, radius: F32) -> List<Presence> {
   List.filled_by(120, k => Presence {
@@ -248,12 +255,7 @@ fn hears_of_rivals(might: Int) -> Colony {
     :warning(1, :heat),
     :returning,
   ]
-  var nest = Nest {
-    colony: Colony(:quick),
-    ants: errands.map(errand => Ant { species: :quick, at: Species.quick.nest(), errand }),
-  }
-
-  var commons = Commons(1)
+  var nest = with_errands(:quick, errands), commons = Commons(1)
   nest.ants[2].fever = 1
   _ = nest.colony.hear_find(1, 1000)
   _ = nest.colony.hear_find(2, 1000)

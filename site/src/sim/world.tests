@@ -1,4 +1,4 @@
-import ../rules/crumbs { Piece }
+import ../rules/crumbs { Crumbs, Piece }
 import ./news { Deed }
 import ./square
 
@@ -141,4 +141,44 @@ test "at noon the strong ants usually give up a slice to the heat, unless it's i
   expect shaded.all(
     deeds => deeds.has((:strong, :summons)) and not deeds.has((:strong, :withdraws(:heat)))
   )
+}
+
+// The first cake has gone, and this much is left. Returns whether another comes within a second.
+fn gets_another_cake(weight: Int) -> Bool {
+  var world = world_at(1, hour: 17), shed = Crumbs()
+  while not world.cake.is_gone() { world.cake.roll(edit shed, 0) }
+  world.commons.crumbs.drop(Piece { weight, at: vec2(170, 8) })
+  for _ in 0..day.ticks_per_second { world.step() }
+  not world.cake.is_gone()
+}
+
+test gets_another_cake {
+  1    => true
+  1499 => true
+  1500 => false
+}
+
+test "the viewer can send a cake once the last has gone, unless the square is full" {
+  var world = World(1)
+  crossing = world.cake.at()
+  world.obey(:send_cake)
+  expect world.cake.at() == crossing
+
+  while not world.cake.is_gone() { world.step() }
+  var full = copy world
+  while not full.is_full() { full.obey(:serve(:slice, vec2(20, 90))) }
+  world.obey(:send_cake)
+  full.obey(:send_cake)
+  expect not world.cake.is_gone() and full.cake.is_gone()
+}
+
+test "each serving has its size, and lands in the square wherever it's dropped" (x: i16, y: i16) {
+  (serving, lightest, heaviest) =
+    each((Serving.crumbs, 4, 45), (:morsel, 150, 380), (:slice, 1800, 2600))
+  var world = world_at(x, hour: 17)
+  world.obey(:serve(serving, vec2(F32(x), F32(y))))
+  expect world.commons.crumbs.pieces.size == if serving == :crumbs { 12 } else { 1 }
+  for _, piece in world.commons.crumbs.pieces {
+    expect lightest <= piece.weight <= heaviest and square.keep_inside(piece.at, 3) == piece.at
+  }
 }

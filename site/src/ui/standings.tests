@@ -1,6 +1,6 @@
 import shading { vec2 }
 import ../sim/ant { Errand }
-import ../sim/nest { with_ants_home }
+import ../sim/nest { with_ants_home, with_errands }
 
 test clock {
   0     => "00:00"
@@ -40,4 +40,11 @@ test "at any hour, a card tells of a raid first, and of the weather only with ha
     expect doing(with_ants_home(species, home, :returning), today) == expected
     expect doing(with_ants_home(species, home, :gnawing(1)), today) == "Raiding 1 piece"
   }
+}
+
+test "a card counts each piece that's being raided once" {
+  errands: List<Errand> = [
+    :gnawing(1), :gnawing(1), :hauling(2), :marching(3, vec2(80, 50)), :carrying(4), :summoning(5),
+  ]
+  expect doing(with_errands(:sun, errands), Day { hour: 1 }) == "Raiding 3 pieces"
 }

@@ -1,6 +1,7 @@
 import shading { Vec2, vec2 }
 import ../rules/crumbs { Piece }
 import ../rules/judgment { Odds }
+import ../sim/ant { Errand }
 import ../sim/commons { Commons }
 import ../sim/retreat
 
@@ -66,4 +67,34 @@ test "the caption gives the odds that last outmatched her while she runs, and el
     expected = if tenths_left > 0 { (fleeing, cause) } else { ("She's scouting for cake.", line) }
     expect caption_after(edit ant, friends + 1, rivals, edit commons) == expected
   }
+}
+
+// Pieces 0, 1 and 2 weigh 9, 2,150 and 240 mg.
+fn words_for(errand: Errand, fever: F32) -> Text {
+  var crumbs = Crumbs()
+  for weight in [9, 2150, 240] { crumbs.drop(Piece { weight, at: Vec2.zero() }) }
+  describe(Ant { ..scout(), errand, fever }, crumbs)
+}
+
+const there = vec2(90, 50)
+
+test words_for {
+  :resting, 0                => "She's resting in the nest."
+  :scouting(there), 0        => "She's scouting for cake."
+  :approaching(0), 0         => "She smells cake, and goes to size it up."
+  :carrying(0), 0            => "She can manage 9 mg alone, and carries it home."
+  :summoning(1), 0           => "She can't lift what she found, and runs for help."
+  :marching(1, there), 0     => "She's answering a call for help."
+  :gnawing(1), 0             => "She's gnawing at a piece of 2,150 mg."
+  :hauling(2), 0             => "Her crew can lift 240 mg, and hauls it home."
+  :warning(1, :heat), 1      => "The stone was too hot, and she runs to tell the colony."
+  :warning(1, :rivals(6)), 1 => "She was driven off, and runs to tell the colony."
+  :returning, 0.5            => "She's heading home."
+  :returning, 0.51           => "She's too hot, and heads home."
+}
+
+test "a retreat is told whatever her errand" (errand: Errand) {
+  var ant = Ant { ..scout(), errand }
+  retreat.weigh_up(edit ant, Odds { side: 1, rivals: 2 }, there)
+  expect (describe(ant, Crumbs()), odds(ant)) == (fleeing, "Her side 1, rivals 2")
 }
