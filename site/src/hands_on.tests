@@ -1,0 +1,123 @@
+// Page tests of the wheel, fingers and keys.
+import shading { Vec2, vec2 }
+import test_tabs { BrowserTab, css, open_tab, wait }
+import ./looking { brightness, color_of, open_square, point_to, skip_ahead, world_after }
+import ./rules/species { Species }
+import ./sim/square
+
+with test_tabs
+
+const middle = square.size / 2
+
+// While the game is paused, only the viewer changes anything.
+fn open_paused() -> BrowserTab {
+  tab = open_square()
+  tab.set_gpu_drawing(false)
+  tab.click("Pause")
+  wait(100ms)
+  tab
+}
+
+// A nest's hole is the only black in the picture.
+fn shows_hole(tab: BrowserTab, place: Vec2) -> Bool { brightness(color_of(tab, place)) < 30 }
+
+// Whether two nests are where they'd be after a zoom about a place, and then a shift.
+fn is_showing(tab: BrowserTab, zoom: F32, about: Vec2 = middle, shift: Vec2 = Vec2.zero()) -> Bool {
+  skip_ahead(tab, 200ms)
+  tab.set_gpu_drawing(false)
+  [Species.quick, :sun].all(
+    species => shows_hole(tab, about + (species.nest() - about) * zoom + shift)
+  )
+}
+
+fn drag(tab: BrowserTab, from: Vec2, to: Vec2) {
+  point_to(tab, from)
+  tab.pointer_down()
+  point_to(tab, to)
+  tab.pointer_up()
+}
+
+const untried = "Tap to drop cake. Drag the parasol to cool the stone."
+
+// A test turns the wheel over the middle of the canvas, and each turn zooms by 1.35 at the most.
+test "the wheel zooms in, and out no farther than the whole square" {
+  set_time_limit(12m)
+  tab = open_paused()
+  tab.scroll_by(css("canvas"), 0.0, -500.0)
+  expect is_showing(tab, 1.35) and not shows_hole(tab, Species.quick.nest())
+
+  for _ in 0..3 { tab.scroll_by(css("canvas"), 0.0, 500.0) }
+  expect is_showing(tab, 1)
+}
+
+test "a pinch zooms and a drag pans, and neither drops cake or moves the parasol" {
+  set_time_limit(12m)
+  tab = open_paused()
+
+  // The fingers go from 200 to 300 pixels apart, on each side of this place.
+  pinched = vec2(68, 54)
+  tab.finger_down(css("canvas"), 240.0, 270.0)
+  tab.finger_down(css("canvas"), 440.0, 270.0, finger: 2)
+  tab.finger_move(css("canvas"), 190.0, 270.0)
+  tab.finger_move(css("canvas"), 490.0, 270.0, finger: 2)
+  tab.finger_up()
+  tab.finger_up(finger: 2)
+  expect is_showing(tab, 1.5, about: pinched)
+
+  drag(tab, middle, middle + vec2(20, 10))
+  expect is_showing(tab, 1.5, about: pinched, shift: vec2(20, 10))
+  expect tab.is_visible(untried)
+
+  tab.press("0")
+  wait(2s)
+  expect is_showing(tab, 1)
+}
+
+const full = "The square is full. Let the ants clear some of it."
+
+test "a full square says so, and takes no more cake" {
+  set_time_limit(12m)
+  tab = open_paused()
+  point_to(tab, middle)  // A toast stays for as long as the pointer is over it.
+  tab.press("1")
+  for _ in 0..(700 - world_after(0s).commons.crumbs.pieces.size).ceil_div(12) { tab.press("d") }
+  tab.press("left")
+  wait(100ms)
+  expect not tab.is_visible(full)
+
+  left = tab.texts(css(".left"))
+  tab.press("d")
+  wait(100ms)
+  expect tab.is_visible(full) and tab.texts(css(".left")) == left
+  wait(3s)
+  expect not tab.is_visible(full)
+}
+
+test "the keys choose a serving and a pace, follow a scout and open the guide" {
+  tab = open_tab("/")
+  keys = [
+    ("1", "Crumbs"), ("3", "Slice"), ("2", "Morsel"), ("p", "Pause"), ("f", "Fast forward"),
+    ("s", "Follow a scout"),
+  ]
+  for (key, button) in keys {
+    expect tab.attribute(button, "aria-pressed") == "false"
+    tab.press(key)
+    expect tab.attribute(button, "aria-pressed") == "true"
+  }
+
+  expect tab.count(css(".guide")) == 0
+  tab.press("?")
+  expect tab.count(css(".guide")) == 1
+}
+
+test "another cake can be sent once the first has gone" {
+  set_time_limit(12m)
+  tab = open_square()
+  tab.set_gpu_drawing(false)
+  expect tab.is_disabled("Send another cake")
+  wait(5s)
+  expect tab.is_enabled("Send another cake")
+  tab.press("c")
+  wait(100ms)
+  expect tab.is_disabled("Send another cake")
+}
