@@ -1,6 +1,7 @@
 import shading { vec2 }
 import ../rules/crumbs { Piece }
 import ./day
+import ./news
 
 fn run_for(edit nest: Nest, edit commons: Commons, seconds: Int) {
   for _ in 0..seconds * day.ticks_per_second {
@@ -277,4 +278,40 @@ test "a nest shuns a piece for 25 seconds by the clock" {
   expect nest.colony.shunned.has(1)
   run_for(edit nest, edit commons, 1)
   expect not nest.colony.shunned.has(1)
+}
+
+test "a withdrawal is news, and a setback that the colony gets over isn't" {
+  (might, deeds) = each((0, List<news.Deed>()), (1, [:withdraws(:rivals(1))]))
+  var nest = with_errands(:quick, [:warning(0, :rivals(might))]), commons = Commons(1)
+  _ = nest.colony.hear_find(commons.crumbs.drop(Piece { weight: 500, at: middle }), 500)
+  nest.welcome(0, edit commons)
+  expect commons.news.events.map(event => event.deed) == deeds
+}
+
+// It's longer than a gnawer would wait for the rest of her party.
+test "a crew keeps a morsel whole on a long haul, and its arrival is news" {
+  var commons = Commons(1), at = vec2(20, 20)
+  morsel = commons.crumbs.drop(Piece { weight: 350, at })
+  var nest = Nest {
+    colony: Colony(:strong),
+    ants: List.filled(6, Ant { species: :strong, at, errand: :gnawing(morsel) }),
+  }
+
+  _ = nest.colony.hear_find(morsel, 350)
+  run_for(edit nest, edit commons, 40)
+  expect commons.crumbs.weight_of(morsel) == 350 and commons.news.events.is_empty()
+
+  run_for(edit nest, edit commons, 2)
+  expect commons.crumbs.score(:strong) == 350
+  expect commons.news.events.map(event => (event.species, event.deed, event.weight))
+    == [(:strong, :hauls_home, 350)]
+}
+
+test "an ant who came home overheated stays in until she has cooled" {
+  var nest = with_errands(:quick, [:resting]), commons = Commons(1)
+  nest.ants[0].fever = 1
+  run_for(edit nest, edit commons, 13)
+  expect not nest.ants[0].is_out()
+  run_for(edit nest, edit commons, 1)
+  expect nest.ants[0].is_out()
 }

@@ -175,6 +175,7 @@ fn check_step(edit world: World) {
   check_pieces(crumbs, world.commons.crumbs, ants)
   check_deliveries(crumbs, world.commons.crumbs, ants)
   check_loads(world)
+  expect world.commons.news.events.all(event => world.commons.tick - event.tick < 13 * 60)
   turns = whose_turn(world)
   for index, ant in all_ants(world) {
     check_ant(ants[index], ant, crumbs, world.commons.crumbs)

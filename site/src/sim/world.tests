@@ -182,3 +182,40 @@ test "each serving has its size, and lands in the square wherever it's dropped" 
     expect lightest <= piece.weight <= heaviest and square.keep_inside(piece.at, 3) == piece.at
   }
 }
+
+// At 11, the shade lies nearly 8 cm to one side of the canopy.
+test "the stone cools where the parasol's shade falls, and cake can be dropped there" {
+  var world = world_at(1, hour: 11)
+  world.obey(:move_parasol(vec2(60, 30)))
+  for _ in 0..10 * day.ticks_per_second { world.step() }
+
+  shade = world.parasol.shade_center(world.day())
+  expect (shade - vec2(60, 30)).length() > 5
+  for k in 0..square.width * square.height {
+    at = vec2(F32(k % square.width), F32(k / square.width)) + 0.5
+    patch = world.commons.ground.at(at)
+    if (at - shade).length() < 11 { expect patch.heat < 30 }
+    if 16 < (at - shade).length() < 25 and patch.exposure == 1 { expect patch.heat > 50 }
+  }
+
+  world.obey(:serve_in_shade(:morsel))
+  expect world.commons.crumbs.pieces.any((_, piece) => piece.at == shade)
+}
+
+test "the parasol can't be dragged off the square" {
+  var world = World(1)
+  world.obey(:move_parasol(vec2(-50, 400)))
+  expect world.parasol.at == vec2(0, 100)
+}
+
+// An empty square, in which each colony holds this many patches of ground.
+pub fn with_ground_held(patches: [Int]) -> World {
+  var world = world_at(1, hour: 6)
+  for row, species in Species.all {
+    for column in 0..patches[row] {
+      world.commons.ground.stain(vec2(F32(column), F32(row)) + 10.5, species, 0.5)
+    }
+  }
+
+  world
+}

@@ -1,6 +1,7 @@
 import shading { vec2 }
 import ../sim/ant { Errand }
 import ../sim/nest { with_ants_home, with_errands }
+import ../sim/world { with_ground_held }
 
 test clock {
   0     => "00:00"
@@ -10,6 +11,11 @@ test clock {
 
 test "the shares of the ground add up, apart from rounding" {
   expect 98 <= Standings.of(World(1)).colonies.sum(colony => colony.ground) <= 100
+}
+
+test "each card gives its own colony's share of the ground that's held" {
+  (patches, shares) = each(([1, 2, 5], [12, 25, 62]), ([0, 0, 0], [0, 0, 0]))
+  expect Standings.of(with_ground_held(patches)).colonies.map(colony => colony.ground) == shares
 }
 
 test "a colony with no raid says why it's quiet" {
