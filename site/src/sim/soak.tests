@@ -61,13 +61,16 @@ fn check_pieces(before: Crumbs, after: Crumbs, ants: [Ant]) {
   }
 }
 
-// The colony whose own ants have got a piece to their nest, in their jaws or as a crew.
+// The colony whose own ants have got a piece to their nest. A crew is one step from the doorstep. A
+// carrier's jaws reach up to 2.4 cm ahead of her, and swing with her as she turns.
 fn taker(id: PieceId, piece: Piece, ants: [Ant]) -> Species? {
-  Species.all.first_where(species => {
-    distance = (piece.at - species.nest()).length()
-    is_in_jaws = ants.any(ant => ant.species == species and ant.errand == :carrying(id))
-    if is_in_jaws { distance < 4 } else { distance < 1.7 and can_haul(species, id, piece, ants) }
-  })
+  if ants.first_where(ant => ant.errand == :carrying(id)) is some(carrier) {
+    return if carrier.distance_to(carrier.species.nest()) < 4.2 { carrier.species } else { none }
+  }
+
+  Species.all.first_where(
+    species => (piece.at - species.nest()).length() < 1.7 and can_haul(species, id, piece, ants)
+  )
 }
 
 // Each piece that has gone is in its taker's score, less any part that was just broken off it.
