@@ -39,6 +39,11 @@ pub fn pursue(edit ant: Ant, colony: Colony, edit commons: Commons) {
   // Unless she's retreating, she leaves a raid as soon as her colony has given it up.
   claim if ant.raid() is some(id) and not (old ant).is_retreating() { colony.raids.has(id) }
 
+  // A retreat never brings her to a piece.
+  claim if ant.is_retreating() and ant.is_at_food() {
+    (old ant).is_retreating() and (old ant).is_at_food()
+  }
+
   // She only scores for her own colony, and only by the load that she was carrying.
   claim ant.species == old ant.species
     and is_only_gain(ant.species, old commons.crumbs, commons.crumbs)

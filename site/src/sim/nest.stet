@@ -55,6 +55,9 @@ pub fn Nest.step(edit self, crowd: [Presence], edit commons: Commons) {
   }
 
   for index, edit ant in @ants {
+    invariant every k in 0..index { @ants[k].errand == :resting or @ants[k].ticks <= 90 * 60 }
+    invariant every other in @ants { not other.is_retreating() or not other.is_at_food() }
+
     if (commons.tick + index) % ticks_per_sniff == 0 and ant.is_out() {
       sniff(edit ant, @colony, crowd, commons)
     }
@@ -82,6 +85,9 @@ fn sniff(edit ant: Ant, colony: Colony, crowd: [Presence], commons: Commons) {
   spec rivals = senses.might_near(old ant, crowd, false)
   claim ant.odds.side == side and ant.odds.rivals == rivals
   claim if rivals > side { ant.is_retreating() } else { ant.fright == old ant.fright }
+  claim if ant.is_retreating() and ant.is_at_food() {
+    (old ant).is_retreating() and (old ant).is_at_food()
+  }
 
   ant.jostle = senses.way_out_of_crush(ant, crowd)
   (odds, danger) = senses.look_around(ant, crowd)
