@@ -66,6 +66,22 @@ test "scouts concede a slice that stronger rivals surround, and never call for h
   expect has_fled and commons.crumbs.score(:quick) == 0
 }
 
+test "a scout who has conceded a slice doesn't go back to it before she has been home" {
+  var commons = Commons(1), tries = 0
+  at = Species.quick.nest() + vec2(40, -10)
+  slice = commons.crumbs.drop(Piece { weight: 2500, at })
+  scout = Ant { species: :quick, at: at - vec2(14, 0), errand: :scouting(at) }
+  var nest = Nest { colony: Colony(:quick), ants: [scout] }
+  while nest.ants[0].is_out() and commons.tick < 60 * day.ticks_per_second {
+    was_approaching = nest.ants[0].errand == :approaching(slice)
+    commons.tick += 1
+    nest.step(nest.presences() + guards_around(at), edit commons)
+    if nest.ants[0].errand == :approaching(slice) and not was_approaching { tries += 1 }
+  }
+
+  expect tries == 1
+}
+
 test "a colony withdraws when its party is driven off, and the whole party leaves" {
   var nest = Nest(:quick), commons = Commons(1)
   at = Species.quick.nest() + vec2(25, -10)
