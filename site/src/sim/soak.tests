@@ -222,3 +222,29 @@ test "the rules hold while a viewer keeps the square full" {
 
   expect full_ticks > 30 * day.ticks_per_second
 }
+
+// A find that the ant with this index was driven from, and when.
+data Concession { index: Int, piece: PieceId, tick: Int }
+
+test "a scout leaves each find that she has conceded, until she has been home or a minute has passed" {
+  set_time_limit(10m)
+  seed = each(1, 2)
+  var world = World(seed), dice = Dice(seed), standing = List<Concession>(), total = 0
+  for tick in 0..day.ticks_per_day {
+    if tick % 600 == 0 { world.obey(meddle(edit dice)) }
+    before = all_ants(world)
+    world.step()
+    ants = all_ants(world)
+    for index, ant in ants {
+      if before[index].errand is :approaching(piece) and ant.is_retreating() {
+        standing.push(Concession { index, piece, tick })
+        total += 1
+      }
+    }
+
+    standing.retain(made => ants[made.index].is_out() and tick - made.tick < 60 * 60)
+    expect standing.all(made => ants[made.index].errand != :approaching(made.piece))
+  }
+
+  expect total > 100
+}
