@@ -31,13 +31,14 @@ pub fn weigh_up(edit ant: Ant, odds: Odds, danger: Vec2) {
 }
 
 // What becomes of an ant who's outmatched by this much might. A recruit reports it if she's at her
-// piece or within 14 cm of it, and a scout goes on scouting. The rest keep their errand, and so any
-// load or news.
+// piece or within 14 cm of it. A scout with a find concedes it and goes home, and one without goes
+// on scouting. The rest keep their errand, and so any load or news.
 spec fn is_next_errand(ant: Ant, rivals: Int, next: Errand) -> Bool {
   match ant.errand {
     :gnawing(id) | :hauling(id) => next == :warning(id, :rivals(rivals))
     :marching(id, toward) if ant.distance_to(toward) < 14 => next == :warning(id, :rivals(rivals))
-    :scouting(_) | :approaching(_) => next is :scouting(_)
+    :approaching(_) => next == :returning
+    :scouting(_) => next is :scouting(_)
     else => identical(next, ant.errand)
   }
 }
@@ -47,10 +48,10 @@ fn give_way(edit ant: Ant, danger: Vec2) {
 
   ant.escape = (ant.at - danger).normalize() else -ant.heading
   (ant.alarm, ant.fright) = (ant.odds, fright_ticks)
-  elsewhere = square.keep_inside(ant.at + ant.escape * 25, 5)
   match ant.errand {
-    :scouting(_) => ant.errand = :scouting(elsewhere)
-    :approaching(_) => ant.begin(:scouting(elsewhere))
+    :scouting(_) => ant.errand = :scouting(square.keep_inside(ant.at + ant.escape * 25, 5))
+    // If she went on scouting, she'd smell the same piece as soon as she stopped running.
+    :approaching(_) => ant.begin(:returning)
     :gnawing(id) | :hauling(id) => ant.begin(:warning(id, :rivals(ant.odds.rivals)))
     :marching(id, toward) if ant.distance_to(toward) < contested_range => {
       ant.begin(:warning(id, :rivals(ant.odds.rivals)))

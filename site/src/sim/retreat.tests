@@ -26,6 +26,7 @@ fn errand_after_fright(errand: Errand, distance: F32) -> Errand {
 const piece_at = vec2(80, 50)
 
 test errand_after_fright {
+  :approaching(7), 1           => :returning
   :gnawing(7), 1               => :warning(7, :rivals(6))
   :hauling(7), 1               => :warning(7, :rivals(6))
   :marching(7, piece_at), 13.9 => :warning(7, :rivals(6))
