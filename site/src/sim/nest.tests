@@ -188,6 +188,19 @@ test "recruits still set out for a morsel that a rival crew is hauling" {
   expect calls == List.filled(7, morsel)
 }
 
+// With some of these seeds, the bite comes in the very tick in which the next ant is sent out.
+test "nobody sets out for a crumb that a bite has just made light enough for one" {
+  var commons = Commons(each(0..24)), nobody = Nest { colony: Colony(:strong), ants: [] }
+  crumb = commons.crumbs.drop(Piece { weight: 15, at: vec2(170, 8) })
+  var quick = raiders(commons), calls = List<PieceId>()
+  quick.ants[0] = Ant { species: :quick, at: vec2(169, 8), errand: :gnawing(crumb), ticks: 12 * 60 }
+  while commons.crumbs.weight_of(crumb) == 15 {
+    calls = step_both(edit quick, edit nobody, edit commons)
+  }
+
+  expect 0 < commons.crumbs.weight_of(crumb) <= 10 and calls.is_empty()
+}
+
 // A colony with this many ants in the nest, and the others out on this errand.
 pub fn with_ants_home(species: Species, home: Int, errand: Errand) -> Nest {
   var nest = Nest(species)
