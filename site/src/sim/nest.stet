@@ -37,10 +37,11 @@ pub fn Nest.presences(self) -> List<Presence> {
 }
 
 pub fn Nest.step(edit self, crowd: [Presence], edit commons: Commons) {
-  // An ant only leaves the nest to help with a piece that's in the square, and in nobody's jaws.
+  // An ant only leaves the nest to help with a piece that's in the square, in nobody's jaws, and
+  // too heavy for her alone.
   claim every index, ant in @ants {
     if not (old @ants)[index].is_out() and ant.raid() is some(id) {
-      commons.crumbs.pieces.get(id) is some(piece) and not piece.is_carried
+      needs_help(id, @species(), commons.crumbs)
     }
   }
 
@@ -77,6 +78,10 @@ pub fn Nest.step(edit self, crowd: [Presence], edit commons: Commons) {
   }
 
   if commons.tick % habits.of(@species()).ticks_apart == 0 { @send_out(edit commons) }
+}
+
+spec fn needs_help(id: PieceId, species: Species, crumbs: Crumbs) -> Bool {
+  crumbs.pieces.get(id) is some(piece) and not piece.is_carried and piece.weight > species.lift
 }
 
 fn sniff(edit ant: Ant, colony: Colony, crowd: [Presence], commons: Commons) {
@@ -152,7 +157,7 @@ fn Nest.send_out(edit self, edit commons: Commons) {
   claim @ants.size == old @ants.size
   claim every index, ant in @ants {
     if ant.raid() != (old @ants)[index].raid() and ant.raid() is some(id) {
-      commons.crumbs.pieces.get(id) is some(piece) and not piece.is_carried
+      needs_help(id, @species(), commons.crumbs)
     }
   }
 
@@ -177,7 +182,7 @@ fn Nest.rested_ant(self) -> edit Ant? {
 // waits while an ant carries its piece, since she may yet drop it.
 fn Nest.raid_to_join(self, crumbs: Crumbs) -> Errand? {
   claim if result is some(errand) {
-    errand is :marching(id, _) and crumbs.pieces.get(id) is some(piece) and not piece.is_carried
+    errand is :marching(id, _) and needs_help(id, @species(), crumbs)
   }
 
   var best: Errand? = none, best_worth: F32 = 0
