@@ -179,7 +179,8 @@ fn Nest.rested_ant(self) -> edit Ant? {
 }
 
 // Of the raids that are short of ants, the one with the most cake for the shortest walk. A raid
-// waits while an ant carries its piece, since she may yet drop it.
+// waits while an ant carries its piece, since she may yet drop it. The piece is weighed afresh,
+// since the raid's record doesn't have this tick's bites.
 fn Nest.raid_to_join(self, crumbs: Crumbs) -> Errand? {
   claim if result is some(errand) {
     errand is :marching(id, _) and needs_help(id, @species(), crumbs)
@@ -188,7 +189,7 @@ fn Nest.raid_to_join(self, crumbs: Crumbs) -> Errand? {
   var best: Errand? = none, best_worth: F32 = 0
   for id, raid in @colony.raids {
     piece = crumbs.pieces.get(id) else continue
-    if piece.is_carried { continue }
+    if piece.is_carried or piece.weight <= @species().lift { continue }
     worth = F32(piece.weight).sqrt() / ((piece.at - @species().nest()).length() + 10)
     if worth > best_worth and @ants.count(ant => ant.raid() == id) < raid.party {
       (best, best_worth) = (:marching(id, piece.at), worth)
