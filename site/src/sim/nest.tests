@@ -265,6 +265,22 @@ test "an ant who can't get her load home puts it down" {
   expect commons.crumbs.pieces.get(load) is some(Piece { weight: 9, is_carried: false, .. })
 }
 
+test "an ant who's driven to the square's edge, and drops her load there, leaves it inside" {
+  var commons = Commons(1), at = vec2(134, 3)
+  load = commons.crumbs.drop(Piece { weight: 60, at, is_carried: true })
+  carrier = Ant { species: :strong, at, heading: vec2(0, -1), errand: :carrying(load) }
+  var nest = Nest { colony: Colony(:strong), ants: [carrier] }
+  rivals = List.filled(7, Presence { species: :quick, at: vec2(134, 5) })
+  while nest.ants[0].at.y > 1 and commons.tick < 60 {
+    nest.step(nest.presences() + rivals, edit commons)
+    commons.tick += 1
+  }
+
+  expect nest.ants[0].at.y == 1
+  errands.head_home(edit nest.ants[0], edit commons)
+  expect commons.crumbs.pieces.get(load) is some(piece) and not piece.is_carried and piece.at.y >= 0
+}
+
 // Of these quick ants, two are at home and three are on the raid on piece 1. The first has just got
 // home from it, with news of this much might.
 fn hears_of_rivals(might: Int) -> Colony {
