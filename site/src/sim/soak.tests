@@ -178,6 +178,7 @@ fn check_step(edit world: World) {
   check_pieces(crumbs, world.commons.crumbs, ants)
   check_deliveries(crumbs, world.commons.crumbs, ants)
   check_loads(world)
+  expect world.commons.crumbs.pieces.all((_, piece) => square.keep_inside(piece.at, 0) == piece.at)
   expect world.commons.news.events.all(event => world.commons.tick - event.tick < 13 * 60)
   turns = whose_turn(world)
   for index, ant in all_ants(world) {
@@ -221,6 +222,19 @@ test "the rules hold while a viewer keeps the square full" {
   }
 
   expect full_ticks > 30 * day.ticks_per_second
+}
+
+test "the rules hold while the ants fight over cake along the square's edge" {
+  set_time_limit(10m)
+  var world = World(5), dice = Dice(5)
+  for tick in 0..day.ticks_per_day {
+    if tick % 300 == 0 {
+      at = vec2(dice.between(50, 130), if dice.chance(0.5) { 0 } else { square.height })
+      world.obey(:serve(if dice.chance(0.5) { :crumbs } else { :morsel }, at))
+    }
+
+    check_step(edit world)
+  }
 }
 
 // A find that the ant with this index was driven from, and when.
