@@ -153,7 +153,7 @@ fn carry(edit ant: Ant, id: PieceId, edit commons: Commons) {
 fn hold(ant: Ant, id: PieceId, edit commons: Commons) {
   reach = ant.habits().length * 0.42 + portions.radius(commons.crumbs.weight_of(id)) * 0.7
   jaws = ant.at + ant.heading * min(reach, ant.distance_to(ant.species.nest()))
-  commons.crumbs.move(id, jaws, true)
+  commons.crumbs.move(id, square.keep_inside(jaws, 1), true)
 }
 
 // If the piece is used up before she gets there, she looks for what's left where it lay.
