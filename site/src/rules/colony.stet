@@ -75,7 +75,10 @@ pub fn Colony.hear_setback(edit self, id: PieceId, setback: Setback, muster: Siz
     not @raids.has(id) and @shunned.get(id) == shunning_seconds
   }
 
-  claim if result == Decision.press_on { @raids.has(id) }
+  claim if result == Decision.press_on {
+    (old @raids).get(id) is some(raid) and @raids.get(id)?.setbacks == raid.setbacks + 1
+  }
+
   claim every other: PieceId { other == id or is_unchanged(other, old self, self) }
 
   raid = try @raids.get(id)
@@ -106,6 +109,12 @@ pub fn Colony.forget(edit self, second: Int) {
     } else {
       not @shunned.has(id)
     }
+  }
+
+  // Every third second takes one setback off each raid that has any.
+  spec relief = if second % 3 == 0 { 1 } else { 0 }
+  claim every id, raid in @raids {
+    (old @raids).get(id) is some(before) and raid.setbacks == max(before.setbacks - relief, 0)
   }
 
   if second % 3 == 0 {

@@ -1,7 +1,7 @@
 // What an ant does next, for each errand that she can be on.
 import shading { Vec2, vec2 }
 import ../rules/colony { Colony }
-import ../rules/crumbs { Piece, PieceId, is_only_gain }
+import ../rules/crumbs { Piece, PieceId, is_only_gain, is_untouched }
 import ../rules/judgment { judge }
 import ./ant { Ant }
 import ./commons { Commons }
@@ -34,6 +34,13 @@ pub fn pursue(edit ant: Ant, colony: Colony, edit commons: Commons) {
       and load.is_carried
       and load.weight <= ant.species.lift
       and (old commons).crumbs.pieces.get(id)?.is_carried != true
+  }
+
+  // Nor does she bite, move or take in another's load.
+  claim every id, piece in (old commons).crumbs.pieces {
+    if piece.is_carried and old ant.errand != :carrying(id) {
+      is_untouched(id, old commons.crumbs, commons.crumbs)
+    }
   }
 
   // Unless she's retreating, she leaves a raid as soon as her colony has given it up.
