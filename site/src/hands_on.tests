@@ -73,6 +73,14 @@ test "a pinch zooms and a drag pans, and neither drops cake or moves the parasol
   expect is_showing(tab, 1)
 }
 
+test "a click of the right button drops no cake, and one of the left does" {
+  tab = open_tab("/")
+  tab.right_click(css("canvas"))
+  expect tab.is_visible(untried)
+  tab.click(css("canvas"))
+  expect tab.is_visible("Drag the parasol to cool the stone.")
+}
+
 const full = "The square is full. Let the ants clear some of it."
 
 test "a full square says so, and takes no more cake" {
