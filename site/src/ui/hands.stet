@@ -65,7 +65,9 @@ pub fn show_all() {
 
 // ## For the canvas
 
+// A finger, a pen's tip and the mouse's main button are all button 0.
 pub fn press(event: PointerEvent) {
+  if event.button != 0 { return }
   @pointers.press(event)
   can_grip = @pointers.count() == 1 and is_on_parasol(event)
   @grip = if can_grip { @parasol_at - place_of(event) } else { none }
