@@ -73,6 +73,22 @@ test "a pinch zooms and a drag pans, and neither drops cake or moves the parasol
   expect is_showing(tab, 1)
 }
 
+test "the keys zoom and look around, as the wheel and a drag do" {
+  set_time_limit(12m)
+  tab = open_paused()
+  tab.press("+")
+  expect is_showing(tab, 1.35)
+
+  // A step is a tenth of the window's shorter side.
+  for key in ["shift+left", "shift+left", "shift+up"] { tab.press(key) }
+  expect is_showing(tab, 1.35, shift: vec2(20, 10))
+  for key in ["shift+right", "shift+down"] { tab.press(key) }
+  expect is_showing(tab, 1.35, shift: vec2(10, 0)) and tab.is_visible(untried)
+
+  tab.press("-")
+  expect is_showing(tab, 1)
+}
+
 test "a click of the right button drops no cake, and one of the left does" {
   tab = open_tab("/")
   tab.right_click(css("canvas"))
