@@ -89,6 +89,35 @@ test "the keys zoom and look around, as the wheel and a drag do" {
   expect is_showing(tab, 1)
 }
 
+// Presses one key or the other to look this many pixels along, and returns those that are left.
+fn look_along(tab: BrowserTab, pixels: F32, back: Str, forward: Str) -> F64 {
+  steps = (pixels / 50).round().to_int_clamped()
+  for _ in 0..steps.abs() {
+    tab.press(if steps < 0 { back } else { forward })
+  }
+
+  F64(pixels - F32(steps) * 50)
+}
+
+test "a keyboard alone gets a close look at each nest, in a wide window or a tall one" {
+  set_time_limit(12m)
+  (width, height) = each((880, 500), (500, 880))
+  tab = open_paused()
+  tab.resize(width, height)
+  for species in Species.all {
+    tab.set_gpu_drawing(false)
+    tab.press("0")
+    wait(2s)
+    for _ in 0..3 { tab.press("+") }
+    away = (species.nest() - middle) * 5 * F32(1.35).powi(3)
+    (across, down) = if width > height { (away.x, away.y) } else { (away.y, away.x) }
+    x = F64(width / 2) + look_along(tab, across, "shift+left", "shift+right")
+    y = F64(height / 2) + look_along(tab, down, "shift+up", "shift+down")
+    skip_ahead(tab, 200ms)
+    expect brightness(tab.color_at(css("canvas"), x, y)) < 30
+  }
+}
+
 test "a click of the right button drops no cake, and one of the left does" {
   tab = open_tab("/")
   tab.right_click(css("canvas"))
