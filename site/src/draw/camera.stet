@@ -6,7 +6,7 @@ const closest_zoom: F32 = 6
 
 // At a zoom of 1, the whole square just fits.
 pub type Camera {
-  window: Vec2 = vec2(1, 1),
+  pub readonly window: Vec2 = vec2(1, 1),
   center: Vec2 = square.size / 2,
   pub readonly zoom: F32 = 1,
 }

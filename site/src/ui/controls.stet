@@ -13,6 +13,9 @@ pub type Action =
   | nudge(x: Int, y: Int)
   | send_cake
   | follow
+  | zoom_in
+  | zoom_out
+  | look(x: Int, y: Int)
   | show_all
   | pause
   | hurry
@@ -29,6 +32,14 @@ pub const commands: List<Command<Action>> = [
   Command { id: :nudge(0, 1), label: "Move the parasol down", keys: "down" },
   Command { id: :send_cake, label: "Send another cake", keys: "c" },
   Command { id: :follow, label: "Follow a scout", keys: "s" },
+  // Some keyboards need Shift for a plus sign, and a number pad doesn't.
+  Command { id: :zoom_in, label: "Zoom in", keys: "plus" },
+  Command { id: :zoom_in, label: "Zoom in", keys: "shift+plus" },
+  Command { id: :zoom_out, label: "Zoom out", keys: "-" },
+  Command { id: :look(-1, 0), label: "Look left", keys: "shift+left" },
+  Command { id: :look(1, 0), label: "Look right", keys: "shift+right" },
+  Command { id: :look(0, -1), label: "Look up", keys: "shift+up" },
+  Command { id: :look(0, 1), label: "Look down", keys: "shift+down" },
   Command { id: :show_all, label: "Show the whole square", keys: "0" },
   Command { id: :pause, label: "Pause", keys: "p" },
   Command { id: :hurry, label: "Fast forward", keys: "f" },
@@ -42,6 +53,9 @@ pub fn run(chosen: Action) {
     :nudge(x, y) => hands.nudge_parasol(x, y)
     :send_cake => hands.send_cake()
     :follow => hands.toggle_following()
+    :zoom_in => hands.zoom(1)
+    :zoom_out => hands.zoom(-1)
+    :look(x, y) => hands.look(x, y)
     :show_all => hands.show_all()
     :pause => play.toggle_pace(:paused)
     :hurry => play.toggle_pace(:fast)

@@ -7,6 +7,7 @@ import ../sim/world { Order, Serving }
 import ./following
 
 const following_zoom: F32 = 3.5
+const zoom_per_key: F32 = 1.35
 
 pub var serving = Serving.morsel
 pub var camera = Camera()
@@ -50,6 +51,20 @@ pub fn drop_in_shade() { drop_cake(:serve_in_shade(@serving)) }
 // x and y are steps across and down the window.
 pub fn nudge_parasol(x: Int, y: Int) {
   move_parasol(@parasol_at + @camera.turn(vec2(F32(x), F32(y))) * 4)
+}
+
+// This zooms out if `steps` is negative.
+pub fn zoom(steps: Int) {
+  @wanted_zoom = none
+  @camera.drag(@camera.window / 2, Vec2.zero(), zoom_per_key.pow(F32(steps)))
+}
+
+// x and y are steps across and down, and each is a tenth of the window's shorter side.
+pub fn look(x: Int, y: Int) {
+  following.stop()
+  @wanted_zoom = none
+  step = min(@camera.window.x, @camera.window.y) / 10
+  @camera.drag(@camera.window / 2, vec2(F32(x), F32(y)) * -step, 1)
 }
 
 pub fn toggle_following() {
