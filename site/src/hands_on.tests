@@ -1,22 +1,13 @@
 // Page tests of the wheel, fingers and keys.
 import shading { Vec2, vec2 }
 import test_tabs { BrowserTab, css, open_tab, wait }
-import ./looking { brightness, color_of, open_square, point_to, skip_ahead, world_after }
+import ./looking { brightness, color_of, open_paused, open_square, point_to, skip_ahead, world_after }
 import ./rules/species { Species }
 import ./sim/square
 
 with test_tabs
 
 const middle = square.size / 2
-
-// While the game is paused, only the viewer changes anything.
-fn open_paused() -> BrowserTab {
-  tab = open_square()
-  tab.set_gpu_drawing(false)
-  tab.click("Pause")
-  wait(100ms)
-  tab
-}
 
 // A nest's hole is the only black in the picture.
 fn shows_hole(tab: BrowserTab, place: Vec2) -> Bool { brightness(color_of(tab, place)) < 30 }

@@ -21,6 +21,15 @@ pub fn open_square() -> BrowserTab {
   tab
 }
 
+// While the game is paused, only the viewer changes anything.
+pub fn open_paused() -> BrowserTab {
+  tab = open_square()
+  tab.set_gpu_drawing(false)
+  tab.click("Pause")
+  wait(100ms)
+  tab
+}
+
 pub fn skip_ahead(tab: BrowserTab, time: Duration) {
   tab.set_gpu_drawing(false)
   wait(time - 100ms)
