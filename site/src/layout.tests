@@ -1,5 +1,5 @@
 // Page tests that nothing hides what the viewer needs to see or press.
-import test_tabs { BrowserTab, css, wait }
+import test_tabs { BoundingBox, BrowserTab, css, wait }
 import ./looking { open_paused }
 
 with test_tabs
@@ -23,4 +23,38 @@ test "a full square says so once, however often it's asked, and leaves Pause in 
 
   expect tab.bounding_boxes(toast).all(box => not box.overlaps(tab.bounding_box("Pause")))
   expect tab.count(toast) == 1
+}
+
+// Phones both ways up, tablets and desktops, and each side of the style sheet's steps.
+const windows = [
+  (320, 568), (375, 660), (420, 740), (421, 740), (480, 800), (481, 800), (568, 320), (667, 375),
+  (720, 500), (721, 500), (844, 390), (880, 500), (768, 1024), (1080, 700), (1081, 701),
+  (1180, 600), (1181, 600), (1920, 1080),
+]
+
+test "in any window, a message covers no button and no score" {
+  set_time_limit(12m)
+  tab = open_full()
+  tab.press("s")
+  for (width, height) in windows {
+    tab.resize(width, height)
+    for _ in 0..3 {
+      tab.press("d")
+      wait(100ms)
+    }
+
+    needed = tab.bounding_boxes(css("footer button, .colony"))
+    for box in tab.bounding_boxes(toast) {
+      expect is_inside(box, width, height) and not needed.any(other => other.overlaps(box))
+    }
+
+    wait(3s)
+  }
+}
+
+fn is_inside(box: BoundingBox, width: Int, height: Int) -> Bool {
+  box.x >= 0
+    and box.x + box.width <= F64(width)
+    and box.y >= 0
+    and box.y + box.height <= F64(height)
 }
