@@ -96,6 +96,10 @@ main > header, main > header .panel { pointer-events: none; }
 .caption p { margin: 0; font-weight: 600; }
 .caption small { margin-bottom: 3px; font-variant-numeric: tabular-nums; color: #68574a; }
 
+/* A message goes just under the scores, since the buttons are along the bottom. */
+.toasts { --toasts-inset: 112px 10px auto auto; }
+@media (max-width: 480px) { .toasts { --toasts-inset: 144px 10px auto auto; } }
+
 .hint { margin: 0; padding: 4px 12px; font-size: 14px; color: white; background: rgb(40 28 22 / 80%); pointer-events: none; }
 
 .guide { max-width: min(34rem, 100vw - 20px); }

@@ -4,7 +4,7 @@ import ./looking { open_paused }
 
 with test_tabs
 
-const toast = css("[data-kind]")
+const toast = css(".toast")
 
 fn open_full() -> BrowserTab {
   tab = open_paused()

@@ -14,6 +14,7 @@ import ./standings { Standings }
 // A hidden tab gets no frames, and mustn't have to catch up on all that it missed.
 const longest_frame_ms = 100.0
 const ms_per_reading = 250.0
+const message_time = 2s
 const most_pixels = 3_000_000
 
 // Every visit opens on the same morning, and goes its own way at the viewer's first touch.
@@ -63,10 +64,7 @@ task run_world {
     if @has_gpu != true { continue }
 
     for order in hands.take_orders() {
-      if world.is_full() and order is not :move_parasol(_) {
-        toasts.show("The square is full. Let the ants clear some of it.", duration: 2s)
-      }
-
+      if world.is_full() and order is not :move_parasol(_) { say_full() }
       world.obey(order)
     }
 
@@ -85,6 +83,13 @@ task run_world {
     hands.see_parasol(world.parasol.at)
     show(world, canvas, F32(elapsed_ms / 1000.0))
   }
+}
+
+action say_full() {
+  skip if running
+
+  toasts.show("The square is full. Let the ants clear some of it.", duration: message_time)
+  await sleep(message_time)
 }
 
 fn show(world: World, canvas: HTMLCanvasElement, seconds: F32) {
