@@ -1,5 +1,5 @@
 // Page tests that nothing hides what the viewer needs to see or press.
-import test_tabs { BoundingBox, BrowserTab, css, wait }
+import test_tabs { BoundingBox, BrowserTab, becomes_true, css, wait }
 import ./looking { open_paused }
 
 with test_tabs
@@ -57,4 +57,30 @@ fn is_inside(box: BoundingBox, width: Int, height: Int) -> Bool {
     and box.x + box.width <= F64(width)
     and box.y >= 0
     and box.y + box.height <= F64(height)
+}
+
+// The game is paused with a scout followed, a headline showing and the hint still up.
+fn open_busy() -> BrowserTab {
+  tab = open_paused()
+  tab.press("f")
+  expect becomes_true(20s, () => tab.count(css(".headlines li")) > 0)
+  tab.press("p")
+  tab.press("s")
+  wait(100ms)
+  tab
+}
+
+// She's in the middle of the window, at a zoom of 3.5, and the largest ant is 3.4 cm long.
+fn is_ant_clear(tab: BrowserTab, width: Int, height: Int) -> Bool {
+  tab.resize(width, height)
+  length = 3.4 * 3.5 * min(F64(max(width, height)) / 176, F64(min(width, height)) / 100)
+  (x, y) = ((F64(width) - length) / 2, (F64(height) - length) / 2)
+  ant = BoundingBox { x, y, width: length, height: length }
+  tab.is_visible(css(".thought"))
+    and not tab.bounding_boxes(css(".panel")).any(box => box.overlaps(ant))
+}
+
+test "a phone on its side shows the scout that's being followed" {
+  set_time_limit(12m)
+  expect is_ant_clear(open_busy(), 667, 375)
 }
