@@ -84,3 +84,9 @@ test "a phone on its side shows the scout that's being followed" {
   set_time_limit(12m)
   expect is_ant_clear(open_busy(), 667, 375)
 }
+
+test "in any window, no panel covers the scout that's being followed" {
+  set_time_limit(12m)
+  tab = open_busy()
+  expect windows.filter(((width, height)) => not is_ant_clear(tab, width, height)) == []
+}
