@@ -102,6 +102,20 @@ main > header, main > header .panel { pointer-events: none; }
 
 .hint { margin: 0; padding: 4px 12px; font-size: 14px; color: white; background: rgb(40 28 22 / 80%); pointer-events: none; }
 
+/* The ant that's being followed is in the middle, so in a short window less is stacked below her. */
+@media (max-height: 700px) {
+  footer:has(.caption) .hint { display: none; }
+}
+
+@media (max-height: 700px) and (max-width: 1180px) {
+  footer:has(.caption) .headlines { display: none; }
+}
+
+@media (max-height: 420px) and (min-width: 540px) {
+  .caption { grid-template-columns: 1fr auto; gap: 0 10px; align-items: center; width: min(42rem, 100%); padding-block: 3px; }
+  .caption .segmented { grid-area: 1 / 2 / 3; }
+}
+
 .guide { max-width: min(34rem, 100vw - 20px); }
 .guide .species { padding-left: 10px; border-left: 4px solid var(--colony); }
 .guide .species strong { color: var(--colony); }
