@@ -90,3 +90,11 @@ test "in any window, no panel covers the scout that's being followed" {
   tab = open_busy()
   expect windows.filter(((width, height)) => not is_ant_clear(tab, width, height)) == []
 }
+
+test "a narrow phone's cards have room for what each colony is doing" {
+  set_time_limit(12m)
+  tab = open_paused()
+  tab.resize(320, 568)
+  expect tab.texts(css(".sun .doing")) == ["Awaiting the sun"]
+  expect not tab.overflows_horizontally(css(".colony"))
+}
