@@ -98,3 +98,17 @@ test "a narrow phone's cards have room for what each colony is doing" {
   expect tab.texts(css(".sun .doing")) == ["Awaiting the sun"]
   expect not tab.overflows_horizontally(css(".colony"))
 }
+
+test "in any window, every panel is inside it and has room for its words" {
+  set_time_limit(12m)
+  tab = open_paused()
+  tab.press("s")
+  wait(100ms)
+  expect windows.filter(((width, height)) => not does_all_fit(tab, width, height)) == []
+}
+
+fn does_all_fit(tab: BrowserTab, width: Int, height: Int) -> Bool {
+  tab.resize(width, height)
+  tab.bounding_boxes(css(".panel")).all(box => is_inside(box, width, height))
+    and not tab.overflows_horizontally(css(".panel"))
+}
