@@ -122,6 +122,8 @@ main > header, main > header .panel { pointer-events: none; }
 .guide .species small { display: block; color: #68574a; }
 
 @media (max-width: 420px) {
+  .colony { padding-inline: 6px; }
+  .colony .doing { white-space: normal; }
   .toolbar { gap: 0; }
   .toolbar .segmented button { padding-inline: 6px; font-size: 13px; }
 }
