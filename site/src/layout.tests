@@ -1,5 +1,5 @@
 // Page tests that nothing hides what the viewer needs to see or press.
-import test_tabs { BoundingBox, BrowserTab, becomes_true, css, wait }
+import test_tabs { BoundingBox, BrowserTab, becomes_true, css, open_tab, wait }
 import ./looking { open_paused }
 
 with test_tabs
@@ -111,4 +111,16 @@ fn does_all_fit(tab: BrowserTab, width: Int, height: Int) -> Bool {
   tab.resize(width, height)
   tab.bounding_boxes(css(".panel")).all(box => is_inside(box, width, height))
     and not tab.overflows_horizontally(css(".panel"))
+}
+
+test "in any window, the guide opens at its beginning" {
+  set_time_limit(12m)
+  tab = open_tab("/")
+  for (width, height) in windows {
+    tab.resize(width, height)
+    tab.press("?")
+    wait(500ms)
+    expect tab.bounding_box(css(".guide h2")).y > tab.bounding_box(css(".guide")).y
+    tab.press("escape")
+  }
 }
