@@ -117,6 +117,7 @@ main > header, main > header .panel { pointer-events: none; }
 }
 
 .guide { max-width: min(34rem, 100vw - 20px); }
+.guide h2 { outline: none; }
 .guide .species { padding-left: 10px; border-left: 4px solid var(--colony); }
 .guide .species strong { color: var(--colony); }
 .guide .species small { display: block; color: #68574a; }

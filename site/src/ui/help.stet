@@ -28,7 +28,8 @@ pub view Hint() {
 pub view Guide() {
   if not @is_open { return }
   <Dialog class="guide" aria-label="How it works" on.close={@is_open = false}>
-    <h2>"How it works"</h2>
+    // Otherwise the focus would go to the first control, and scroll a small window down to it.
+    <h2 tabindex="-1" autofocus>"How it works"</h2>
     <p>
       "A scout carries what she can lift, and runs home for help with what she can't. Any ant "
       "retreats (!) when the rivals near her have more might than her side. Her colony then sends "
