@@ -1,5 +1,5 @@
 import shading { Vec2, vec2 }
-import test_tabs { css, open_tab, wait }
+import test_tabs { BrowserTab, css, open_tab, wait }
 import ./looking {
   brightness, color_of, fast_forward, hue_of, open_square, point_to, shows_sponge, tap, skip_ahead,
   world_after,
@@ -274,6 +274,34 @@ test "the cobbles glow at noon, and the lanterns light a blue square at night" {
   lantern = lanterns.all(Light.new(world_after(200s).day(), 1, 211.3))[13]
   expect night.b > night.r and brightness(night) < brightness(morning) - 30
   expect brightness(color_of(tab, lantern.at)) > 230
+}
+
+// How much redder than blue a place is, in a window of 1,200 by 400, which goes 62 cm past each end
+// of the square.
+fn warmth_in_wide_window(tab: BrowserTab, place: Vec2) -> Int {
+  color = tab.color_at(css("canvas"), F64(place.x + 62) * 4, F64(place.y) * 4)
+  color.r - color.b
+}
+
+test "at noon, the cobbles beyond the square's edge glow too" {
+  set_time_limit(20m)
+  tab = open_square()
+  tab.set_gpu_drawing(false)
+  tab.resize(1200, 400)
+  skip_ahead(tab, 200ms)
+
+  // A crack meets the edge in this row.
+  edge = List
+      .filled_by(50, k => vec2(175.5, F32(k) + 22.5))
+      .min_by(at => square.paving_at(at).depth)
+    else panic("no places")
+  cobble = List
+      .filled_by(40, k => edge + vec2(F32(k) + 20, 0))
+      .max_by(at => square.paving_at(at).depth)
+    else panic("no places")
+  morning = warmth_in_wide_window(tab, cobble)
+  fast_forward(tab, 76s)
+  expect warmth_in_wide_window(tab, cobble) > morning + 10
 }
 
 test "the guide gives each species' figures" {
