@@ -283,25 +283,33 @@ fn warmth_in_wide_window(tab: BrowserTab, place: Vec2) -> Int {
   color.r - color.b
 }
 
-test "at noon, the cobbles beyond the square's edge glow too" {
+// The top of a cobble in each row, in the 20 cm to the right of `left`.
+fn cobbles_from(left: F32) -> List<Vec2> {
+  List
+    .filled_by(
+      12,
+      row => List
+          .filled_by(20, k => vec2(left + F32(k), F32(row) * 4 + 25.5))
+          .filter(at => petals.all.all(petal => (petal.at - at).length() > 4))
+          .max_by(at => square.paving_at(at).depth)
+        else panic("no places"),
+    )
+    .filter(at => square.paving_at(at).exposure() == 1)
+}
+
+test "at noon, the cobbles beyond the square glow too, whatever is at its edge" {
   set_time_limit(20m)
   tab = open_square()
   tab.set_gpu_drawing(false)
   tab.resize(1200, 400)
+  for _ in 0..6 { tab.press("left") }
   skip_ahead(tab, 200ms)
+  cobbles = cobbles_from(-58) + cobbles_from(212)
+  morning = cobbles.map(at => warmth_in_wide_window(tab, at))
+  expect cobbles.size >= 12
 
-  // A crack meets the edge in this row.
-  edge = List
-      .filled_by(50, k => vec2(175.5, F32(k) + 22.5))
-      .min_by(at => square.paving_at(at).depth)
-    else panic("no places")
-  cobble = List
-      .filled_by(40, k => edge + vec2(F32(k) + 20, 0))
-      .max_by(at => square.paving_at(at).depth)
-    else panic("no places")
-  morning = warmth_in_wide_window(tab, cobble)
   fast_forward(tab, 76s)
-  expect warmth_in_wide_window(tab, cobble) > morning + 10
+  for index, at in cobbles { expect warmth_in_wide_window(tab, at) > morning[index] + 10 }
 }
 
 test "the guide gives each species' figures" {
