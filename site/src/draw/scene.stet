@@ -5,6 +5,7 @@ import graphics { Frame, RenderPass, Texture }
 import shading { Camera2d, Rgb, Vec2, black, exp, transparent, vec2 }
 import ../sim/ant { Ant }
 import ../sim/day
+import ../sim/parasol
 import ../sim/square
 import ../sim/world { World }
 import ./ants { Figure }
@@ -33,7 +34,7 @@ pub fn draw(canvas: HTMLCanvasElement, world: World, camera: Camera, followed: A
   lamplight = draw_lamplight(edit frame, view, light)
   picture = frame.render_to_texture(width, height, transparent, (edit pass) => {
     pass.camera = view
-    draw_ground(edit pass, map, light)
+    draw_ground(edit pass, world, map, light)
     draw_mounds(edit pass, world, light)
     draw_cake(edit pass, world, light)
     draw_ants(edit pass, world, light)
@@ -48,14 +49,18 @@ pub fn draw(canvas: HTMLCanvasElement, world: World, camera: Camera, followed: A
   }))
 }
 
-fn draw_ground(edit pass: RenderPass, map: GroundMap, light: Light) {
+fn draw_ground(edit pass: RenderPass, world: World, map: GroundMap, light: Light) {
+  today = world.day()
+  shade = world.parasol.shade_center(today)
   pass.fill(pixel => {
     at = pixel.position_2d()
+    paving = square.paving_at(at)
     ground_map.tint(
-      cobbles.color_at(at, square.paving_at(at), light),
+      cobbles.color_at(at, paving, light),
       map.roads,
       map.wash,
       at,
+      today.temperature(paving.exposure() * parasol.sunshine((at - shade).length())),
       light.night,
     )
   })
