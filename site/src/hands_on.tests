@@ -1,7 +1,9 @@
 // Page tests of the wheel, fingers and keys.
 import shading { Vec2, vec2 }
 import test_tabs { BrowserTab, css, open_tab, wait }
-import ./looking { brightness, color_of, open_paused, open_square, point_to, skip_ahead, world_after }
+import ./looking {
+  brightness, color_of, open_paused, open_square, point_to, skip_ahead, world_after,
+}
 import ./rules/species { Species }
 import ./sim/square
 

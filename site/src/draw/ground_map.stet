@@ -1,7 +1,9 @@
 // Shows what the ants feel underfoot: the heat of the stone, and each colony's stain.
 import gpu
 import graphics { Frame, Texture }
-import shading { Rgb, Rgba, Vec2, Vec3, black, direction, noise, rgb, smoothstep, transparent, vec2 }
+import shading {
+  Rgb, Rgba, Vec2, Vec3, black, direction, noise, rgb, smoothstep, transparent, vec2,
+}
 import ../sim/ground { Ground }
 import ../sim/square
 import ./colors
@@ -43,7 +45,14 @@ fn blurred(roads: Texture, uv: Vec2) -> Rgb {
 }
 
 // The map ends at the square's edge. Beyond that there are no stains, and the stone has `far_heat`.
-pub fn tint(paving: Rgb, roads: Texture, wash: Texture, at: Vec2, far_heat: F32, night: F32) -> Rgb {
+pub fn tint(
+  paving: Rgb,
+  roads: Texture,
+  wash: Texture,
+  at: Vec2,
+  far_heat: F32,
+  night: F32,
+) -> Rgb {
   // The stains bleed unevenly, like ink on wet paper, which also hides the patches' corners.
   bleed = (vec2(noise(at * 1.3), noise(at * 1.3 + 17)) - 0.5) * 0.7
   beyond = smoothstep(0, 2, (at - square.keep_inside(at, 0)).length())
