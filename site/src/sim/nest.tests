@@ -1,4 +1,5 @@
 import shading { vec2 }
+import ../rules/colony { Raid, Setback }
 import ../rules/crumbs { Piece }
 import ./day
 import ./news
@@ -359,4 +360,63 @@ test "an ant who came home overheated stays in until she has cooled" {
   expect not nest.ants[0].is_out()
   run_for(edit nest, edit commons, 1)
   expect nest.ants[0].is_out()
+}
+
+const prize_at = Species.quick.nest() + vec2(12, 0)
+
+// Starts a raid on a new piece of 262 mg, on which the colony has stood this many setbacks.
+fn raid_on_new_piece(
+  edit nest: Nest,
+  at: shading.Vec2,
+  setbacks: Int,
+  edit commons: Commons,
+) -> PieceId {
+  id = commons.crumbs.drop(Piece { weight: 262, at })
+  expect nest.colony.hear_find(id, 262)
+  for _ in 0..setbacks {
+    expect nest.colony.hear_setback(id, :heat, 0) == Decision.press_on
+  }
+
+  id
+}
+
+// All 130 quick ants, with a raid on a piece near their nest. The last `crew` of them hold it.
+fn with_crew(crew: Int, setbacks: Int, edit commons: Commons) -> (Nest, PieceId) {
+  var nest = Nest(:quick)
+  prize = raid_on_new_piece(edit nest, prize_at, setbacks, edit commons)
+  for edit ant in nest.ants[130 - crew..] {
+    ant.at = prize_at + ant.grip * 3
+    ant.begin(:gnawing(prize))
+  }
+
+  (nest, prize)
+}
+
+// Does one tick, in which the first ant gets home with this report, and goes in.
+fn report(edit nest: Nest, id: PieceId, setback: Setback, edit commons: Commons) {
+  nest.ants[0].begin(:warning(id, setback))
+  commons.tick += 1
+  nest.step(nest.presences(), edit commons)
+  expect not nest.ants[0].is_out()
+}
+
+fn deeds_in(commons: Commons) -> List<news.Deed> { commons.news.events.map(event => event.deed) }
+
+test "a colony with no nerve left hears of the heat, and lets its crew haul the piece home" {
+  var commons = Commons(1)
+  var (nest, prize) = with_crew(27, setbacks: 6, edit commons)
+  raid = copy nest.colony.raids.get(prize)
+  report(edit nest, prize, :heat, edit commons)
+  expect nest.colony.raids.get(prize) == raid and nest.colony.shunned.is_empty()
+
+  run_for(edit nest, edit commons, 2)
+  expect commons.crumbs.score(:quick) == 262 and deeds_in(commons) == [:hauls_home]
+}
+
+test "a report of more might than the whole colony has is no setback while its crew is hauling" {
+  var commons = Commons(1)
+  var (nest, prize) = with_crew(27, setbacks: 0, edit commons)
+  report(edit nest, prize, :rivals(200), edit commons)
+  expect nest.colony.raids.get(prize) == Raid { weight: 262, party: 24, setbacks: 0 }
+  expect nest.colony.shunned.is_empty() and deeds_in(commons) == []
 }
