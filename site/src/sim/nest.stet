@@ -45,6 +45,13 @@ pub fn Nest.step(edit self, crowd: [Presence], edit commons: Commons) {
     }
   }
 
+  // A colony never withdraws from a piece while its own crew is hauling it.
+  claim every id: PieceId {
+    if @colony.shunned.has(id) and not (old @colony).shunned.has(id) {
+      not is_hauled(id, @ants, @species(), commons.crumbs)
+    }
+  }
+
   // A colony's ants make no cake, and never change a rival's score or lower their own.
   claim @species() == old @species()
     and is_only_gain(@species(), old commons.crumbs, commons.crumbs)
@@ -84,6 +91,14 @@ spec fn needs_help(id: PieceId, species: Species, crumbs: Crumbs) -> Bool {
   crumbs.pieces.get(id) is some(piece) and not piece.is_carried and piece.weight > species.lift
 }
 
+// Whether those of these ants who hold a piece can lift it between them.
+spec fn is_hauled(id: PieceId, ants: [Ant], species: Species, crumbs: Crumbs) -> Bool {
+  crew = ants.count(ant => ant.errand == :gnawing(id) or ant.errand == :hauling(id))
+  crumbs.pieces.get(id) is some(piece)
+    and not piece.is_carried
+    and crew * species.lift >= piece.weight
+}
+
 fn sniff(edit ant: Ant, colony: Colony, crowd: [Presence], commons: Commons) {
   // She takes fright when the rivals around her have more might than her side, and only then.
   spec side = senses.might_near(old ant, crowd, true)
@@ -107,10 +122,20 @@ fn Nest.welcome(edit self, index: Int, edit commons: Commons) {
   spec messenger = (old @ants)[index]
   spec is_home = (old @colony).species.is_home(messenger.at)
 
-  // The colony withdraws if the rivals outweigh all who are in the nest or on that raid, or if its
-  // nerve is used up.
+  // A report of a piece that the crew is hauling changes nothing, makes no news and isn't kept.
+  claim if is_home
+      and messenger.errand is :warning(id, _)
+      and is_hauled(id, old @ants, @species(), old commons.crumbs) {
+    identical(@colony, old @colony)
+      and identical(commons, old commons)
+      and not @ants[index].is_out()
+  }
+
+  // Otherwise the colony withdraws if the rivals outweigh all who are in the nest or on that raid,
+  // or if its nerve is used up.
   claim if is_home
       and messenger.errand is :warning(id, setback)
+      and not is_hauled(id, old @ants, @species(), old commons.crumbs)
       and (old @colony).raids.get(id) is some(raid) {
     at_hand = (old @ants).count(ant => is_at_hand(ant.errand, id))
     is_hopeless = setback is :rivals(might) and might > at_hand * @species().might

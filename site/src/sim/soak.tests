@@ -1,11 +1,13 @@
 // Plays whole games with a meddling viewer, and checks the rules from outside at every tick.
 import shading { Vec2, vec2 }
+import ../rules/colony { Colony }
 import ../rules/crumbs { Crumbs, Piece, PieceId }
 import ../rules/judgment { Odds }
 import ../rules/species { Species }
 import ./ant { Ant, Errand }
 import ./day
 import ./dice { Dice }
+import ./nest { Nest }
 import ./senses
 import ./square
 import ./world { Order, Serving, World }
@@ -171,9 +173,23 @@ fn whose_turn(world: World) -> List<Bool> {
   )
 }
 
+// No raid is called off, set back or reinforced while its crew can lift the piece. `crumbs` is from
+// before the tick, since a rival may bite the piece after a report has counted.
+fn check_raids(before: Colony, after: Nest, crumbs: Crumbs) {
+  for id, raid in before.raids {
+    crew = after.ants.count(ant => ant.is_holding(id))
+    if crew == 0 or crew * before.species.lift < crumbs.weight_of(id) { continue }
+    expect not after.colony.shunned.has(id)
+    later = after.colony.raids.get(id) else continue
+    expect later.setbacks <= raid.setbacks and later.party == raid.party
+  }
+}
+
 fn check_step(edit world: World) {
   (crumbs, ants) = (copy world.commons.crumbs, all_ants(world))
+  colonies = world.nests.map(nest => nest.colony)
   world.step()
+  for index, nest in world.nests { check_raids(colonies[index], nest, crumbs) }
   check_scores(crumbs, world.commons.crumbs)
   check_pieces(crumbs, world.commons.crumbs, ants)
   check_deliveries(crumbs, world.commons.crumbs, ants)
