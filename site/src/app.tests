@@ -10,6 +10,7 @@ import ./draw/petals
 import ./draw/signs
 import ./rules/species { Species }
 import ./sim/ant { Ant }
+import ./sim/day
 import ./sim/square
 import ./sim/world { World }
 import ./ui/headlines
@@ -139,9 +140,10 @@ test "the scoreboard shows what each colony has brought home, and holds still in
 
 // The first moment after `start` at which the stone is far too hot for the 48 strong ants, none of
 // them is on a raid, and most of them are out, or else aren't.
-fn hot_moment(start: Duration, is_most_out: Bool) -> Duration {
+fn hot_moment(morsels: Int, start: Duration, is_most_out: Bool) -> Duration? {
+  var world = world_after(start, morsels)
   for seconds in 2..60 by 2 {
-    world = world_after(start + 1s * seconds)
+    for _ in 0..2 * day.ticks_per_second { world.step() }
     ants = world.nests[1].ants
     is_idle = world.day().temperature(1) > 50 and ants.all(ant => ant.raid() is none)
     if is_idle and (ants.count(ant => ant.is_out()) > 24) == is_most_out {
@@ -149,18 +151,29 @@ fn hot_moment(start: Duration, is_most_out: Bool) -> Duration {
     }
   }
 
-  panic("there's no such moment")
+  none
+}
+
+// Not every noon has both moments, so this tries games that open with a few morsels dropped.
+fn hot_game() -> (Int, Duration, Duration) {
+  for morsels in 0..12 {
+    mostly_out = hot_moment(morsels, 50s, true) else continue
+    mostly_in = hot_moment(morsels, mostly_out, false) else continue
+    return (morsels, mostly_out, mostly_in)
+  }
+
+  panic("there's no such game")
 }
 
 test "a card says that a colony shuns the heat only once half of it has gone in" {
   set_time_limit(12m)
-  mostly_out = hot_moment(50s, true)
-  mostly_in = hot_moment(mostly_out, false)
+  (morsels, mostly_out, mostly_in) = hot_game()
   tab = open_square()
+  for _ in 0..morsels { tab.press("d") }
   fast_forward(tab, mostly_out)
   tab.click("Pause")
   skip_ahead(tab, 100ms)
-  then = Standings.of(world_after(mostly_out))
+  then = Standings.of(world_after(mostly_out, morsels))
   expect tab.texts(css(".weather")) == ["{then.clock} · stone {then.stone_heat} °C"]
   expect tab.texts(css(".strong .doing")) == ["Scouting"]
 

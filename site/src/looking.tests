@@ -54,12 +54,17 @@ pub fn point_to(tab: BrowserTab, place: Vec2) {
   tab.point_at(css("canvas"), F64(place.x * scale), F64(place.y * scale))
 }
 
-// The world that an untouched page shows this long after `open_square`, which says where to look.
-pub fn world_after(time: Duration) -> World {
+// The world that the page shows this long after `open_square`, which says where to look. It's
+// untouched, unless the viewer began by dropping some morsels in the shade.
+pub fn world_after(time: Duration, morsels: Int = 0) -> World {
   var world = World(play.seed)
-  for _ in 0..(loading + time).ms() * day.ticks_per_second / 1000 { world.step() }
+  for _ in 0..ticks_in(loading) { world.step() }
+  for _ in 0..morsels { world.obey(:serve_in_shade(:morsel)) }
+  for _ in 0..ticks_in(time) { world.step() }
   world
 }
+
+fn ticks_in(time: Duration) -> Int { time.ms() * day.ticks_per_second / 1000 }
 
 pub fn tap(tab: BrowserTab, place: Vec2) {
   point_to(tab, place)

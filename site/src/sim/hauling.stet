@@ -1,5 +1,5 @@
 // A crew that's strong enough drags a piece home whole.
-import ../rules/crumbs { PieceId, is_only_gain, is_untouched }
+import ../rules/crumbs { Crumbs, PieceId, is_only_gain, is_untouched }
 import ../rules/species { Species }
 import ./ant { Ant }
 import ./commons { Commons }
@@ -7,6 +7,12 @@ import ./day
 import ./walking
 
 const hauling_pace: F32 = 0.5
+
+// A colony's crew is hauling a piece while those of its ants who hold it can lift it between them.
+pub fn is_under_way(ants: [Ant], species: Species, id: PieceId, crumbs: Crumbs) -> Bool {
+  piece = crumbs.pieces.get(id) else return false
+  not piece.is_carried and ants.count(ant => ant.is_holding(id)) * species.lift >= piece.weight
+}
 
 // Does nothing unless the ants that hold the piece can lift it between them.
 pub fn haul(edit ants: [Ant], species: Species, id: PieceId, edit commons: Commons) {
@@ -17,8 +23,7 @@ pub fn haul(edit ants: [Ant], species: Species, id: PieceId, edit commons: Commo
   claim is_only_gain(species, before, commons.crumbs)
 
   piece = commons.crumbs.pieces.get(id) else return
-  can_lift =
-    not piece.is_carried and ants.count(ant => ant.is_holding(id)) * species.lift >= piece.weight
+  can_lift = is_under_way(ants, species, id, commons.crumbs)
   way = (species.nest() - piece.at).normalize_or_zero()
   step = way * (species.speed * hauling_pace * day.tick_seconds)
   for edit ant in ants {

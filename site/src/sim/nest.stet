@@ -46,11 +46,7 @@ pub fn Nest.step(edit self, crowd: [Presence], edit commons: Commons) {
   }
 
   // A colony never withdraws from a piece while its own crew is hauling it.
-  claim every id: PieceId {
-    if @colony.shunned.has(id) and not (old @colony).shunned.has(id) {
-      not is_hauled(id, @ants, @species(), commons.crumbs)
-    }
-  }
+  claim spares_crews(old @colony, self, commons.crumbs)
 
   // A colony's ants make no cake, and never change a rival's score or lower their own.
   claim @species() == old @species()
@@ -76,6 +72,7 @@ pub fn Nest.step(edit self, crowd: [Presence], edit commons: Commons) {
 
   for index in 0..@ants.size {
     invariant every k, ant in @ants { (old @ants)[k].is_out() or not ant.is_out() }
+    invariant spares_crews(old @colony, self, commons.crumbs)
 
     @welcome(index, edit commons)
   }
@@ -97,6 +94,15 @@ spec fn is_hauled(id: PieceId, ants: [Ant], species: Species, crumbs: Crumbs) ->
   crumbs.pieces.get(id) is some(piece)
     and not piece.is_carried
     and crew * species.lift >= piece.weight
+}
+
+// Whether its crews are hauling none of the pieces that a nest has withdrawn from since `before`.
+spec fn spares_crews(before: Colony, nest: Nest, crumbs: Crumbs) -> Bool {
+  every id: PieceId {
+    if nest.colony.shunned.has(id) and not before.shunned.has(id) {
+      not is_hauled(id, nest.ants, nest.species(), crumbs)
+    }
+  }
 }
 
 fn sniff(edit ant: Ant, colony: Colony, crowd: [Presence], commons: Commons) {
@@ -148,12 +154,20 @@ fn Nest.welcome(edit self, index: Int, edit commons: Commons) {
     @colony.raids.has(id) == (commons.crumbs.weight_of(id) > @species().lift)
   }
 
+  // Her going in starts no haul, and stops none.
+  claim every id: PieceId {
+    is_hauled(id, @ants, @species(), commons.crumbs)
+      == is_hauled(id, old @ants, @species(), old commons.crumbs)
+  }
+
   // News only counts once she's home with it.
   claim if not is_home { identical(self, old self) }
 
   if not @species().is_home(@ants[index].at) { return }
   match @ants[index].errand {
     :summoning(id) => _ = @colony.hear_find(id, commons.crumbs.weight_of(id))
+    // Whatever drove her off hasn't stopped the crew, so her report counts for nothing.
+    :warning(id, _) if hauling.is_under_way(@ants, @species(), id, commons.crumbs) => {}
     :warning(id, setback) => if @colony.hear_setback(id, setback, @muster(id))
         == Decision.withdraw {
       commons.announce(@species(), :withdraws(setback), id)
@@ -184,6 +198,12 @@ fn Nest.send_out(edit self, edit commons: Commons) {
     if ant.raid() != (old @ants)[index].raid() and ant.raid() is some(id) {
       needs_help(id, @species(), commons.crumbs)
     }
+  }
+
+  // A recruit has yet to reach her piece, so she starts no haul.
+  claim every id: PieceId {
+    is_hauled(id, @ants, @species(), commons.crumbs)
+      == is_hauled(id, old @ants, @species(), old commons.crumbs)
   }
 
   if @ants.count(ant => ant.is_scout()) < heat.scouts_wanted(@species(), commons.day()) {

@@ -420,3 +420,85 @@ test "a report of more might than the whole colony has is no setback while its c
   expect nest.colony.raids.get(prize) == Raid { weight: 262, party: 24, setbacks: 0 }
   expect nest.colony.shunned.is_empty() and deeds_in(commons) == []
 }
+
+test "a crew that's one ant short of lifting its piece is called off" {
+  var commons = Commons(1)
+  var (nest, prize) = with_crew(26, setbacks: 6, edit commons)
+  report(edit nest, prize, :heat, edit commons)
+  expect nest.colony.raids.is_empty() and nest.colony.shunned.get(prize) == 25
+  expect deeds_in(commons) == [:withdraws(:heat)]
+}
+
+// Five strong ants, who stand in a row just beyond the prize.
+fn strong_five(errand: Errand) -> List<Ant> {
+  List.filled_by(5, k => Ant { species: :strong, at: prize_at + vec2(3, F32(k - 2) * 0.5), errand })
+}
+
+test "a rival's crew doesn't keep a colony from withdrawing" {
+  var commons = Commons(1)
+  var (quick, prize) = with_crew(0, setbacks: 6, edit commons)
+  var strong = Nest { colony: Colony(:strong), ants: strong_five(:hauling(prize)) }
+  _ = strong.colony.hear_find(prize, 262)
+  quick.ants[0].begin(:warning(prize, :rivals(30)))
+  _ = step_both(edit quick, edit strong, edit commons)
+  expect strong.ants.all(ant => ant.errand == :hauling(prize))
+  expect quick.colony.shunned.has(prize) and deeds_in(commons) == [:withdraws(:rivals(30))]
+}
+
+// The three had hold of it until she took it, and could have lifted it.
+test "a colony may withdraw from a piece while a rival carries it" {
+  var commons = Commons(1)
+  crumb = commons.crumbs.drop(Piece { weight: 30, at: middle })
+  var quick = raiders(commons)
+  for edit ant in quick.ants[1..4] { ant.begin(:gnawing(crumb)) }
+  _ = carrier_of(crumb, edit commons)
+  quick.ants[0].begin(:warning(crumb, :rivals(200)))
+  quick.welcome(0, edit commons)
+  expect quick.colony.shunned.has(crumb)
+}
+
+test "a colony withdraws from one piece while its crew hauls another" {
+  var commons = Commons(1)
+  var (nest, prize) = with_crew(27, setbacks: 6, edit commons)
+  other = raid_on_new_piece(edit nest, middle, setbacks: 6, edit commons)
+  report(edit nest, other, :heat, edit commons)
+  expect nest.colony.raids.keys() == [prize] and nest.colony.shunned.keys() == [other]
+
+  run_for(edit nest, edit commons, 2)
+  expect commons.crumbs.score(:quick) == 262
+}
+
+test "rivals can break up a crew, and then the next report counts" {
+  var commons = Commons(1)
+  var (nest, prize) = with_crew(27, setbacks: 6, edit commons)
+  rivals = strong_five(:scouting(prize_at)).map(ant => Presence { species: :strong, at: ant.at })
+  report(edit nest, prize, :heat, edit commons)
+  for _ in 0..ticks_per_sniff {
+    commons.tick += 1
+    nest.step(nest.presences() + rivals, edit commons)
+  }
+
+  sensed_all = nest.ants.filter(ant => ant.odds.rivals == 30)
+  expect not sensed_all.is_empty()
+  expect sensed_all.all(ant => ant.is_retreating() and ant.errand == :warning(prize, :rivals(30)))
+
+  // The report that came while they were hauling wasn't kept for now.
+  stopped_at = commons.crumbs.pieces.get(prize)?.at
+  expect nest.colony.raids.has(prize)
+  report(edit nest, prize, :heat, edit commons)
+  expect commons.crumbs.pieces.get(prize)?.at == stopped_at
+  expect nest.colony.shunned.has(prize) and deeds_in(commons) == [:withdraws(:heat)]
+}
+
+test "a hauler who overheats lets go, and a report that gets home in that tick counts" {
+  var commons = Commons(1, tick: day.ticks_per_day / 4)
+  var (nest, prize) = with_crew(27, setbacks: 6, edit commons)
+  hottest = nest.ants[103..].max_by(ant => commons.ground.at(ant.at).heat) else panic("no crew")
+  for edit ant in nest.ants {
+    if ant.at == hottest.at { ant.fever = 1 }
+  }
+
+  report(edit nest, prize, :heat, edit commons)
+  expect nest.ants.count(ant => ant.errand == :warning(prize, :heat)) == 1
+  expect nest.colony.shunned.has(prize)
+}
