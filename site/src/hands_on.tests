@@ -2,9 +2,11 @@
 import shading { Vec2, vec2 }
 import test_tabs { BrowserTab, css, open_tab, wait }
 import ./looking {
-  brightness, color_of, open_paused, open_square, point_to, skip_ahead, world_after,
+  brightness, color_of, fast_forward, hue_of, open_paused, open_square, point_to, skip_ahead,
+  world_after,
 }
 import ./rules/species { Species }
+import ./sim/ant { Ant }
 import ./sim/square
 
 with test_tabs
@@ -166,4 +168,45 @@ test "another cake can be sent once the first has gone" {
   tab.press("c")
   wait(100ms)
   expect tab.is_disabled("Send another cake")
+}
+
+// Whether the end of a strong scout's gaster is where this zoom puts it. The window is 375 by 660,
+// and shows the square on its side with her in the middle.
+fn shows_tail(tab: BrowserTab, scout: Ant, zoom: F32) -> Bool {
+  skip_ahead(tab, 200ms)
+  tab.set_gpu_drawing(false)
+  tail = scout.heading * (scout.habits().length * -0.42 * 3.75 * zoom)
+  hue_of(tab.color_at(css("canvas"), 187.5 + F64(tail.y), 330 + F64(tail.x))) == Species.strong
+}
+
+test "on a phone, a pinch brings the followed scout closer, and then a drag leaves her" {
+  set_time_limit(12m)
+  tab = open_square()
+  fast_forward(tab, 8s)  // By then the cake has gone, and can't hide her.
+  tab.set_gpu_drawing(false)
+  tab.click("Pause")
+  tab.resize(375, 660)
+  tab.click("Follow a scout")
+  tab.click("Strong ants")
+  wait(2s)
+  scout = world_after(8s).nests[1].ants.first_where(ant => ant.is_scout()) else panic("no scouts")
+  (caption, left) = (tab.texts(css(".thought")), tab.texts(css(".left")))
+  expect shows_tail(tab, scout, 3.5) and not shows_tail(tab, scout, 5)
+
+  tab.finger_down(css("canvas"), 100.0, 220.0)
+  tab.finger_down(css("canvas"), 170.0, 220.0, finger: 2)
+  tab.finger_move(css("canvas"), 85.0, 220.0)
+  tab.finger_move(css("canvas"), 185.0, 220.0, finger: 2)
+  tab.finger_up()
+  tab.finger_move(css("canvas"), 225.0, 220.0, finger: 2)
+  tab.finger_up(finger: 2)
+  expect tab.attribute("Follow a scout", "aria-pressed") == "true"
+  expect shows_tail(tab, scout, 5)
+  expect tab.texts(css(".thought")) == caption and tab.texts(css(".left")) == left
+
+  tab.finger_down(css("canvas"), 100.0, 220.0)
+  tab.finger_move(css("canvas"), 140.0, 220.0)
+  tab.finger_up()
+  expect tab.attribute("Follow a scout", "aria-pressed") == "false"
+  expect tab.count(css(".thought")) == 0
 }
