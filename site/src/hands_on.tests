@@ -7,6 +7,7 @@ import ./looking {
 }
 import ./rules/species { Species }
 import ./sim/ant { Ant }
+import ./sim/dice { Dice }
 import ./sim/square
 
 with test_tabs
@@ -209,4 +210,82 @@ test "on a phone, a pinch brings the followed scout closer, and then a drag leav
   tab.finger_up()
   expect tab.attribute("Follow a scout", "aria-pressed") == "false"
   expect tab.count(css(".thought")) == 0
+}
+
+fn is_following(tab: BrowserTab) -> Bool { tab.count(css(".caption")) == 1 }
+
+// The third finger misses the ground, as one easily does on a phone, and lands on a panel.
+fn put_down(tab: BrowserTab, finger: Int) {
+  if finger < 3 {
+    return tab.finger_down(css("canvas"), F64(finger) * 120, 150.0, finger: finger)
+  }
+
+  tab.finger_down(
+    css(if is_following(tab) { ".caption" } else { ".toolbar" }),
+    4.0,
+    20.0,
+    finger: 3,
+  )
+}
+
+// Up to three fingers come, move and go at random, until none is left. It's never just a tap.
+// Returns whether it was a pinch from the start, and not a drag.
+fn touch_at_random(tab: BrowserTab, edit dice: Dice) -> Bool {
+  was_following = is_following(tab)
+  var down = Set<Int>(), has_pinched = false, has_dragged = false
+  loop {
+    finger = dice.whole(1, 3)
+    if not down.has(finger) {
+      put_down(tab, finger)
+      down.add(finger)
+      has_pinched = has_pinched or down.size > 1
+    } else if finger == 3 and not has_pinched {
+      continue  // The browser would take this for scrolling.
+    } else if not (has_pinched or has_dragged) or dice.chance(0.35) {
+      (x, y) = (F64(dice.whole(10, 365)), F64(dice.whole(200, 730)))
+      tab.finger_move(css("canvas"), x, y, finger: finger)
+      has_dragged = has_dragged or not has_pinched
+    } else if dice.chance(0.1) {
+      tab.cancel_touch()
+      down = Set()
+    } else {
+      tab.finger_up(finger: finger)
+      _ = down.swap_remove(finger)
+    }
+
+    expect is_following(tab) == (was_following and not has_dragged) and tab.is_visible(untried)
+    if down.is_empty() { return not has_dragged }
+  }
+}
+
+test "only a drag with one finger or the mouse stops following, and no pinch drops cake" {
+  set_time_limit(12m)
+  tab = open_tab("/")
+  tab.resize(375, 740)
+  var dice = Dice(1), pinches = 0
+  for _ in 0..40 {
+    if not is_following(tab) and dice.chance(0.8) { tab.press("s") }
+    if touch_at_random(tab, edit dice) { pinches += 1 }
+    if dice.chance(0.2) {
+      drag(tab, vec2(20, 30), vec2(40, 30))
+      expect not is_following(tab)
+    }
+  }
+
+  expect 20 <= pinches <= 35
+}
+
+test "a pinch whose other finger is on a panel drops no cake, and a tap after it does" {
+  set_time_limit(12m)
+  (first, second) = each((1, 3), (3, 1))
+  tab = open_tab("/")
+  tab.resize(375, 740)
+  for finger in [first, second] { put_down(tab, finger) }
+  tab.finger_move(css("canvas"), 10.0, 600.0, finger: 3)
+  for finger in [first, second] { tab.finger_up(finger: finger) }
+  expect tab.is_visible(untried)
+
+  put_down(tab, 1)
+  tab.finger_up()
+  expect tab.is_visible("Drag the parasol to cool the stone.")
 }
