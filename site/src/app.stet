@@ -16,6 +16,7 @@ view Page() {
   <main
     class="light"
     on.keydown={if @keys.press(event, controls.commands) is some(chosen) { controls.run(chosen) }}
+    on.pointerdown={hands.notice_press(event)}
   >
     <canvas
       role="img"

@@ -1,4 +1,5 @@
 // Turns the pointer and the keys into orders for the world, and moves of the camera.
+import browser
 import shading { Vec2, vec2 }
 import extra/gestures { Motion }
 import ../draw/camera { Camera }
@@ -21,6 +22,9 @@ var parasol_at = Vec2.zero()
 
 // While the parasol is held, this is the way from the pointer to its middle.
 var grip: Vec2? = none
+
+// Whether a second finger has touched since the first one did, even if it has lifted again.
+var is_pinch = false
 
 // The zoom that the camera is gliding to, until the viewer takes it in hand.
 var wanted_zoom: F32? = none
@@ -54,10 +58,7 @@ pub fn nudge_parasol(x: Int, y: Int) {
 }
 
 // This zooms out if `steps` is negative.
-pub fn zoom(steps: Int) {
-  @wanted_zoom = none
-  @camera.drag(@camera.window / 2, Vec2.zero(), zoom_per_key.pow(F32(steps)))
-}
+pub fn zoom(steps: Int) { zoom_by(zoom_per_key.pow(F32(steps))) }
 
 // x and y are steps across and down, and each is a tenth of the window's shorter side.
 pub fn look(x: Int, y: Int) {
@@ -78,6 +79,15 @@ pub fn show_all() {
   @wanted_zoom = 1
 }
 
+// ## For the whole page
+
+// Either finger of a pinch may land on a panel, where the canvas doesn't hear of it. The browser
+// calls a finger primary if no other was down when it touched.
+pub fn notice_press(event: PointerEvent) {
+  is_primary = browser.event_of(event.handle)?.as<browser.PointerEvent>()?.is_primary
+  @is_pinch = is_primary == false or @pointers.count() > 1
+}
+
 // ## For the canvas
 
 // A finger, a pen's tip and the mouse's main button are all button 0.
@@ -88,11 +98,13 @@ pub fn press(event: PointerEvent) {
   @grip = if can_grip { @parasol_at - place_of(event) } else { none }
 }
 
-// A drag moves the parasol if it began there, and otherwise moves the camera.
+// A drag moves the parasol if it began there, and otherwise moves the camera. While a scout is
+// followed, a pinch only zooms, so that it can't push her out of the picture.
 pub fn move(event: PointerEvent) {
   @is_over_parasol = is_on_parasol(event)
   motion = @pointers.move(event) else return
   if @grip is some(grip) { return move_parasol(place_of(event) + grip) }
+  if @is_pinch and following.species is not none { return zoom_by(F32(motion.scale)) }
   following.stop()
   move_camera(motion)
 }
@@ -100,7 +112,7 @@ pub fn move(event: PointerEvent) {
 // A tap drops cake, even through the parasol.
 pub fn lift(event: PointerEvent) {
   @grip = none
-  if @pointers.lift(event) { drop_cake(:serve(@serving, place_of(event))) }
+  if @pointers.lift(event) and not @is_pinch { drop_cake(:serve(@serving, place_of(event))) }
 }
 
 pub fn cancel(event: PointerEvent) {
@@ -111,6 +123,12 @@ pub fn cancel(event: PointerEvent) {
 pub fn turn_wheel(event: PointerEvent) {
   event.prevent_default()
   move_camera(gestures.wheel(event, always_zooms: true))
+}
+
+// This zooms about the middle of the window.
+fn zoom_by(scale: F32) {
+  @wanted_zoom = none
+  @camera.drag(@camera.window / 2, Vec2.zero(), scale)
 }
 
 fn move_camera(motion: Motion) {
