@@ -25,6 +25,13 @@ test "a browser with no GPU is told so" {
   expect tab.is_visible("This page needs a browser that has WebGPU.")
 }
 
+test "a browser with no GPU shows the page's name, and no heat or weight" {
+  tab = open_tab("/")
+  wait(50ms)
+  expect tab.is_visible("Crumbs From the Wedding")
+  expect not tab.screen().contains("°C") and not tab.screen().contains("mg left")
+}
+
 test "the cracks are drawn where the ants believe them to be" {
   set_time_limit(12m)
   tab = open_square()
