@@ -13,6 +13,7 @@ import ./sim/ant { Ant }
 import ./sim/day
 import ./sim/square
 import ./sim/world { World }
+import ./ui/controls
 import ./ui/headlines
 import ./ui/standings { Standings }
 import ./ui/thoughts
@@ -30,6 +31,26 @@ test "a browser with no GPU shows the page's name, and no heat or weight" {
   wait(50ms)
   expect tab.is_visible("Crumbs From the Wedding")
   expect not tab.screen().contains("°C") and not tab.screen().contains("mg left")
+}
+
+fn has_figures(tab: BrowserTab) -> Bool { tab.screen().bytes.any(byte => byte.is_digit()) }
+
+// The guide is left out, since its figures are about the species and not about a game.
+test "with no game, the page shows no figure at all, whatever the viewer does" (picks: List<u8>) {
+  commands = controls.commands.filter(command => command.id != :explain)
+  tab = open_tab("/")
+  expect not has_figures(tab)
+  for pick in picks {
+    tab.press(commands[Int(pick) % commands.size].keys.replace("plus", "+"))
+    wait(300ms)
+    expect not has_figures(tab)
+  }
+}
+
+test "once the game starts, the title gives the time, the stone's heat and the weight left" {
+  set_time_limit(12m)
+  left = world_after(0s).weight_in_square().with_commas()
+  expect open_square().texts(css(".title p")) == ["06:50 · stone 26 °C · {left} mg left"]
 }
 
 test "the cracks are drawn where the ants believe them to be" {
