@@ -27,7 +27,7 @@ pub table Pace | rate: F64 {
 }
 
 pub var has_gpu: Bool? = none
-pub var standings = Standings {}
+pub var standings: Standings? = none  // There are none until the game starts.
 pub var pace = Pace.normal
 pub var is_cake_crossing = true
 

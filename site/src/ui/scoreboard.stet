@@ -6,15 +6,19 @@ pub view Scoreboard() {
   <header>
     <div class="panel title">
       <h1>"Crumbs From the Wedding"</h1>
-      <p>
-        <span class="weather">"{play.standings.clock} · stone {play.standings.stone_heat} °C"</span>
-        " · "
-        <span class="left">"{milligrams(play.standings.weight_in_square)} left"</span>
-      </p>
+      if play.standings is some(now) {
+        <p>
+          <span class="weather">"{now.clock} · stone {now.stone_heat} °C"</span>
+          " · "
+          <span class="left">"{milligrams(now.weight_in_square)} left"</span>
+        </p>
+      }
     </div>
-    <ul class="colonies">
-      for colony in play.standings.colonies { <Card colony={colony}/> }
-    </ul>
+    if play.standings is some(now) {
+      <ul class="colonies">
+        for colony in now.colonies { <Card colony={colony}/> }
+      </ul>
+    }
   </header>
 }
 
@@ -29,8 +33,10 @@ view Card(colony: Standing) {
 }
 
 pub view Headlines() {
+  now = play.standings else return
+
   <ul class="headlines" aria-label="News">
-    for index, headline in play.standings.headlines key index {
+    for index, headline in now.headlines key index {
       <li class="panel {headline.species.name}">{headline.text}</li>
     }
   </ul>

@@ -10,11 +10,11 @@ import ./headlines { Headline }
 pub data Standing { key species: Species, score: Int, ground: Int, doing: Text }
 
 pub data Standings {
-  colonies: List<Standing> = [],
-  weight_in_square: Int = 0,
-  clock: Text = "",
-  stone_heat: Int = 0,
-  headlines: List<Headline> = [],
+  colonies: List<Standing>,
+  weight_in_square: Int,
+  clock: Text,
+  stone_heat: Int,
+  headlines: List<Headline>,
 }
 
 pub fn Standings.of(world: World) -> Standings {
