@@ -11,6 +11,7 @@ import ./draw/signs
 import ./rules/species { Species }
 import ./sim/ant { Ant }
 import ./sim/day
+import ./sim/dice { Dice }
 import ./sim/square
 import ./sim/world { World }
 import ./ui/controls
@@ -36,12 +37,14 @@ test "a browser with no GPU shows the page's name, and no heat or weight" {
 fn has_figures(tab: BrowserTab) -> Bool { tab.screen().bytes.any(byte => byte.is_digit()) }
 
 // The guide is left out, since its figures are about the species and not about a game.
-test "with no game, the page shows no figure at all, whatever the viewer does" (picks: List<u8>) {
+test "with no game, the page shows no figure at all, whatever the viewer does" {
+  set_time_limit(2m)
   commands = controls.commands.filter(command => command.id != :explain)
   tab = open_tab("/")
   expect not has_figures(tab)
-  for pick in picks {
-    tab.press(commands[Int(pick) % commands.size].keys.replace("plus", "+"))
+  var dice = Dice(1)
+  for _ in 0..300 {
+    tab.press(commands[dice.whole(0, commands.size - 1)].keys.replace("plus", "+"))
     wait(300ms)
     expect not has_figures(tab)
   }
