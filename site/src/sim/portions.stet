@@ -13,9 +13,10 @@ pub table Portion | lightest: Weight | heaviest: Weight {
   slice           | 1800             | 2600
 }
 
-// A piece that's let go over `at`. If that's outside the square, it lands just inside.
-pub fn Portion.piece(self, at: Vec2, flavor: Flavor, tick: Int, edit dice: Dice) -> Piece {
-  weight = dice.whole(@lightest, @heaviest)
+// A piece that's let go over `at`. If that's outside the square, it lands just inside. One that
+// would weigh more than `most` weighs just that.
+pub fn Portion.piece(self, at: Vec2, flavor: Flavor, tick: Int, edit dice: Dice, most: Weight = Int.max_value()) -> Piece {
+  weight = min(dice.whole(@lightest, @heaviest), most)
   Piece {
     weight,
     at: square.keep_inside(at, radius(weight) + 3),

@@ -1,9 +1,11 @@
 // Everything that happens in the square. None of it needs a GPU.
 import shading { Vec2, vec2 }
+import ../rules/plate { Plate, is_fair_drop }
 import ../rules/species { Species }
 import ./cake { Cake }
 import ./commons { Commons }
 import ./day { Day }
+import ./dice { Dice }
 import ./holders { Holders }
 import ./nest { Nest }
 import ./parasol { Parasol }
@@ -17,7 +19,23 @@ const lean_weight = 1500
 
 const ticks_per_weather = 10
 
-pub type Serving = crumbs | morsel | slice
+pub table Serving | pieces: Size {
+  crumbs          | 12
+  morsel          | 1
+  slice           | 1
+}
+
+// The size of one of its pieces, and where that's let go if the serving is aimed at `at`.
+fn Serving.part(self, number: Int, at: Vec2, edit dice: Dice) -> (Portion, Vec2) {
+  match self {
+    :crumbs => (if number < 8 { :speck } else { :crumb }, at + dice.within(6))
+    :morsel => (:morsel, at)
+    :slice => (:slice, at)
+  }
+}
+
+// Why nothing of a serving fell.
+pub type Refusal = empty_plate | full_square | ring
 
 // Something that the viewer does.
 pub type Order = serve(Serving, Vec2) | serve_in_shade(Serving) | move_parasol(Vec2) | send_cake
@@ -52,6 +70,8 @@ pub fn World.weight_in_square(self) -> Int {
   @commons.crumbs.pieces.values().sum(piece => piece.weight)
 }
 
+pub fn World.shade(self) -> Vec2 { @parasol.shade_center(@day()) }
+
 pub fn World.is_full(self) -> Bool { @commons.crumbs.is_full() }
 
 pub fn World.obey(edit self, order: Order) {
@@ -61,7 +81,7 @@ pub fn World.obey(edit self, order: Order) {
 
   match order {
     :serve(serving, at) => @serve(serving, at)
-    :serve_in_shade(serving) => @serve(serving, @parasol.shade_center(@day()))
+    :serve_in_shade(serving) => @serve(serving, @shade())
     :move_parasol(to) => @parasol = Parasol(to)
     :send_cake => @send_cake()
   }
@@ -73,20 +93,45 @@ fn World.serve(edit self, serving: Serving, at: Vec2) {
   spec room = max(700 - before, 0)
   claim @commons.crumbs.pieces.size == before + min(if serving == :crumbs { 12 } else { 1 }, room)
 
-  match serving {
-    :crumbs => for k in 0..12 {
-      invariant @commons.crumbs.pieces.size == before + min(k, room)
+  for k in 0..serving.pieces {
+    invariant @commons.crumbs.pieces.size == before + min(k, room)
 
-      @drop(if k < 8 { :speck } else { :crumb }, at + @commons.dice.within(6))
-    }
-    :morsel => @drop(:morsel, at)
-    :slice => @drop(:slice, at)
+    (portion, over) = serving.part(k, at, edit @commons.dice)
+    if @is_full() { continue }
+    @commons.crumbs.drop(portion.piece(over, @cake.flavor(), @commons.tick, edit @commons.dice))
   }
 }
 
-fn World.drop(edit self, portion: Portion, at: Vec2) {
-  if @is_full() { return }
-  @commons.crumbs.drop(portion.piece(at, @cake.flavor(), @commons.tick, edit @commons.dice))
+// Serves cake as in a match. If none of it falls, this says why.
+pub fn World.serve_from(edit self, edit plate: Plate, serving: Serving, at: Vec2) -> Refusal? {
+  claim plate.used - old plate.used == @commons.crumbs.fallen - old @commons.crumbs.fallen
+  claim is_fair_drop(old @commons.crumbs, @commons.crumbs) and @commons.tick == old @commons.tick
+  claim if result is none {
+    plate.used > old plate.used
+  } else {
+    identical(self, old self) and identical(plate, old plate)
+  }
+
+  claim (result == Refusal.empty_plate) == (old plate.left == 0)
+  claim (result == Refusal.full_square)
+    == (old plate.left > 0 and old @commons.crumbs.pieces.size >= 700)
+
+  if plate.left == 0 { return :empty_plate }
+  if @is_full() { return :full_square }
+
+  // The ants share these dice, so a serving that comes to nothing mustn't have rolled them.
+  var dice = copy @commons.dice
+  left = plate.left
+  for k in 0..serving.pieces {
+    if plate.left == 0 or @is_full() { break }
+    (portion, over) = serving.part(k, at, edit dice)
+    piece = portion.piece(over, @cake.flavor(), @commons.tick, edit dice, most: plate.left)
+    plate.drop(piece, edit @commons.crumbs)
+  }
+
+  if plate.left == left { return :ring }
+  @commons.dice = dice
+  none
 }
 
 fn World.send_cake(edit self) {

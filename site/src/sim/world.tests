@@ -219,3 +219,93 @@ pub fn with_ground_held(patches: [Int]) -> World {
 
   world
 }
+
+// ## Serving from a plate
+
+// A plate from which all but this much has been dropped.
+fn plate_with(left: Int) -> Plate {
+  var some_left = Plate(), elsewhere = Crumbs()
+  if left < 3000 {
+    some_left.drop(Piece { weight: 3000 - left, at: vec2(88, 70) }, edit elsewhere)
+  }
+
+  some_left
+}
+
+fn weights(world: World) -> List<Int> {
+  world.commons.crumbs.pieces.values().map(piece => piece.weight)
+}
+
+test "a piece that would land in a ring doesn't fall, and one on the line does" {
+  (serving, at, falls) = each<(Serving, Vec2, Bool)>(
+    (:morsel, vec2(57, 68), false),
+    (:slice, vec2(92, -5), false),
+    (:crumbs, vec2(134, 70), false),
+    (:morsel, vec2(58, 68), true),
+    (:morsel, vec2(122, 54), true),
+    (:slice, vec2(92, 45), true),
+    (:slice, vec2(92, 44.99), false),
+  )
+  var world = world_at(1, hour: 17), mine = Plate()
+  expect world.serve_from(edit mine, serving, at) == if falls { none } else { some(Refusal.ring) }
+  expect weights(world).size == (if falls { 1 } else { 0 })
+  expect mine.left == 3000 - weights(world).sum()
+}
+
+test "a second slice weighs all that's left, and then the plate is empty even inside a ring" {
+  var world = world_at(each(1..20), hour: 17), mine = Plate()
+  expect world.serve_from(edit mine, :slice, vec2(88, 70)) is none
+  expect weights(world) is [first] and 1800 <= first <= 2600 and mine.left == 3000 - first
+  expect world.serve_from(edit mine, :slice, vec2(88, 70)) is none
+  expect weights(world).size == 2 and world.weight_in_square() == 3000 and mine.left == 0
+  for at in [vec2(88, 70), vec2(38, 68)] {
+    expect world.serve_from(edit mine, :slice, at) == Refusal.empty_plate
+  }
+
+  expect world.weight_in_square() == 3000 and mine.used == 3000
+}
+
+// The same dice scatter the same handful when there are no rings.
+test "of a handful on a ring's line, just the crumbs that land outside it fall" {
+  var world = world_at(each(1..20), hour: 17), mine = Plate()
+  var ringless = copy world
+  ringless.obey(:serve(:crumbs, vec2(58, 68)))
+  outside = ringless.commons.crumbs.pieces.values()
+    .filter(piece => (piece.at - vec2(38, 68)).length() >= 20)
+  expect world.serve_from(edit mine, :crumbs, vec2(58, 68)) is none
+  expect 0 < outside.size < 12 and world.commons.crumbs.pieces.values() == outside
+  expect mine.left == 3000 - outside.sum(piece => piece.weight)
+}
+
+test "with 5 mg on the plate, a handful drops exactly 5 mg" {
+  var world = world_at(each(1..20), hour: 17), mine = plate_with(5)
+  expect world.serve_from(edit mine, :crumbs, vec2(88, 70)) is none
+  expect world.weight_in_square() == 5 and mine.left == 0
+}
+
+// A whole slice would land 8 cm inside the edge, which is in the sun ants' ring.
+test "a piece that's cut down to what's left lands as one of its own size does" {
+  var world = world_at(1, hour: 17), mine = plate_with(5)
+  expect world.serve_from(edit mine, :slice, vec2(92, -5)) is none
+  expect world.commons.crumbs.pieces.values() is [piece]
+    and piece.weight == 5
+    and 3 < piece.at.y < 4
+}
+
+test "the reason is an empty plate, else a full square, else the ring" {
+  (left, pieces, reason) = each(
+    (0, 700, Refusal.empty_plate),
+    (1, 700, :full_square),
+    (0, 699, :empty_plate),
+    (1, 699, :ring),
+  )
+  var world = world_with(pieces), mine = plate_with(left)
+  expect world.serve_from(edit mine, :crumbs, vec2(38, 68)) == reason and mine.left == left
+}
+
+test "a handful that fills the square costs only the crumbs that fell" {
+  var world = world_with(697), mine = Plate()
+  before = world.weight_in_square()
+  expect world.serve_from(edit mine, :crumbs, vec2(88, 70)) is none
+  expect weights(world).size == 700 and mine.used == world.weight_in_square() - before
+}
