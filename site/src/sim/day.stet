@@ -6,15 +6,18 @@ pub const ticks_per_second = 60
 pub const tick_seconds: F32 = 1.0 / 60.0
 pub const ticks_per_day = 300 * ticks_per_second
 
-const opening_hour: F32 = 6
+const opening_hour = 6
 const sunrise: F32 = 4
 const hours_of_sun: F32 = 18
+
+// The first tick at which the clock says 00:00.
+pub const midnight = (24 - opening_hour) * ticks_per_day / 24
 
 // The hour runs from 0 to 24. The sun is highest at 13.
 pub data Day { hour: F32 }
 
 pub fn Day.at(tick: Int) -> Day {
-  Day { hour: (opening_hour + 24 * F32(tick % ticks_per_day) / ticks_per_day) % 24 }
+  Day { hour: (F32(opening_hour) + 24 * F32(tick % ticks_per_day) / ticks_per_day) % 24 }
 }
 
 fn Day.arc(self) -> F32 { (@hour - sunrise) / hours_of_sun * pi }

@@ -1,0 +1,125 @@
+// The two ways to play: just watching, or a match that ends at midnight.
+import ../rules/outcome { Tally, Verdict }
+import ../rules/plate { Plate, is_fair_drop }
+import ../rules/species { Species }
+import ./day
+import ./world { Order, Refusal, World }
+
+// A morning's number is its world's seed.
+pub const first_morning = 1
+
+pub data Wager { backed: Species, morning: Int = first_morning }
+
+// `used` is the milligrams of cake that the viewer dropped.
+pub data Outcome { wager: Wager, verdict: Verdict, used: Int, tallies: List<Tally> }
+
+// `untouched` is the same morning with no viewer. It's stepped alongside, so there's nothing left
+// to work out at midnight.
+pub type Match {
+  pub readonly wager: Wager,
+  pub readonly world: World,
+  pub readonly plate: Plate = Plate(),
+  untouched: World,
+  has_moved_parasol: Bool = false,
+}
+  claim if @plate.used == 0 and not @has_moved_parasol { identical(@world, @untouched) }
+
+pub fn Match.new(wager: Wager) -> Match {
+  claim result.plate.left == 3000
+
+  world = World(wager.morning)
+  Match { wager, world, untouched: world }
+}
+
+pub fn Match.is_over(self) -> Bool { @world.commons.tick >= day.midnight }
+
+pub fn Match.obey(edit self, order: Order) -> Refusal? {
+  // The plate pays for just what falls, and none of that lands in a ring.
+  claim @plate.used - old @plate.used
+    == @world.commons.crumbs.fallen - old @world.commons.crumbs.fallen
+  claim is_fair_drop(old @world.commons.crumbs, @world.commons.crumbs)
+  claim if old @world.commons.tick >= 13_500 or result is not none or order == :send_cake {
+    identical(self, old self)
+  }
+
+  claim identical(@untouched, old @untouched)
+  claim @has_moved_parasol == old @has_moved_parasol or order is :move_parasol(_)
+
+  if @is_over() { return none }
+  match order {
+    :serve(serving, at) => @world.serve_from(edit @plate, serving, at)
+    :serve_in_shade(serving) => @world.serve_from(edit @plate, serving, @world.shade())
+    :move_parasol(_) => {
+      @world.obey(order)
+      @has_moved_parasol = true
+      none
+    }
+    :send_cake => none
+  }
+}
+
+pub fn Match.step(edit self) {
+  claim if old @world.commons.tick >= 13_500 {
+    identical(self, old self)
+  } else {
+    @world.commons.tick == old @world.commons.tick + 1
+  }
+
+  claim identical(@plate, old @plate) and @has_moved_parasol == old @has_moved_parasol
+
+  if @is_over() { return }
+  @world.step()
+  @untouched.step()
+}
+
+pub fn Match.outcome(self) -> Outcome? {
+  claim (result is none) == (@world.commons.tick < 13_500)
+  claim if result is some(ended) and @plate.used == 0 and not @has_moved_parasol {
+    every tally in ended.tallies { tally.score == tally.untouched }
+  }
+
+  if not @is_over() { return none }
+  (played, untouched) = (@world.commons.crumbs, @untouched.commons.crumbs)
+  Outcome {
+    wager: @wager,
+    verdict: outcome.verdict(@wager.backed, played),
+    used: @plate.used,
+    tallies: Species.all.map(species => Tally {
+      species,
+      score: played.score(species),
+      untouched: untouched.score(species),
+    }),
+  }
+}
+
+pub type Game = watching(World) | playing(Match)
+
+pub fn Game.new(wager: Wager?) -> Game {
+  if wager is some(made) { :playing(Match(made)) } else { :watching(World(first_morning)) }
+}
+
+pub fn Game.world(self) -> read World {
+  match self {
+    :watching(world) => world
+    :playing(played) => played.world
+  }
+}
+
+// Returns the reason to give the viewer, if cake that was asked for hasn't come.
+pub fn Game.obey(edit self, order: Order) -> Refusal? {
+  match edit self {
+    :watching(world) => {
+      is_refused = world.is_full() and order is not :move_parasol(_)
+      world.obey(order)
+      if is_refused { :full_square } else { none }
+    }
+    :playing(played) => played.obey(order)
+  }
+}
+
+pub fn Game.step(edit self) {
+  match edit self {
+    :watching(world) => world.step()
+    :playing(played) => played.step()
+  }
+}
