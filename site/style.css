@@ -35,21 +35,25 @@ main > footer {
 main > header {
   position: fixed;
   inset: 10px 10px auto;
-  display: flex;
+  display: grid;
+  grid-template: "title game colonies" / auto auto 1fr;
   gap: 8px;
-  justify-content: space-between;
-  align-items: start;
   font-variant-numeric: tabular-nums;
 }
 
 /* The square can be touched through the scoreboard. */
 main > header, main > header .panel { pointer-events: none; }
 
-.title { padding: 7px 14px; }
+.title { grid-area: title; padding: 7px 14px; }
 .title h1 { margin: 0; font: italic 600 19px/1.3 Georgia, "Times New Roman", serif; }
 .title p { margin: 0; font-size: 12px; color: #68574a; }
 
-.colonies { display: flex; gap: 8px; margin: 0; padding: 0; list-style: none; }
+.game { grid-area: game; display: flex; gap: 8px; align-items: center; justify-content: space-between; padding: 3px 6px 3px 10px; white-space: nowrap; }
+.game p { display: grid; margin: 0; font-size: 14px; line-height: 1.25; }
+.game small { font-size: 12px; color: var(--colony, #68574a); }
+.game button { pointer-events: auto; }
+
+.colonies { grid-area: colonies; display: flex; gap: 8px; justify-content: end; margin: 0; padding: 0; list-style: none; }
 
 .colony {
   position: relative;
@@ -70,12 +74,21 @@ main > header, main > header .panel { pointer-events: none; }
 .colony .ground { text-align: right; }
 .colony .share { position: absolute; inset: auto auto 0 0; height: 5px; background: var(--colony); transition: width 0.3s; }
 
+@media (max-width: 1279px) {
+  main > header { grid-template: "title colonies" "game colonies" / auto 1fr; }
+  .colonies { align-self: start; }
+}
+
 @media (max-width: 1080px) {
-  main > header { flex-direction: column; align-items: stretch; gap: 5px; }
-  .title { display: flex; flex-wrap: wrap; gap: 0 12px; align-items: baseline; justify-content: center; padding: 3px 10px; }
-  .title h1 { font-size: 16px; }
+  main > header { grid-template: "title game" "colonies colonies" / 1fr auto; gap: 5px; }
+  .title { padding: 2px 10px; text-align: center; }
+  .title h1 { font-size: 16px; line-height: 1.2; }
   .colonies { gap: 5px; }
   .colony { flex: 1; width: 0; }
+}
+
+@media (max-width: 560px) {
+  main > header { grid-template: "title" "game" "colonies" / 100%; gap: 4px; }
 }
 
 @media (max-width: 720px) {
@@ -97,8 +110,9 @@ main > header, main > header .panel { pointer-events: none; }
 .caption small { margin-bottom: 3px; font-variant-numeric: tabular-nums; color: #68574a; }
 
 /* A message goes just under the scores, since the buttons are along the bottom. */
-.toasts { --toasts-inset: 112px 10px auto auto; }
-@media (max-width: 480px) { .toasts { --toasts-inset: 144px 10px auto auto; } }
+.toasts { --toasts-inset: 126px 10px auto auto; }
+@media (max-width: 560px) { .toasts { --toasts-inset: 184px 10px auto auto; } }
+.toasts.forgotten .toast, .toast ~ .toast { display: none; }
 
 .hint { margin: 0; padding: 4px 12px; font-size: 14px; color: white; background: rgb(40 28 22 / 80%); pointer-events: none; }
 
@@ -116,11 +130,15 @@ main > header, main > header .panel { pointer-events: none; }
   .caption .segmented { grid-area: 1 / 2 / 3; }
 }
 
-.guide { max-width: min(34rem, 100vw - 20px); }
-.guide h2 { outline: none; }
+.guide, .choices { max-width: min(34rem, 100vw - 20px); }
+dialog h2 { outline: none; }
 .guide .species { padding-left: 10px; border-left: 4px solid var(--colony); }
 .guide .species strong { color: var(--colony); }
 .guide .species small { display: block; color: #68574a; }
+
+.choice { display: grid; grid-template-columns: 7rem 1fr; gap: 10px; align-items: center; margin-top: 10px; }
+.choice button { padding-inline: 0; font-weight: 700; color: var(--colony, inherit); border-color: currentColor; }
+.choice small { line-height: 1.3; color: #68574a; }
 
 @media (max-width: 420px) {
   .colony { padding-inline: 6px; }

@@ -1,13 +1,14 @@
 // The page: the square, with the scores and the controls over it.
 import browser
 import widgets/shortcuts
-import widgets/toasts
 import widgets/tooltips
 import ./ui/controls
 import ./ui/following
 import ./ui/hands
 import ./ui/help
+import ./ui/new_game
 import ./ui/play
+import ./ui/refusals
 import ./ui/scoreboard { Headlines, Scoreboard }
 
 view Page() {
@@ -37,7 +38,8 @@ view Page() {
       <controls.Toolbar/>
     </footer>
     <help.Guide/>
-    <toasts.ToastList/>
+    <new_game.Choices/>
+    <refusals.Message/>
     <tooltips.Tooltips/>
     if play.has_gpu == false {
       <p class="alert" role="alert">"This page needs a browser that has WebGPU."</p>

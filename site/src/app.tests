@@ -47,6 +47,11 @@ test "with no game, the page shows no figure at all, whatever the viewer does" {
     tab.press(commands[dice.whole(0, commands.size - 1)].keys.replace("plus", "+"))
     wait(300ms)
     expect not has_figures(tab)
+    if tab.count(css(".choices")) == 0 { continue }
+    for _ in 0..dice.whole(1, 5) { tab.press("tab") }
+    tab.press("enter")
+    wait(300ms)
+    expect tab.count(css(".choices")) == 0 and not has_figures(tab)
   }
 }
 

@@ -3,8 +3,8 @@ import shading { Vec2, vec2 }
 import test_tabs { BrowserTab, TestColor, css, open_blank_tab, wait }
 import ./rules/species { Species }
 import ./sim/day
+import ./sim/game
 import ./sim/world { World }
-import ./ui/play
 
 // The window is just the shape of the square, at five pixels to the centimeter.
 const scale: F32 = 5
@@ -57,7 +57,7 @@ pub fn point_to(tab: BrowserTab, place: Vec2) {
 // The world that the page shows this long after `open_square`, which says where to look. It's
 // untouched, unless the viewer began by dropping some morsels in the shade.
 pub fn world_after(time: Duration, morsels: Int = 0) -> World {
-  var world = World(play.seed)
+  var world = World(game.first_morning)
   for _ in 0..ticks_in(loading) { world.step() }
   for _ in 0..morsels { world.obey(:serve_in_shade(:morsel)) }
   for _ in 0..ticks_in(time) { world.step() }
@@ -85,4 +85,12 @@ pub fn hue_of(color: TestColor) -> Species? {
   if color.b > color.r + 30 { return :quick }
   if color.r > color.g + 50 and color.b + 25 > color.g { return :strong }
   if color.r > color.b + 70 and color.g > color.b + 35 { :sun } else { none }
+}
+
+// Begins a new game, and pauses it before its first step.
+pub fn back(tab: BrowserTab, choice: Str) {
+  tab.press("n")
+  tab.click(css(".choice button", text: choice))
+  tab.press("p")
+  wait(200ms)
 }

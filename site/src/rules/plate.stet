@@ -23,11 +23,12 @@ pub spec fn is_outside_rings(at: Vec2) -> Bool {
 
 // Whether all that has happened to the square is that cake has fallen outside the rings.
 pub spec fn is_fair_drop(before: Crumbs, after: Crumbs) -> Bool {
-  (every species: Species { after.score(species) == before.score(species) })
-    and every id: PieceId {
-      is_untouched(id, before, after)
-        or (not before.pieces.has(id) and after.pieces.get(id) is some(piece) and is_outside_rings(piece.at))
-    }
+  (every species: Species { after.score(species) == before.score(species) }) and every id: PieceId {
+    is_untouched(id, before, after)
+      or (not before.pieces.has(id)
+        and after.pieces.get(id) is some(piece)
+        and is_outside_rings(piece.at))
+  }
 }
 
 // Lets a piece fall from the plate, unless it would land in a ring.

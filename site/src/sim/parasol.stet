@@ -1,9 +1,10 @@
 // A lace parasol, which the viewer moves. Its shade lets the stone cool.
-import shading { Vec2, smoothstep }
+import shading { Vec2, smoothstep, vec2 }
 import ./day { Day }
 import ./square
 
 pub const radius: F32 = 14
+pub const opening_place: Vec2 = vec2(24, 24)
 const height: F32 = 11
 
 // `at` is the middle of the canopy, which is always over the square.

@@ -15,7 +15,14 @@ pub table Portion | lightest: Weight | heaviest: Weight {
 
 // A piece that's let go over `at`. If that's outside the square, it lands just inside. One that
 // would weigh more than `most` weighs just that.
-pub fn Portion.piece(self, at: Vec2, flavor: Flavor, tick: Int, edit dice: Dice, most: Weight = Int.max_value()) -> Piece {
+pub fn Portion.piece(
+  self,
+  at: Vec2,
+  flavor: Flavor,
+  tick: Int,
+  edit dice: Dice,
+  most: Weight = Int.max_value(),
+) -> Piece {
   weight = min(dice.whole(@lightest, @heaviest), most)
   Piece {
     weight,

@@ -1,5 +1,5 @@
 // Everything that happens in the square. None of it needs a GPU.
-import shading { Vec2, vec2 }
+import shading { Vec2 }
 import ../rules/plate { Plate, is_fair_drop }
 import ../rules/species { Species }
 import ./cake { Cake }
@@ -55,7 +55,7 @@ pub fn World.new(seed: Int) -> World {
   var world = World {
     commons,
     cake,
-    parasol: Parasol(vec2(24, 24)),
+    parasol: Parasol(parasol.opening_place),
     nests: Species.all.map(species => Nest(species)),
   }
 

@@ -1,3 +1,4 @@
+import shading { vec2 }
 import ../rules/crumbs { Crumbs, Piece }
 import ./news { Deed }
 import ./square

@@ -5,6 +5,7 @@ import ../sim/world { Serving }
 import ./following
 import ./hands
 import ./help
+import ./new_game
 import ./play
 
 pub type Action =
@@ -19,6 +20,7 @@ pub type Action =
   | show_all
   | pause
   | hurry
+  | new_game
   | explain
 
 pub const commands: List<Command<Action>> = [
@@ -43,6 +45,7 @@ pub const commands: List<Command<Action>> = [
   Command { id: :show_all, label: "Show the whole square", keys: "0" },
   Command { id: :pause, label: "Pause", keys: "p" },
   Command { id: :hurry, label: "Fast forward", keys: "f" },
+  Command { id: :new_game, label: "New game", keys: "n" },
   Command { id: :explain, label: "How it works", keys: "?" },
 ]
 
@@ -59,6 +62,7 @@ pub fn run(chosen: Action) {
     :show_all => hands.show_all()
     :pause => play.toggle_pace(:paused)
     :hurry => play.toggle_pace(:fast)
+    :new_game => new_game.open()
     :explain => help.open()
   }
 }
@@ -76,7 +80,7 @@ pub view Toolbar() {
         "Slice"
       </button>
     </div>
-    <Tool label="Send another cake" disabled={play.is_cake_crossing} on.click={run(:send_cake)}>
+    <Tool label="Send another cake" disabled={not play.can_send_cake} on.click={run(:send_cake)}>
       <Icon name={icons.cake}/>
     </Tool>
     <Tool

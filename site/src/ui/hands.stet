@@ -4,6 +4,7 @@ import shading { Vec2, vec2 }
 import extra/gestures { Motion }
 import ../draw/camera { Camera }
 import ../sim/parasol
+import ../sim/square
 import ../sim/world { Order, Serving }
 import ./following
 
@@ -18,7 +19,7 @@ pub var has_moved_parasol = false
 
 var orders: List<Order> = []
 var pointers = gestures.Pointers()
-var parasol_at = Vec2.zero()
+var parasol_at = parasol.opening_place
 
 // While the parasol is held, this is the way from the pointer to its middle.
 var grip: Vec2? = none
@@ -77,6 +78,14 @@ pub fn toggle_following() {
 pub fn show_all() {
   following.stop()
   @wanted_zoom = 1
+}
+
+// Nothing that the viewer did in the last game carries over.
+pub fn start_over() {
+  show_all()
+  @camera.glide(square.size / 2, 1, 1)
+  (@serving, @has_dropped_cake, @has_moved_parasol) = (:morsel, false, false)
+  (@orders, @parasol_at, @grip) = ([], parasol.opening_place, none)
 }
 
 // ## For the whole page

@@ -1,16 +1,18 @@
 // Explains the square to someone who has just arrived.
 import widgets/dialog { Dialog }
 import widgets/shortcuts
+import ../rules/plate
 import ../rules/species { Species }
 import ./controls
 import ./hands
+import ./play
 import ./standings
 
 var is_open = false
 
 pub fn open() { @is_open = true }
 
-table character(species: Species) -> Str {
+pub table character(species: Species) -> Str {
   :quick  => "smell fresh cake from far off and get there first, but they're easily scared."
   :strong => "come late, drive the others off and leave a mess. Hot stone is too much for them."
   :sun    => "are sluggish until the cobbles heat up. Then they run straight over them to steal the leftovers."
@@ -18,9 +20,11 @@ table character(species: Species) -> Str {
 
 // It goes once the viewer has tried both things.
 pub view Hint() {
-  if hands.has_dropped_cake and hands.has_moved_parasol { return }
+  // In a match, a try may come to nothing.
+  has_dropped_cake = if play.stake is some(stake) { stake.left < plate.full_weight } else { hands.has_dropped_cake }
+  if has_dropped_cake and hands.has_moved_parasol { return }
   <p class="panel hint">
-    if not hands.has_dropped_cake { "Tap to drop cake. " }
+    if not has_dropped_cake { "Tap to drop cake. " }
     if not hands.has_moved_parasol { "Drag the parasol to cool the stone." }
   </p>
 }

@@ -3,22 +3,19 @@ import browser
 import gpu
 import graphics
 import shading { vec2 }
-import widgets/toasts
 import ../draw/scene
 import ../sim/day
+import ../sim/game { Game, Wager }
 import ../sim/world { World }
 import ./following
 import ./hands
+import ./refusals
 import ./standings { Standings }
 
 // A hidden tab gets no frames, and mustn't have to catch up on all that it missed.
 const longest_frame_ms = 100.0
 const ms_per_reading = 250.0
-const message_time = 2s
 const most_pixels = 3_000_000
-
-// Every visit opens on the same morning, and goes its own way at the viewer's first touch.
-pub const seed = 1
 
 pub table Pace | rate: F64 {
   paused       | 0.0
@@ -26,14 +23,28 @@ pub table Pace | rate: F64 {
   fast         | 4.0
 }
 
+// `left` is the milligrams on the plate.
+pub data Stake { wager: Wager, left: Int }
+
 pub var has_gpu: Bool? = none
 pub var standings: Standings? = none  // There are none until the game starts.
+pub var stake: Stake? = none          // There's one while a match is on.
 pub var pace = Pace.normal
-pub var is_cake_crossing = true
+pub var can_send_cake = false
 
 var screen: HTMLCanvasElement? = none
+var wager: Wager? = none
+var games_begun = 0
 
 pub fn show_on(canvas: HTMLCanvasElement) { @screen = canvas }
+
+pub fn begin(chosen: Wager?) {
+  (@wager, @pace, @can_send_cake) = (chosen, :normal, false)
+  @games_begun += 1
+
+  // With a GPU, the next frame replaces these.
+  if @has_gpu != true { (@standings, @stake) = (none, none) }
+}
 
 pub fn toggle_pace(chosen: Pace) {
   @pace = if @pace == chosen { :normal } else { chosen }
@@ -55,8 +66,9 @@ task find_gpu {
 // The world keeps nothing on the GPU, so it just waits while there's none.
 task run_world {
   run while @screen is some(canvas)
+  restart on @games_begun
 
-  var world = World(seed)
+  var running = Game(@wager)
   var last_frame = await Window.next_frame(), ticks_due = 0.5, next_reading = 0.0
   loop {
     now = await Window.next_frame()
@@ -64,32 +76,32 @@ task run_world {
     if @has_gpu != true { continue }
 
     for order in hands.take_orders() {
-      if world.is_full() and order is not :move_parasol(_) { say_full() }
-      world.obey(order)
+      if running.obey(order) is some(reason) { refusals.tell(reason) }
     }
 
     ticks_due += elapsed_ms / 1000.0 * day.ticks_per_second * @pace.rate
     while ticks_due >= 1.0 {
-      world.step()
+      running.step()
       ticks_due -= 1.0
     }
+
+    world = running.world()
 
     // Figures that changed at every frame would be too quick to read.
     if now >= next_reading or @pace == :paused {
       (@standings, next_reading) = (Standings.of(world), now + ms_per_reading)
     }
 
-    @is_cake_crossing = not world.cake.is_gone()
+    @stake = if running is :playing(played) {
+      Stake { wager: played.wager, left: played.plate.left }
+    } else {
+      none
+    }
+
+    @can_send_cake = running is :watching(_) and world.cake.is_gone()
     hands.see_parasol(world.parasol.at)
     show(world, canvas, F32(elapsed_ms / 1000.0))
   }
-}
-
-action say_full() {
-  skip if running
-
-  toasts.show("The square is full. Let the ants clear some of it.", duration: message_time)
-  await sleep(message_time)
 }
 
 fn show(world: World, canvas: HTMLCanvasElement, seconds: F32) {

@@ -1,4 +1,5 @@
-// The title, the weather, a card for each colony, and the news.
+// The title, the weather, the plate, a card for each colony, and the news.
+import ./new_game
 import ./play
 import ./standings { Standing, milligrams }
 
@@ -14,12 +15,31 @@ pub view Scoreboard() {
         </p>
       }
     </div>
+    <Plate/>
     if play.standings is some(now) {
       <ul class="colonies">
         for colony in now.colonies { <Card colony={colony}/> }
       </ul>
     }
   </header>
+}
+
+// While the viewer just watches, an invitation takes the plate's place.
+view Plate() {
+  <div class="panel game">
+    if play.stake is some(stake) {
+      <p class="stake {stake.wager.backed.name}">
+        <strong class="plate">"{milligrams(stake.left)} on the plate"</strong>
+        <small class="wager">{standings.describe(stake.wager)}</small>
+      </p>
+    } else {
+      <p>
+        <strong>"Back a colony"</strong>
+        <small>"and play until midnight"</small>
+      </p>
+    }
+    <button class="primary small" on.click={new_game.open()}>"New game"</button>
+  </div>
 }
 
 view Card(colony: Standing) {

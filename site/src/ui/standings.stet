@@ -1,6 +1,7 @@
 // What the scoreboard says about the world.
 import ../rules/species { Species }
 import ../sim/day { Day }
+import ../sim/game { Wager }
 import ../sim/heat
 import ../sim/nest { Nest }
 import ../sim/world { World }
@@ -59,6 +60,8 @@ fn clock(hour: F32) -> Text {
 }
 
 pub fn milligrams(weight: Int) -> Text { "{weight.with_commas()} mg" }
+
+pub fn describe(wager: Wager) -> Text { "Morning {wager.morning} · backing {name(wager.backed)}" }
 
 pub table name(species: Species) -> Str {
   :quick  => "Quick ants"

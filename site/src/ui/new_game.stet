@@ -1,0 +1,40 @@
+// Offers a colony to back, or the endless game, and begins the one that's chosen.
+import widgets/dialog { Dialog }
+import ../rules/species { Species }
+import ../sim/game { Wager }
+import ./hands
+import ./help
+import ./play
+import ./refusals
+import ./standings
+
+pub var is_open = false
+
+pub fn open() { @is_open = true }
+
+// With no wager, the viewer just watches.
+pub fn begin(wager: Wager?) {
+  @is_open = false
+  hands.start_over()
+  refusals.forget()
+  play.begin(wager)
+}
+
+pub view Choices() {
+  if not @is_open { return }
+  <Dialog class="choices" aria-label="New game" on.close={@is_open = false}>
+    <h2 tabindex="-1" autofocus>"New game"</h2>
+    <p>"Back a colony, and help it to bring home the most cake by midnight."</p>
+    for species in Species.all {
+      <div class="choice {species.name}">
+        <button on.click={begin(Wager { backed: species })}>{standings.name(species)}</button>
+        <small>"They {help.character(species)}"</small>
+      </div>
+    }
+    <div class="choice">
+      <button on.click={begin(none)}>"Just watch"</button>
+      <small>"Drop as much cake as you like, for as long as you like."</small>
+    </div>
+    <footer><button on.click={@is_open = false}>"Close"</button></footer>
+  </Dialog>
+}
