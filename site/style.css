@@ -36,7 +36,7 @@ main > header {
   position: fixed;
   inset: 10px 10px auto;
   display: grid;
-  grid-template: "title game colonies" / auto auto 1fr;
+  grid-template: "title game colonies" / auto auto minmax(0, 1fr);
   gap: 8px;
   font-variant-numeric: tabular-nums;
 }
@@ -130,7 +130,7 @@ main > header, main > header .panel { pointer-events: none; }
   .caption .segmented { grid-area: 1 / 2 / 3; }
 }
 
-.guide, .choices { max-width: min(34rem, 100vw - 20px); }
+.guide, .choices, .result { max-width: min(34rem, 100vw - 20px); }
 dialog h2 { outline: none; }
 .guide .species { padding-left: 10px; border-left: 4px solid var(--colony); }
 .guide .species strong { color: var(--colony); }
@@ -140,7 +140,20 @@ dialog h2 { outline: none; }
 .choice button { padding-inline: 0; font-weight: 700; color: var(--colony, inherit); border-color: currentColor; }
 .choice small { line-height: 1.3; color: #68574a; }
 
+.result small { display: block; margin-top: 6px; color: #68574a; }
+.result footer { display: grid; grid-template-columns: 1fr 1fr; }
+
+@media (max-height: 420px) and (min-width: 540px) {
+  .result { padding: 10px 14px; }
+  .result > * { margin-block: 4px 0; }
+  .result :is(th, td) { height: auto; padding-block: 3px; }
+  .result footer { grid-template-columns: repeat(4, auto); }
+}
+
 @media (max-width: 420px) {
+  .choices, .result { padding: 16px 12px; }
+  .choice { grid-template-columns: 6rem 1fr; }
+  .result :is(th, td) { padding-inline: 3px; font-size: 13px; }
   .colony { padding-inline: 6px; }
   .colony .doing { white-space: normal; }
   .toolbar { gap: 0; }

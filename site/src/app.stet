@@ -3,6 +3,7 @@ import browser
 import widgets/shortcuts
 import widgets/tooltips
 import ./ui/controls
+import ./ui/ending
 import ./ui/following
 import ./ui/hands
 import ./ui/help
@@ -39,6 +40,7 @@ view Page() {
     </footer>
     <help.Guide/>
     <new_game.Choices/>
+    <ending.Result/>
     <refusals.Message/>
     <tooltips.Tooltips/>
     if play.has_gpu == false {

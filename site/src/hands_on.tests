@@ -2,7 +2,7 @@
 import shading { Vec2, vec2 }
 import test_tabs { BrowserTab, css, open_tab, wait }
 import ./looking {
-  brightness, color_of, fast_forward, hue_of, open_paused, open_square, point_to, skip_ahead,
+  brightness, color_of, drag, fast_forward, hue_of, open_paused, open_square, point_to, skip_ahead,
   world_after,
 }
 import ./rules/species { Species }
@@ -24,13 +24,6 @@ fn is_showing(tab: BrowserTab, zoom: F32, about: Vec2 = middle, shift: Vec2 = Ve
   [Species.quick, :sun].all(
     species => shows_hole(tab, about + (species.nest() - about) * zoom + shift)
   )
-}
-
-fn drag(tab: BrowserTab, from: Vec2, to: Vec2) {
-  point_to(tab, from)
-  tab.pointer_down()
-  point_to(tab, to)
-  tab.pointer_up()
 }
 
 const untried = "Tap to drop cake. Drag the parasol to cool the stone."

@@ -94,3 +94,10 @@ pub fn back(tab: BrowserTab, choice: Str) {
   tab.press("p")
   wait(200ms)
 }
+
+pub fn drag(tab: BrowserTab, from: Vec2, to: Vec2) {
+  point_to(tab, from)
+  tab.pointer_down()
+  point_to(tab, to)
+  tab.pointer_up()
+}

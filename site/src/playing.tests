@@ -1,7 +1,7 @@
 // Page tests of a match, from "New game" to the result.
 import shading { Vec2, vec2 }
 import test_tabs { BrowserTab, css, open_tab, wait }
-import ./looking { back, color_of, fast_forward, open_paused, open_square, skip_ahead, tap }
+import ./looking { back, color_of, drag, open_paused, open_square, skip_ahead, tap }
 import ./rules/species { Species }
 import ./sim/world { World }
 
@@ -123,4 +123,145 @@ test "a drop that comes to nothing gets one reason, which is always the latest" 
 
 fn reasons(tab: BrowserTab) -> List<Text> {
   tab.texts(css(".toast")).map(toast => toast.replace("×", "").trim())
+}
+
+// ## Midnight
+
+fn rows(tab: BrowserTab) -> List<Text> { tab.texts(css(".result tbody tr")) }
+
+fn has_result(tab: BrowserTab) -> Bool { tab.count(css(".result")) == 1 }
+
+// A small window's frames cost less.
+fn wait_small(tab: BrowserTab, time: Duration) {
+  tab.resize(320, 200)
+  wait(time - 100ms)
+  tab.resize(880, 500)
+  wait(100ms)
+}
+
+fn run_to_midnight(tab: BrowserTab) {
+  tab.press("f")
+  wait_small(tab, 54s)
+}
+
+const left_alone: List<Text> = [
+  "Quick ants 6,691 6,691 0",
+  "Strong ants 7,702 7,702 0",
+  "Sun ants 6,851 6,851 0",
+]
+
+test "a match that's left alone ends at 00:00, and nothing that the viewer does then changes it" {
+  set_time_limit(20m)
+  tab = open_paused()
+  back(tab, "Quick ants")
+  tab.press("f")
+  wait_small(tab, 53s)
+  tab.press("f")
+  wait(1900ms)
+  expect not has_result(tab)
+  wait(100ms)
+  expect text_of(tab, ".result h2") == "You lost" and rows(tab) == left_alone
+  expect text_of(tab, ".summary") == "Morning 1 · backing Quick ants. You used 0 mg of cake."
+
+  tab.click("See the square")
+  expect text_of(tab, ".title p") == "00:00 · stone 17 °C · 7,883 mg left"
+  expect text_of(tab, ".score") == "6,691 mg | 7,702 mg | 6,851 mg"
+  (figures, at_midnight) = (text_of(tab, "main > header"), picture(tab))
+  tap(tab, vec2(88, 50))
+  for key in ["d", "c", "right", "right", "down", "f"] { tab.press(key) }
+  drag(tab, vec2(24, 24), vec2(66, 30))
+  wait_small(tab, 15s)
+  expect text_of(tab, "main > header") == figures and picture(tab) == at_midnight
+
+  // Closing "New game" goes back to the result that it was opened from.
+  tab.click("Result")
+  tab.press("n")
+  expect not has_result(tab) and tab.count(css(".choices")) == 1
+  tab.press("escape")
+  expect rows(tab) == left_alone
+}
+
+test "drops in a ring, the key for a cake, following and the pace change no score" {
+  set_time_limit(20m)
+  tab = open_paused()
+  back(tab, "Strong ants")
+  tab.resize(880, 600)  // This shows 10 cm above the square.
+  wait(100ms)
+  tap(tab, vec2(57, 78))
+  tab.press("3")
+  tap(tab, vec2(92, 5))
+  wait(100ms)
+  expect reasons(tab) == ["That would land inside a nest's ring."] and figure(tab, ".plate") == 3000
+
+  tab.press("p")
+  wait(6s)
+  for key in ["c", "s", "p"] {
+    tab.press(key)
+    wait(500ms)
+  }
+
+  // The result waits for the guide to close.
+  tab.press("f")
+  tab.press("?")
+  wait_small(tab, 54s)
+  expect not has_result(tab)
+  tab.press("escape")
+  expect text_of(tab, ".result h2") == "You won" and rows(tab) == left_alone
+}
+
+// A column of the result's table, from 1 to 3.
+fn column(tab: BrowserTab, number: Int) -> List<Text> {
+  tab.texts(css(".result tbody tr > :nth-child({number + 1})"))
+}
+
+test "the result tells the difference that was made, and leads to the same morning or the next" {
+  set_time_limit(20m)
+  tab = open_paused()
+  back(tab, "Sun ants")
+  tab.press("3")
+  for _ in 0..2 { tap(tab, vec2(88, 70)) }
+  run_to_midnight(tab)
+  expect text_of(tab, ".summary") == "Morning 1 · backing Sun ants. You used 3,000 mg of cake."
+  expect column(tab, 1).map(score => "{score} mg") == tab.texts(css(".score"))
+  expect column(tab, 2) == ["6,691", "7,702", "6,851"]
+  figures = List.filled_by(
+    3,
+    k => column(tab, k + 1).filter_map(text => text.replace(",", "").replace("−", "-").to_int()),
+  )
+  for k in 0..3 {
+    expect figures[2][k] == figures[0][k] - figures[1][k] and figures[2][k] != 0
+  }
+
+  tab.click("Same morning")
+  wait(200ms)
+  expect text_of(tab, ".stake > *") == "3,000 mg on the plate | Morning 1 · backing Sun ants"
+  run_to_midnight(tab)
+  expect rows(tab) == left_alone
+
+  tab.click("Next morning")
+  wait(200ms)
+  expect text_of(tab, ".wager") == "Morning 2 · backing Sun ants" and not has_result(tab)
+  run_to_midnight(tab)
+  expect column(tab, 1) != ["6,691", "7,702", "6,851"] and column(tab, 3) == ["0", "0", "0"]
+
+  tab.click(css(".result button", text: "New game"))
+  tab.click("Quick ants")
+  wait(200ms)
+  expect text_of(tab, ".wager") == "Morning 1 · backing Quick ants" and not has_result(tab)
+}
+
+test "a finger that's on the parasol at midnight doesn't spoil the next game's first tap" {
+  set_time_limit(20m)
+  tab = open_paused()
+  back(tab, "Quick ants")
+  tab.finger_down(css("canvas"), 120.0, 130.0)
+  tab.finger_move(css("canvas"), 140.0, 150.0)
+  run_to_midnight(tab)
+  tab.finger_up()
+  tab.click("Same morning")
+  wait(200ms)
+  tab.finger_down(css("canvas"), 440.0, 350.0)
+  tab.finger_up()
+  wait(100ms)
+  expect figure(tab, ".plate") < 3000
 }

@@ -2,6 +2,7 @@
 import icons { Icon }
 import widgets/shortcuts { Command }
 import ../sim/world { Serving }
+import ./ending
 import ./following
 import ./hands
 import ./help
@@ -21,6 +22,7 @@ pub type Action =
   | pause
   | hurry
   | new_game
+  | show_result
   | explain
 
 pub const commands: List<Command<Action>> = [
@@ -46,6 +48,7 @@ pub const commands: List<Command<Action>> = [
   Command { id: :pause, label: "Pause", keys: "p" },
   Command { id: :hurry, label: "Fast forward", keys: "f" },
   Command { id: :new_game, label: "New game", keys: "n" },
+  Command { id: :show_result, label: "Show a match's result", keys: "r" },
   Command { id: :explain, label: "How it works", keys: "?" },
 ]
 
@@ -63,23 +66,18 @@ pub fn run(chosen: Action) {
     :pause => play.toggle_pace(:paused)
     :hurry => play.toggle_pace(:fast)
     :new_game => new_game.open()
+    :show_result => ending.bring_back()
     :explain => help.open()
   }
 }
 
 pub view Toolbar() {
   <div class="toolbar panel">
-    <div class="segmented" role="group" aria-label="What to drop">
-      <button aria-pressed={hands.serving == :crumbs} on.click={run(:choose(:crumbs))}>
-        "Crumbs"
-      </button>
-      <button aria-pressed={hands.serving == :morsel} on.click={run(:choose(:morsel))}>
-        "Morsel"
-      </button>
-      <button aria-pressed={hands.serving == :slice} on.click={run(:choose(:slice))}>
-        "Slice"
-      </button>
-    </div>
+    if play.outcome is none {
+      <Servings/>
+    } else {
+      <button class="primary" on.click={run(:show_result)}>"Result"</button>
+    }
     <Tool label="Send another cake" disabled={not play.can_send_cake} on.click={run(:send_cake)}>
       <Icon name={icons.cake}/>
     </Tool>
@@ -97,6 +95,18 @@ pub view Toolbar() {
       <Icon name={icons.fast_forward}/>
     </Tool>
     <Tool label="How it works" on.click={run(:explain)}><Icon name={icons.info}/></Tool>
+  </div>
+}
+
+view Servings() {
+  <div class="segmented" role="group" aria-label="What to drop">
+    <button aria-pressed={hands.serving == :crumbs} on.click={run(:choose(:crumbs))}>
+      "Crumbs"
+    </button>
+    <button aria-pressed={hands.serving == :morsel} on.click={run(:choose(:morsel))}>
+      "Morsel"
+    </button>
+    <button aria-pressed={hands.serving == :slice} on.click={run(:choose(:slice))}>"Slice"</button>
   </div>
 }
 

@@ -7,6 +7,7 @@ import ../sim/parasol
 import ../sim/square
 import ../sim/world { Order, Serving }
 import ./following
+import ./play
 
 const following_zoom: F32 = 3.5
 const zoom_per_key: F32 = 1.35
@@ -161,6 +162,7 @@ fn move_parasol(to: Vec2) {
 
 fn place_of(event: PointerEvent) -> Vec2 { @camera.place_under(vec2(F32(event.x), F32(event.y))) }
 
+// Once a match is over, the parasol is just part of the ground.
 fn is_on_parasol(event: PointerEvent) -> Bool {
-  (place_of(event) - @parasol_at).length() < parasol.radius
+  play.outcome is none and (place_of(event) - @parasol_at).length() < parasol.radius
 }

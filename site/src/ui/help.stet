@@ -8,7 +8,7 @@ import ./hands
 import ./play
 import ./standings
 
-var is_open = false
+pub var is_open = false
 
 pub fn open() { @is_open = true }
 
@@ -18,11 +18,16 @@ pub table character(species: Species) -> Str {
   :sun    => "are sluggish until the cobbles heat up. Then they run straight over them to steal the leftovers."
 }
 
-// It goes once the viewer has tried both things.
+// It goes once the viewer has tried both things, or it's too late to.
 pub view Hint() {
   // In a match, a try may come to nothing.
-  has_dropped_cake = if play.stake is some(stake) { stake.left < plate.full_weight } else { hands.has_dropped_cake }
-  if has_dropped_cake and hands.has_moved_parasol { return }
+  has_dropped_cake = if play.stake is some(stake) {
+    stake.left < plate.full_weight
+  } else {
+    hands.has_dropped_cake
+  }
+
+  if (has_dropped_cake and hands.has_moved_parasol) or play.outcome is not none { return }
   <p class="panel hint">
     if not has_dropped_cake { "Tap to drop cake. " }
     if not hands.has_moved_parasol { "Drag the parasol to cool the stone." }

@@ -2,6 +2,7 @@
 import widgets/dialog { Dialog }
 import ../rules/species { Species }
 import ../sim/game { Wager }
+import ./ending
 import ./hands
 import ./help
 import ./play
@@ -17,6 +18,7 @@ pub fn begin(wager: Wager?) {
   @is_open = false
   hands.start_over()
   refusals.forget()
+  ending.bring_back()
   play.begin(wager)
 }
 

@@ -5,7 +5,7 @@ import graphics
 import shading { vec2 }
 import ../draw/scene
 import ../sim/day
-import ../sim/game { Game, Wager }
+import ../sim/game { Game, Outcome, Wager }
 import ../sim/world { World }
 import ./following
 import ./hands
@@ -29,6 +29,7 @@ pub data Stake { wager: Wager, left: Int }
 pub var has_gpu: Bool? = none
 pub var standings: Standings? = none  // There are none until the game starts.
 pub var stake: Stake? = none          // There's one while a match is on.
+pub var outcome: Outcome? = none
 pub var pace = Pace.normal
 pub var can_send_cake = false
 
@@ -39,7 +40,7 @@ var games_begun = 0
 pub fn show_on(canvas: HTMLCanvasElement) { @screen = canvas }
 
 pub fn begin(chosen: Wager?) {
-  (@wager, @pace, @can_send_cake) = (chosen, :normal, false)
+  (@wager, @outcome, @pace, @can_send_cake) = (chosen, none, :normal, false)
   @games_begun += 1
 
   // With a GPU, the next frame replaces these.
@@ -83,6 +84,10 @@ task run_world {
     while ticks_due >= 1.0 {
       running.step()
       ticks_due -= 1.0
+    }
+
+    if @outcome is none and running is :playing(played) and played.is_over() {
+      (@outcome, next_reading) = (played.outcome(), now)
     }
 
     world = running.world()
