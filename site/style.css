@@ -155,7 +155,14 @@ dialog h2 { outline: none; }
   .choice { grid-template-columns: 6rem 1fr; }
   .result :is(th, td) { padding-inline: 3px; font-size: 13px; }
   .colony { padding-inline: 6px; }
-  .colony .doing { white-space: normal; }
+
+  /* The square is fitted under the cards, so their height mustn't change with their words. */
+  .colony .doing { min-height: 2.5em; white-space: normal; }
   .toolbar { gap: 0; }
   .toolbar .segmented button { padding-inline: 6px; font-size: 13px; }
+}
+
+@media (max-width: 350px) {
+  .toolbar { padding-inline: 2px; }
+  .toolbar .icon { width: 27px; min-width: 0; padding-inline: 0; }
 }

@@ -1,8 +1,8 @@
 import shading { Vec2, vec2 }
 import test_tabs { BrowserTab, css, open_tab, wait }
 import ./looking {
-  brightness, color_of, fast_forward, hue_of, open_square, point_to, shows_sponge, tap, skip_ahead,
-  world_after,
+  brightness, color_of, fast_forward, hue_of, is_shown_upright, open_square, point_to, shows_sponge,
+  tap, skip_ahead, world_after,
 }
 import ./draw/lanterns
 import ./draw/light { Light }
@@ -399,10 +399,6 @@ test "a phone shows the square on its side, with the buttons in one row" {
   tab = open_square()
   tab.set_gpu_drawing(false)
   tab.resize(375, 660)
-  skip_ahead(tab, 200ms)
-
-  // The square is 100 cm across the window, and the hole is a nest's only black.
-  hole = Species.sun.nest() * 3.75
-  expect brightness(tab.color_at(css("canvas"), F64(hole.y), F64(hole.x))) < 40
+  expect is_shown_upright(tab)
   expect tab.bounding_box(css(".toolbar")).height < 60
 }

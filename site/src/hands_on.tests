@@ -3,7 +3,7 @@ import shading { Vec2, vec2 }
 import test_tabs { BrowserTab, css, open_tab, wait }
 import ./looking {
   brightness, color_of, drag, fast_forward, hue_of, open_paused, open_square, point_to, skip_ahead,
-  world_after,
+  upright_fit, world_after,
 }
 import ./rules/species { Species }
 import ./sim/ant { Ant }
@@ -98,7 +98,9 @@ test "a keyboard alone gets a close look at each nest, in a wide window or a tal
     tab.press("0")
     wait(2s)
     for _ in 0..3 { tab.press("+") }
-    away = (species.nest() - middle) * 5 * F32(1.35).powi(3)
+    (whole, pixels) = if width > height { (vec2(440, 250), F32(5)) } else { upright_fit(tab) }
+    closer = F32(1.35).powi(3)
+    away = (species.nest() - middle) * pixels * closer + vec2(whole.y - F32(height / 2), 0) * closer
     (across, down) = if width > height { (away.x, away.y) } else { (away.y, away.x) }
     x = F64(width / 2) + look_along(tab, across, "shift+left", "shift+right")
     y = F64(height / 2) + look_along(tab, down, "shift+up", "shift+down")

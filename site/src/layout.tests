@@ -1,6 +1,6 @@
 // Page tests that nothing hides what the viewer needs to see or press.
 import test_tabs { BoundingBox, BrowserTab, becomes_true, css, open_tab, wait }
-import ./looking { open_paused }
+import ./looking { back, is_inside, is_shown_upright, open_paused }
 
 with test_tabs
 
@@ -27,9 +27,9 @@ test "a full square says so once, however often it's asked, and leaves Pause in 
 
 // Phones both ways up, tablets and desktops, and each side of the style sheet's steps.
 const windows = [
-  (320, 568), (375, 660), (420, 740), (421, 740), (480, 800), (481, 800), (568, 320), (667, 375),
-  (720, 500), (721, 500), (844, 390), (880, 500), (768, 1024), (1080, 700), (1081, 701),
-  (1180, 600), (1181, 600), (1920, 1080),
+  (320, 568), (375, 660), (420, 740), (421, 740), (480, 800), (481, 800), (560, 800), (561, 800),
+  (568, 320), (667, 375), (720, 500), (721, 500), (844, 390), (880, 500), (768, 1024), (1080, 700),
+  (1081, 701), (1180, 600), (1181, 600), (1279, 720), (1280, 720), (1920, 1080),
 ]
 
 test "in any window, a message covers no button and no score" {
@@ -43,20 +43,13 @@ test "in any window, a message covers no button and no score" {
       wait(100ms)
     }
 
-    needed = tab.bounding_boxes(css("footer button, .colony"))
+    needed = tab.bounding_boxes(css("footer button, .colony, .game"))
     for box in tab.bounding_boxes(toast) {
       expect is_inside(box, width, height) and not needed.any(other => other.overlaps(box))
     }
 
     wait(3s)
   }
-}
-
-fn is_inside(box: BoundingBox, width: Int, height: Int) -> Bool {
-  box.x >= 0
-    and box.x + box.width <= F64(width)
-    and box.y >= 0
-    and box.y + box.height <= F64(height)
 }
 
 // The game is paused with a scout followed, a headline showing and the hint still up.
@@ -102,6 +95,7 @@ test "a narrow phone's cards have room for what each colony is doing" {
 test "in any window, every panel is inside it and has room for its words" {
   set_time_limit(12m)
   tab = open_paused()
+  back(tab, each("Just watch", "Strong ants"))
   tab.press("s")
   wait(100ms)
   expect windows.filter(((width, height)) => not does_all_fit(tab, width, height)) == []
@@ -122,5 +116,18 @@ test "in any window, the guide opens at its beginning" {
     wait(500ms)
     expect tab.bounding_box(css(".guide h2")).y > tab.bounding_box(css(".guide")).y
     tab.press("escape")
+  }
+}
+
+test "in any upright window, the whole square is shown clear of the title, the plate and the cards" {
+  set_time_limit(12m)
+  tab = open_paused()
+  back(tab, "Strong ants")
+  for (width, height) in windows.filter(((width, height)) => height > width) {
+    tab.resize(width, height)
+    expect is_shown_upright(tab)
+    header = tab.bounding_box(css("main > header"))
+    expect tab.bounding_boxes(css(".title, .game, .colony"))
+      .all(box => box.y + box.height <= header.y + header.height + 0.01)
   }
 }

@@ -1,6 +1,6 @@
 // Helpers for the tests that look at the picture.
 import shading { Vec2, vec2 }
-import test_tabs { BrowserTab, TestColor, css, open_blank_tab, wait }
+import test_tabs { BoundingBox, BrowserTab, TestColor, css, open_blank_tab, wait }
 import ./rules/species { Species }
 import ./sim/day
 import ./sim/game
@@ -100,4 +100,30 @@ pub fn drag(tab: BrowserTab, from: Vec2, to: Vec2) {
   tab.pointer_down()
   point_to(tab, to)
   tab.pointer_up()
+}
+
+// In a tall window, the whole square is on its side, and 8 pixels clear of the header and the toolbar.
+// This gives the middle of it in the window, and its pixels to the centimeter.
+pub fn upright_fit(tab: BrowserTab) -> (Vec2, F32) {
+  (width, header) = (tab.bounding_box(css("canvas")).width, tab.bounding_box(css("main > header")))
+  (top, bottom) = (header.y + header.height + 8, tab.bounding_box(css(".toolbar")).y - 8)
+  (vec2(F32(width / 2), F32((top + bottom) / 2)), F32(min((bottom - top) / 176, width / 100)))
+}
+
+// Whether each nest's hole, which is the only black, is just where `upright_fit` puts it.
+pub fn is_shown_upright(tab: BrowserTab) -> Bool {
+  skip_ahead(tab, 300ms)
+  tab.set_gpu_drawing(false)
+  (middle, pixels) = upright_fit(tab)
+  Species.all.all(species => {
+    away = (species.nest() - vec2(88, 50)) * pixels
+    brightness(tab.color_at(css("canvas"), F64(middle.x + away.y), F64(middle.y + away.x))) < 40
+  })
+}
+
+pub fn is_inside(box: BoundingBox, width: Int, height: Int) -> Bool {
+  box.x >= 0
+    and box.x + box.width <= F64(width)
+    and box.y >= 0
+    and box.y + box.height <= F64(height)
 }

@@ -1,7 +1,9 @@
 // Page tests of a match, from "New game" to the result.
 import shading { Vec2, vec2 }
 import test_tabs { BrowserTab, css, open_tab, wait }
-import ./looking { back, color_of, drag, open_paused, open_square, skip_ahead, tap }
+import ./looking {
+  back, color_of, drag, is_inside, is_shown_upright, open_paused, open_square, skip_ahead, tap,
+}
 import ./rules/species { Species }
 import ./sim/world { World }
 
@@ -264,4 +266,57 @@ test "a finger that's on the parasol at midnight doesn't spoil the next game's f
   tab.finger_up()
   wait(100ms)
   expect figure(tab, ".plate") < 3000
+}
+
+// Presses Tab until a button has the focus, which has to bring all of it into the window.
+fn tab_to(tab: BrowserTab, button: Str) {
+  target = css("dialog button", text: button)
+  for _ in 0..8 {
+    if not tab.is_focused(target) { tab.press("tab") }
+  }
+
+  expect tab.is_focused(target) and is_in_small_window(tab, target)
+}
+
+fn is_in_small_window(tab: BrowserTab, target: Str) -> Bool {
+  tab.bounding_boxes(target).all(box => is_inside(box, 320, 568))
+}
+
+test "in the smallest window, keys alone play a match and go on to the next morning" {
+  set_time_limit(20m)
+  tab = open_paused()
+  tab.resize(320, 568)
+  tab.press("n")
+  for button in ["Close", "Just watch", "Sun ants"] { tab_to(tab, button) }
+  tab.press("enter")
+  expect is_shown_upright(tab) and text_of(tab, ".wager") == "Morning 1 · backing Sun ants"
+  expect is_in_small_window(tab, css(".panel, button"))
+    and not tab.overflows_horizontally(css(".panel"))
+
+  for key in ["d", "+", "f"] { tab.press(key) }
+  wait(54s)
+  used = 3000 - figure(tab, ".plate")
+  expect used >= 150 and tab.has_text(css(".summary"), "You used {used} mg of cake.")
+  expect is_in_small_window(tab, css(".result :is(h2, p, th, td, button)"))
+  expect not tab.overflows_horizontally(css(".result, .result div"))
+
+  tab_to(tab, "See the square")
+  tab.press("enter")
+  expect not has_result(tab)
+  tab.press("r")
+  for button in ["Same morning", "New game", "Next morning"] { tab_to(tab, button) }
+  tab.press("enter")
+  expect is_shown_upright(tab)
+  expect text_of(tab, ".stake > *") == "3,000 mg on the plate | Morning 2 · backing Sun ants"
+}
+
+test "with no WebGPU, the same keys show no plate, morning or result" {
+  set_time_limit(2m)
+  tab = open_tab("/")
+  tab.set_frame_rate(4)
+  for key in ["n", "tab", "tab", "tab", "enter", "d", "f"] { tab.press(key) }
+  wait(4m)
+  tab.press("r")
+  expect tab.count(css("dialog")) == 0
+  expect ["plate", "Morning", "Result"].all(word => not tab.screen().contains(word))
 }

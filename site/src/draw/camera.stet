@@ -4,17 +4,26 @@ import ../sim/square
 
 const closest_zoom: F32 = 6
 
-// At a zoom of 1, the whole square just fits.
+// A zoom to glide to, which stands for as far out as the camera goes.
+pub const whole_square: F32 = 0
+
+// At a zoom of 1, the square just fits the window. In a tall one, the camera goes farther out, to
+// fit it between the pixels that panels take up `above` and `below` it.
 pub type Camera {
   pub readonly window: Vec2 = vec2(1, 1),
+  above: F32 = 0,
+  below: F32 = 0,
   center: Vec2 = square.size / 2,
   pub readonly zoom: F32 = 1,
 }
 
 pub fn Camera.new() -> Camera { Camera {} }
 
-pub fn Camera.resize(edit self, window: Vec2) {
+pub fn Camera.resize(edit self, window: Vec2, above: F32 = 0, below: F32 = 0) {
+  was_whole = @zoom < @widest_zoom() * 1.001  // A glide never quite arrives.
   @window = window.max(vec2(1, 1))
+  (@above, @below) = if @is_turned() { (above, below) } else { (0, 0) }
+  @zoom = if was_whole { @widest_zoom() } else { max(@zoom, @widest_zoom()) }
   @look_at(@center)
 }
 
@@ -25,9 +34,14 @@ pub fn Camera.turn(self, v: Vec2) -> Vec2 {
   if @is_turned() { vec2(v.y, v.x) } else { v }
 }
 
-fn Camera.centimeters_per_pixel(self) -> F32 {
-  (square.size / @turn(@window)).max_abs_component() / @zoom
+// The centimeters to a pixel at which the square just fits a box of this size.
+fn Camera.fitting(self, box: Vec2) -> F32 { (square.size / @turn(box)).max_abs_component() }
+
+fn Camera.widest_zoom(self) -> F32 {
+  @fitting(@window) / @fitting(vec2(@window.x, max(@window.y - @above - @below, 1)))
 }
+
+fn Camera.centimeters_per_pixel(self) -> F32 { @fitting(@window) / @zoom }
 
 pub fn Camera.view(self) -> Camera2d {
   size = @turn(@window) * @centimeters_per_pixel()
@@ -42,18 +56,20 @@ pub fn Camera.place_under(self, point: Vec2) -> Vec2 {
 // Zooms by `scale` about a point of the window, which has just moved by `shift`.
 pub fn Camera.drag(edit self, point: Vec2, shift: Vec2, scale: F32) {
   held = @place_under(point - shift)
-  @zoom = clamp(@zoom * scale, 1, closest_zoom)
+  @zoom = clamp(@zoom * scale, @widest_zoom(), closest_zoom)
   @look_at(@center + held - @place_under(point))
 }
 
 // Goes a `share` of the way to a place and a zoom.
 pub fn Camera.glide(edit self, place: Vec2, zoom: F32, share: F32) {
-  @zoom = clamp(@zoom + (zoom - @zoom) * share, 1, closest_zoom)
+  widest = @widest_zoom()
+  @zoom = clamp(@zoom + (max(zoom, widest) - @zoom) * share, widest, closest_zoom)
   @look_at(@center.mix(place, share))
 }
 
 // The closer the camera is, the nearer it may go to an edge, so the square can't be lost.
 fn Camera.look_at(edit self, place: Vec2) {
-  margin = square.size / 2 / @zoom.powi(2)
-  @center = place.max(margin).min(square.size - margin)
+  margin = square.size / 2 / (@zoom / @widest_zoom()).powi(2)
+  shift = @turn(vec2(0, @below - @above)) / 2 * @centimeters_per_pixel()
+  @center = place.max(margin + shift).min(square.size - margin + shift)
 }

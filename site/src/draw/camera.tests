@@ -32,3 +32,34 @@ test "zooming right out shows the whole square again" {
   camera.drag(vec2(700, 100), Vec2.zero(), 0.001)
   expect is_near(camera.place_under(vec2(880, 500)), square.size)
 }
+
+// The panels leave 352 pixels, which is two for each centimeter.
+fn fits_between_panels(camera: Camera) -> Bool {
+  is_near(camera.place_under(vec2(60, 160)), vec2(0, 0))
+    and is_near(camera.place_under(vec2(260, 512)), square.size)
+}
+
+test "a tall window shows the whole square between its panels, however it gets there" {
+  var camera = camera_for(880, 500)
+  camera.resize(vec2(320, 568), above: 200, below: 90)
+  camera.resize(vec2(320, 568), above: 160, below: 56)
+  expect fits_between_panels(camera)
+
+  camera.drag(vec2(100, 100), vec2(900, -900), 4)
+  expect not fits_between_panels(camera)
+  var gliding = copy camera
+  for _ in 0..40 { gliding.glide(vec2(170, 5), whole_square, 0.5) }
+  camera.drag(vec2(300, 20), Vec2.zero(), 0.001)
+  expect fits_between_panels(camera) and fits_between_panels(gliding)
+}
+
+test "panels change nothing in a wide window, or in a close look" {
+  (window, zoom) = each((vec2(880, 500), F32(1)), (vec2(320, 568), F32(3.5)))
+  var bare = camera_for(window.x, window.y), paneled = Camera()
+  paneled.resize(window, above: 160, below: 56)
+  bare.glide(vec2(20, 80), zoom, 1)
+  paneled.glide(vec2(20, 80), zoom, 1)
+  for point in [Vec2.zero(), window] {
+    expect is_near(paneled.place_under(point), bare.place_under(point))
+  }
+}

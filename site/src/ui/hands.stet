@@ -2,7 +2,7 @@
 import browser
 import shading { Vec2, vec2 }
 import extra/gestures { Motion }
-import ../draw/camera { Camera }
+import ../draw/camera { Camera, whole_square }
 import ../sim/parasol
 import ../sim/square
 import ../sim/world { Order, Serving }
@@ -37,8 +37,8 @@ pub fn take_orders() -> List<Order> { replace(edit @orders, []) }
 
 pub fn see_parasol(at: Vec2) { @parasol_at = at }
 
-pub fn aim_camera(window: Vec2, followed: Vec2?, seconds: F32) {
-  @camera.resize(window)
+pub fn aim_camera(window: Vec2, above: F32, below: F32, followed: Vec2?, seconds: F32) {
+  @camera.resize(window, above: above, below: below)
   @camera.glide(
     followed else @camera.place_under(window / 2),
     @wanted_zoom else @camera.zoom,
@@ -78,13 +78,13 @@ pub fn toggle_following() {
 
 pub fn show_all() {
   following.stop()
-  @wanted_zoom = 1
+  @wanted_zoom = whole_square
 }
 
 // Nothing that the viewer did in the last game carries over.
 pub fn start_over() {
   show_all()
-  @camera.glide(square.size / 2, 1, 1)
+  @camera.glide(square.size / 2, whole_square, 1)
   (@serving, @has_dropped_cake, @has_moved_parasol) = (:morsel, false, false)
   (@orders, @parasol_at, @grip) = ([], parasol.opening_place, none)
 }

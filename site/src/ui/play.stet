@@ -2,6 +2,7 @@
 import browser
 import gpu
 import graphics
+import page
 import shading { vec2 }
 import ../draw/scene
 import ../sim/day
@@ -16,6 +17,9 @@ import ./standings { Standings }
 const longest_frame_ms = 100.0
 const ms_per_reading = 250.0
 const most_pixels = 3_000_000
+
+// The pixels that are left between the whole square and the panels at its ends.
+const panel_gap = 8.0
 
 pub table Pace | rate: F64 {
   paused       | 0.0
@@ -111,7 +115,10 @@ task run_world {
 
 fn show(world: World, canvas: HTMLCanvasElement, seconds: F32) {
   followed = following.update(world)
-  hands.aim_camera(vec2(F32(canvas.client_width), F32(canvas.client_height)), followed?.at, seconds)
+  window = vec2(F32(canvas.client_width), F32(canvas.client_height))
+  header = page.rect("main > header") else panic("the page has no header")
+  toolbar = page.rect(".toolbar") else panic("the page has no toolbar")
+  hands.aim_camera(window, F32(header.y + header.height + panel_gap), window.y - F32(toolbar.y - panel_gap), followed?.at, seconds)
   graphics.resize_to_display(canvas, most_pixels)
   scene.draw(canvas, world, hands.camera, followed)
 }
