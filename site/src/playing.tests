@@ -1,8 +1,10 @@
 // Page tests of a match, from "New game" to the result.
+import math
 import shading { Vec2, vec2 }
 import test_tabs { BrowserTab, css, open_tab, wait }
 import ./looking {
-  back, color_of, drag, is_inside, is_shown_upright, open_paused, open_square, skip_ahead, tap,
+  back, color_of, drag, hue_of, is_inside, is_shown_upright, open_paused, open_square, skip_ahead,
+  tap,
 }
 import ./rules/species { Species }
 import ./sim/world { World }
@@ -125,6 +127,26 @@ test "a drop that comes to nothing gets one reason, which is always the latest" 
 
 fn reasons(tab: BrowserTab) -> List<Text> {
   tab.texts(css(".toast")).map(toast => toast.replace("×", "").trim())
+}
+
+// Whether a colony's color shows at most of the places that are this far from its nest. They're ten
+// degrees apart, on the side that the cake isn't crossing.
+fn is_circled(tab: BrowserTab, species: Species, radius: F32) -> Bool {
+  first = if species == :sun { 23 } else { 5 }
+  ways = List.filled_by(8, k => shading.direction((F32(first + k) + 0.5) * F32(math.tau) / 36))
+  ways.count(way => hue_of(color_of(tab, species.nest() + way * radius)) == species) >= 6
+}
+
+test "in a match each nest has a ring of 20 cm, and otherwise it has none" {
+  set_time_limit(12m)
+  tab = open_square()
+  expect not Species.all.any(species => is_circled(tab, species, 20))
+  tab.set_gpu_drawing(false)
+  back(tab, "Sun ants")
+  skip_ahead(tab, 200ms)
+  for species in Species.all {
+    expect [F32(19), 20, 21].map(radius => is_circled(tab, species, radius)) == [false, true, false]
+  }
 }
 
 // ## Midnight

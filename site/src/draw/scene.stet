@@ -17,12 +17,13 @@ import ./lanterns
 import ./light { Light }
 import ./mounds { Mound }
 import ./petals
+import ./rings { Ring }
 import ./signs
 import ./sponge
 import ./trolley { Trolley }
 
 // `followed` is the ant that the viewer is following, if there is one.
-pub fn draw(canvas: HTMLCanvasElement, world: World, camera: Camera, followed: Ant?) {
+pub fn draw(canvas: HTMLCanvasElement, world: World, camera: Camera, followed: Ant?, has_rings: Bool) {
   var frame = Frame.new(canvas)
   (view, is_turned) = (camera.view(), camera.is_turned())
   (width, height) = (max(frame.width, frame.height), min(frame.width, frame.height))
@@ -39,6 +40,7 @@ pub fn draw(canvas: HTMLCanvasElement, world: World, camera: Camera, followed: A
     draw_cake(edit pass, world, light)
     draw_ants(edit pass, world, light)
     draw_lighting(edit pass, world, lamplight, light)
+    if has_rings { draw_rings(edit pass, world, light) }
     draw_signs(edit pass, world, followed, is_turned, light)
     draw_overhead(edit pass, world, camera.zoom, light)
   })
@@ -130,6 +132,15 @@ fn draw_lighting(edit pass: RenderPass, world: World, lamplight: Texture, light:
     sunshine = light.sun * lace.sunshine_at(pixel.position_2d() - shade, light)
     (light.sky + sunshine + pixel.sample(lamplight, pixel.uv).rgb()).opaque()
   })
+}
+
+fn draw_rings(edit pass: RenderPass, world: World, light: Light) {
+  pass.draw_quads(
+    gpu.Buffer.of(world.nests.map(nest => Ring(nest.species()))),
+    :alpha,
+    ring => ring.quad(),
+    (pixel, ring) => ring.color_at(pixel.position_2d(), light),
+  )
 }
 
 fn draw_signs(edit pass: RenderPass, world: World, followed: Ant?, is_turned: Bool, light: Light) {

@@ -120,5 +120,5 @@ fn show(world: World, canvas: HTMLCanvasElement, seconds: F32) {
   toolbar = page.rect(".toolbar") else panic("the page has no toolbar")
   hands.aim_camera(window, F32(header.y + header.height + panel_gap), window.y - F32(toolbar.y - panel_gap), followed?.at, seconds)
   graphics.resize_to_display(canvas, most_pixels)
-  scene.draw(canvas, world, hands.camera, followed)
+  scene.draw(canvas, world, hands.camera, followed, @stake is not none)
 }
