@@ -361,6 +361,25 @@ test "at noon, the cobbles beyond the square glow too, whatever is at its edge" 
   for index, at in cobbles { expect warmth_in_wide_window(tab, at) > morning[index] + 10 }
 }
 
+// The middling brightness of ten places in a row, which leaves out any petal or ant among them.
+fn brightness_along(tab: BrowserTab, start: Vec2, step: Vec2) -> Int {
+  List.filled_by(10, k => brightness(color_of(tab, start + step * F32(k)))).sorted()[5]
+}
+
+test "a pale kerb runs along each side of the square, even where the window ends there" {
+  set_time_limit(12m)
+  tab = open_square()
+  (across, down) = (vec2(8, 0), vec2(0, 8))
+  sides = [
+    (vec2(52, 0), across, vec2(0, 1)), (vec2(52, 100), across, vec2(0, -1)),
+    (vec2(0, 10), down, vec2(1, 0)), (vec2(176, 10), down, vec2(-1, 0)),
+  ]
+  for (start, step, inward) in sides {
+    expect brightness_along(tab, start + inward * 0.3, step)
+      > brightness_along(tab, start + inward * 3, step) + 40
+  }
+}
+
 test "the guide gives each species' figures" {
   tab = open_tab("/")
   tab.click("How it works")

@@ -12,6 +12,7 @@ import ./ants { Figure }
 import ./camera { Camera }
 import ./cobbles
 import ./ground_map { GroundMap }
+import ./kerb
 import ./lace
 import ./lanterns
 import ./light { Light }
@@ -57,7 +58,7 @@ fn draw_ground(edit pass: RenderPass, world: World, map: GroundMap, light: Light
   pass.fill(pixel => {
     at = pixel.position_2d()
     paving = square.paving_at(at)
-    ground_map.tint(
+    ground = ground_map.tint(
       cobbles.color_at(at, paving, light),
       map.roads,
       map.wash,
@@ -65,6 +66,7 @@ fn draw_ground(edit pass: RenderPass, world: World, map: GroundMap, light: Light
       today.temperature(paving.exposure() * parasol.sunshine((at - shade).length())),
       light.night,
     )
+    kerb.lay(ground, at, light)
   })
 
   pass.draw_quads(
