@@ -1,8 +1,8 @@
 import shading { Vec2, vec2 }
 import test_tabs { BrowserTab, css, open_tab, wait }
 import ./looking {
-  brightness, color_of, fast_forward, hue_of, is_shown_upright, open_square, point_to, shows_sponge,
-  tap, skip_ahead, world_after,
+  brightness, color_of, drag, fast_forward, hue_of, is_shown_upright, open_square, point_to,
+  shows_sponge, tap, skip_ahead, world_after,
 }
 import ./draw/lanterns
 import ./draw/light { Light }
@@ -99,14 +99,14 @@ test "dragging the parasol moves it and its shade" {
   tab = open_square()
   (from, to) = (world_after(0s).parasol.at, vec2(140, 15))
   shade = to + vec2(17, 8)
-  (canopy_before, sunlit) = (color_of(tab, from + 1.5), color_of(tab, shade))
+  (canopy_before, sunlit) = (color_of(tab, from + 0.7), color_of(tab, shade))
   point_to(tab, from + 3)
   tab.pointer_down()
   point_to(tab, to + 3)
   tab.pointer_up()
   wait(100ms)
-  expect brightness(color_of(tab, from + 1.5)) < brightness(canopy_before) - 20
-  expect brightness(color_of(tab, to + 1.5)) > 190
+  expect brightness(color_of(tab, from + 0.7)) < brightness(canopy_before) - 20
+  expect brightness(color_of(tab, to + 0.7)) > 190
   expect brightness(color_of(tab, shade)) < brightness(sunlit) - 30
 }
 
@@ -136,6 +136,40 @@ test "each colony's nest and ants are drawn in its color" {
     expect hue_of(color_of(tab, ant.at - ant.heading * (ant.habits().length * 0.3)))
       == nest.species()
   }
+}
+
+// The parasol is put down three times over each thing: just past its rosette, midway and near its
+// hem.
+test "at noon, ants and cake keep their colors under the parasol" {
+  set_time_limit(20m)
+  tab = open_square()
+  fast_forward(tab, 76s)
+  tab.set_gpu_drawing(false)
+  tab.press("p")
+  world = world_after(76s)
+  slice = world.commons.crumbs.pieces.values().max_by(piece => piece.weight) else panic("no cake")
+  var held = copy world.parasol.at
+  for away in [vec2(0.9, 2.9), vec2(0, 6), vec2(0, 9)] {
+    for species in [Species.strong, :sun] {
+      ant = world.nests[Int(species)].ants.max_by(ant => clearance(world, ant))
+        else panic("no ants")
+      gaster = ant.at - ant.heading * (ant.habits().length * 0.3)
+      move_parasol(tab, edit held, gaster - away)
+      expect hue_of(color_of(tab, gaster)) == species
+    }
+
+    move_parasol(tab, edit held, slice.at - away)
+    expect shows_sponge(tab, slice.at, 1)
+    move_parasol(tab, edit held, Species.quick.nest() - away)
+    expect brightness(color_of(tab, Species.quick.nest())) < 45
+  }
+}
+
+fn move_parasol(tab: BrowserTab, edit held: Vec2, to: Vec2) {
+  drag(tab, held, to)
+  held = to
+  skip_ahead(tab, 200ms)
+  tab.set_gpu_drawing(false)
 }
 
 test "each colony's roads are stained in its color" {

@@ -102,8 +102,8 @@ pub fn drag(tab: BrowserTab, from: Vec2, to: Vec2) {
   tab.pointer_up()
 }
 
-// In a tall window, the whole square is on its side, and 8 pixels clear of the header and the toolbar.
-// This gives the middle of it in the window, and its pixels to the centimeter.
+// In a tall window, the whole square is on its side, and 8 pixels clear of the header and the
+// toolbar. This gives the middle of it in the window, and its pixels to the centimeter.
 pub fn upright_fit(tab: BrowserTab) -> (Vec2, F32) {
   (width, header) = (tab.bounding_box(css("canvas")).width, tab.bounding_box(css("main > header")))
   (top, bottom) = (header.y + header.height + 8, tab.bounding_box(css(".toolbar")).y - 8)

@@ -3,7 +3,8 @@ import shading { Rgb, Vec2, abs, floor, fract, noise, random, rgb, smoothstep }
 import ../sim/square
 import ./light { Light }
 
-// It reaches a little way in, where no ant goes, so that it shows in a window of the square's shape.
+// It reaches a little way in, where no ant goes, so that it shows in a window of the square's
+// shape.
 const inner_side: F32 = -0.9
 const outer_side: F32 = 2.3
 const stone_length: F32 = 8

@@ -10,7 +10,9 @@ const dashes = 36
 
 pub data Ring { at: Vec2, color: Rgb }
 
-pub fn Ring.new(species: Species) -> Ring { Ring { at: species.nest(), color: colors.stain(species) } }
+pub fn Ring.new(species: Species) -> Ring {
+  Ring { at: species.nest(), color: colors.stain(species) }
+}
 
 pub fn Ring.quad(self) -> Quad { Quad.square(@at, ring_radius + 2) }
 

@@ -24,7 +24,13 @@ import ./sponge
 import ./trolley { Trolley }
 
 // `followed` is the ant that the viewer is following, if there is one.
-pub fn draw(canvas: HTMLCanvasElement, world: World, camera: Camera, followed: Ant?, has_rings: Bool) {
+pub fn draw(
+  canvas: HTMLCanvasElement,
+  world: World,
+  camera: Camera,
+  followed: Ant?,
+  has_rings: Bool,
+) {
   var frame = Frame.new(canvas)
   (view, is_turned) = (camera.view(), camera.is_turned())
   (width, height) = (max(frame.width, frame.height), min(frame.width, frame.height))

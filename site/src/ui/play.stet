@@ -118,7 +118,13 @@ fn show(world: World, canvas: HTMLCanvasElement, seconds: F32) {
   window = vec2(F32(canvas.client_width), F32(canvas.client_height))
   header = page.rect("main > header") else panic("the page has no header")
   toolbar = page.rect(".toolbar") else panic("the page has no toolbar")
-  hands.aim_camera(window, F32(header.y + header.height + panel_gap), window.y - F32(toolbar.y - panel_gap), followed?.at, seconds)
+  hands.aim_camera(
+    window,
+    F32(header.y + header.height + panel_gap),
+    window.y - F32(toolbar.y - panel_gap),
+    followed?.at,
+    seconds,
+  )
   graphics.resize_to_display(canvas, most_pixels)
   scene.draw(canvas, world, hands.camera, followed, @stake is not none)
 }
