@@ -357,6 +357,15 @@ test "the cobbles glow at noon, and the lanterns light a blue square at night" {
   lantern = lanterns.all(Light.new(world_after(200s).day(), 1, 211.3))[13]
   expect night.b > night.r and brightness(night) < brightness(morning) - 30
   expect brightness(color_of(tab, lantern.at)) > 230
+
+  // It's colored paper under a dark cap, and the cord droops from its hook to the next one's.
+  (paper, cap) =
+    (color_of(tab, lantern.at + vec2(1.6, 0)), color_of(tab, lantern.at - vec2(0.5, 1.9)))
+  expect paper.r > 170 and paper.r > paper.b + 70 and brightness(cap) < 60
+  next = lanterns.all(Light.new(world_after(200s).day(), 1, 211.3))[14]
+  midway = (lantern.at + next.at) / 2 + vec2(0, -0.8)
+  across = List.filled_by(11, k => color_of(tab, midway + vec2(0, F32(k - 5) * 0.2)))
+  expect 1 <= across.count(color => brightness(color) > 165) <= 3
 }
 
 // How much redder than blue a place is, in a window of 1,200 by 400, which goes 62 cm past each end

@@ -50,6 +50,7 @@ pub fn draw(
     if has_rings { draw_rings(edit pass, world, light) }
     draw_signs(edit pass, world, followed, is_turned, light)
     draw_overhead(edit pass, world, camera.zoom, light)
+    draw_lanterns(edit pass, is_turned, light)
   })
 
   frame.render_to_screen(black, (edit pass) => pass.fill(pixel => {
@@ -188,11 +189,28 @@ fn draw_overhead(edit pass: RenderPass, world: World, zoom: F32, light: Light) {
     center => lace.quad(center),
     (pixel, center) => lace.canopy_at(pixel.position_2d() - center, zoom, light),
   )
+}
+
+fn draw_lanterns(edit pass: RenderPass, is_turned: Bool, light: Light) {
   pass.draw_quads(
-    gpu.Buffer.of(lanterns.all(light)),
+    gpu.Buffer.of(lanterns.cords),
+    :alpha,
+    cord => cord.quad(),
+    (pixel, cord) => cord.color_at(pixel.position_2d(), is_turned, light),
+  )
+
+  all = gpu.Buffer.of(lanterns.all(light))
+  pass.draw_quads(
+    all,
     :add,
     lantern => lantern.quad(),
-    (pixel, lantern) => lantern.glow_at(pixel.position_2d()),
+    (pixel, lantern) => lantern.halo_at(pixel.position_2d()),
+  )
+  pass.draw_quads(
+    all,
+    :alpha,
+    lantern => lantern.quad(),
+    (pixel, lantern) => lantern.color_at(pixel.position_2d(), is_turned, light),
   )
 }
 
