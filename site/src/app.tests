@@ -435,6 +435,17 @@ test "the guide gives each species' figures" {
   expect tab.count(css(".species")) == 0
 }
 
+test "the guide explains a match, and lists its keys" {
+  tab = open_tab("/")
+  tab.press("?")
+  for words in ["3,000 mg of cake on your plate", "20 cm from each nest", "at 00:00"] {
+    expect tab.has_text(css(".guide .rules"), words)
+  }
+
+  tab.click("Keys")
+  expect tab.has_text(css(".shortcuts"), "New game") and tab.has_text(css(".shortcuts"), "result")
+}
+
 test "the hint shrinks as the viewer tries things" {
   tab = open_tab("/")
   expect tab.is_visible("Tap to drop cake. Drag the parasol to cool the stone.")

@@ -149,6 +149,19 @@ test "in a match each nest has a ring of 20 cm, and otherwise it has none" {
   }
 }
 
+test "a game that's chosen while the GPU is lost shows none of the last one, and begins later" {
+  set_time_limit(12m)
+  tab = open_paused()
+  back(tab, "Sun ants")
+  tab.lose_gpu(missing_for: 1s)
+  wait(200ms)
+  expect tab.count(css(".plate")) == 1
+  back(tab, "Quick ants")
+  expect tab.count(css(".plate, .colony, .weather")) == 0
+  wait(3s)
+  expect text_of(tab, ".wager") == "Morning 1 · backing Quick ants"
+}
+
 // ## Midnight
 
 fn rows(tab: BrowserTab) -> List<Text> { tab.texts(css(".result tbody tr")) }

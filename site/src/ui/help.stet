@@ -53,6 +53,18 @@ pub view Guide() {
         </small>
       </p>
     }
+    <h3>"A match"</h3>
+    <p class="rules">
+      "Choose New game to back a colony until midnight. You have {standings.milligrams(plate.full_weight)} of cake "
+      "on your plate, and each piece that you drop comes off it. You can't send another cake, and nothing of "
+      "yours falls inside the ring that's {plate.ring_radius.to_fixed(0)} cm from each nest. You win if your colony has "
+      "more at 00:00 than each rival, and draw if it shares the top score. Cake that's still on its way "
+      "home counts for nobody."
+    </p>
+    <p>
+      "Each morning goes the same way until you meddle, so the result shows the difference that you "
+      "made. Just watch has no plate, rings or end."
+    </p>
     <p>"Scroll or pinch to look closer, and drag the ground to look around."</p>
     <details>
       <summary>"Keys"</summary>
