@@ -142,18 +142,19 @@ dialog h2 { outline: none; }
 
 .result small { display: block; margin-top: 6px; color: #68574a; }
 .result footer { display: grid; grid-template-columns: 1fr 1fr; }
+.result button { padding-inline: 4px; }
 
 @media (max-height: 420px) and (min-width: 540px) {
-  .result { padding: 10px 14px; }
+  .result { width: 34rem; padding: 8px 14px; }
   .result > * { margin-block: 4px 0; }
   .result :is(th, td) { height: auto; padding-block: 3px; }
-  .result footer { grid-template-columns: repeat(4, auto); }
+  .result footer { grid-template-columns: repeat(4, 1fr); }
 }
 
 @media (max-width: 420px) {
   .choices, .result { padding: 16px 12px; }
-  .choice { grid-template-columns: 6rem 1fr; }
-  .result :is(th, td) { padding-inline: 3px; font-size: 13px; }
+  .choice { grid-template-columns: 6.5rem 1fr; }
+  .result :is(th, td) { padding-inline: 3px; font-size: 13px; white-space: normal; }
   .colony { padding-inline: 6px; }
 
   /* The square is fitted under the cards, so their height mustn't change with their words. */

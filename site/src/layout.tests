@@ -1,6 +1,6 @@
 // Page tests that nothing hides what the viewer needs to see or press.
 import test_tabs { BoundingBox, BrowserTab, becomes_true, css, open_tab, wait }
-import ./looking { back, is_inside, is_shown_upright, open_paused }
+import ./looking { back, is_inside, is_shown_upright, open_paused, open_square }
 
 with test_tabs
 
@@ -130,4 +130,29 @@ test "in any upright window, the whole square is shown clear of the title, the p
     expect tab.bounding_boxes(css(".title, .game, .colony"))
       .all(box => box.y + box.height <= header.y + header.height + 0.01)
   }
+}
+
+// A touch screen's words and buttons are larger.
+test "in any window, a touch screen's dialogs have room for their buttons and figures" {
+  set_time_limit(20m)
+  tab = open_square(has_touch_screen: true)
+  tab.set_gpu_drawing(false)
+  tab.resize(320, 568)
+  back(tab, "Strong ants")
+  tab.press("f")
+  wait(54s)
+  expect tab.is_visible("You won")
+  expect windows.filter(((width, height)) => not does_dialog_fit(tab, width, height)) == []
+  tab.press("n")
+  expect windows.filter(((width, height)) => not does_dialog_fit(tab, width, height)) == []
+}
+
+// It may scroll down, but not sideways.
+fn does_dialog_fit(tab: BrowserTab, width: Int, height: Int) -> Bool {
+  tab.resize(width, height)
+  dialog = tab.bounding_box(css("dialog"))
+  is_inside(dialog, width, height)
+    and not tab.overflows_horizontally(css("dialog button"))
+    and tab.bounding_boxes(css("dialog :is(button, th, td)"))
+      .all(box => dialog.x + 4 < box.x and box.x + box.width < dialog.x + dialog.width - 4)
 }

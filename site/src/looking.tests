@@ -11,8 +11,9 @@ const scale: F32 = 5
 const loading = 300ms
 
 // The GPU is drawn in software, and is slow, so only the frames that a test looks at are drawn.
-pub fn open_square() -> BrowserTab {
+pub fn open_square(has_touch_screen: Bool = false) -> BrowserTab {
   tab = open_blank_tab()
+  if has_touch_screen { tab.add_touch_screen() }
   tab.add_gpu()
   tab.resize(880, 500)
   tab.set_frame_rate(10)
