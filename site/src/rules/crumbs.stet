@@ -12,11 +12,15 @@ pub type Weight = Int where it >= 1
 pub type PieceId = Int
 pub type Flavor = vanilla | strawberry | chocolate
 
+// The viewer's drops are numbered from 1, and all the crumbs of a handful have the same number.
+pub type Source = passing_cake | viewer(drop: Int)
+
 // `lands_at` is the tick at which it reaches the ground. A leftover was broken off a larger piece.
 pub data Piece {
   weight: Weight,
   at: Vec2,
   flavor: Flavor = :vanilla,
+  source: Source = :passing_cake,
   lands_at: Int = 0,
   is_leftover: Bool = false,
   is_carried: Bool = false,
@@ -25,10 +29,12 @@ pub data Piece {
 pub type Crumbs {
   pub readonly pieces: Map<PieceId, Piece> = Map(),
   pub readonly fallen: Int = 0,
+  pub readonly drops: Int = 0,  // The number of the viewer's last drop.
   scores: [Int; 3] = [0; 3],
   next_id: PieceId = 0,
 }
-  // Every milligram that has fallen is in the square or in exactly one colony's score.
+  // Every milligram that has fallen, and not been taken back, is in the square or in exactly one
+  // colony's score.
   claim @fallen
     == @pieces.values().sum(piece => piece.weight) + @scores[0] + @scores[1] + @scores[2]
   claim every id, _ in @pieces { id < @next_id }
@@ -46,6 +52,12 @@ pub fn Crumbs.score(self, species: Species) -> Int { @scores[Int(species)] }
 pub fn Crumbs.weight_of(self, id: PieceId) -> Int { @pieces.get(id)?.weight else 0 }
 
 pub fn Crumbs.is_full(self) -> Bool { @pieces.size >= most_pieces }
+
+pub fn Crumbs.next_drop(self) -> Source { :viewer(@drops + 1) }
+
+pub fn Crumbs.is_from_last_drop(self, piece: Piece) -> Bool { piece.source == :viewer(@drops) }
+
+pub fn Crumbs.can_take_back(self) -> Bool { @pieces.any((_, piece) => @is_from_last_drop(piece)) }
 
 // Whether a piece has the same weight, place and marks in both, or is in neither.
 pub spec fn is_untouched(id: PieceId, before: Crumbs, after: Crumbs) -> Bool {
@@ -68,10 +80,20 @@ pub fn Crumbs.drop(edit self, piece: Piece) -> ignorable PieceId {
   claim every other: PieceId { other == result or is_untouched(other, old self, self) }
   claim @fallen == old @fallen + piece.weight and @scores == old @scores
 
+  if piece.source is :viewer(number) { @drops = max(@drops, number) }
   @fallen += piece.weight
   @pieces[@next_id] = piece
   @next_id += 1
   @next_id - 1
+}
+
+// Removes all that's left in the square of the viewer's last drop, and returns its weight.
+pub fn Crumbs.take_back(edit self) -> ignorable Int {
+  last = Source.viewer(@drops)
+  weight = @pieces.values().sum(piece => if piece.source == last { piece.weight } else { 0 })
+  @pieces.retain((_, piece) => piece.source != last)
+  @fallen -= weight
+  weight
 }
 
 // Returns the new part, which lies at `at`. It's none unless some of the piece would be left.

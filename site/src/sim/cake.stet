@@ -39,7 +39,9 @@ pub fn Cake.roll(edit self, edit crumbs: Crumbs, tick: Int) {
   if crumbs.is_full() { return }
   portion = shed_after(@ticks) else return
   at = @at() - @heading() * 14 + @dice.within(10)
-  if 3 < at.x < square.width - 3 { crumbs.drop(portion.piece(at, @flavor(), tick, edit @dice)) }
+  if 3 < at.x < square.width - 3 {
+    crumbs.drop(portion.piece(at, @flavor(), :passing_cake, tick, edit @dice))
+  }
 }
 
 // Small pieces fall all the way, and large ones at the worst jolts.

@@ -1,6 +1,6 @@
 // The sizes in which cake falls.
 import shading { Vec2 }
-import ../rules/crumbs { Flavor, Piece, Weight }
+import ../rules/crumbs { Flavor, Piece, Source, Weight }
 import ./dice { Dice }
 import ./square
 
@@ -19,6 +19,7 @@ pub fn Portion.piece(
   self,
   at: Vec2,
   flavor: Flavor,
+  source: Source,
   tick: Int,
   edit dice: Dice,
   most: Weight = Int.max_value(),
@@ -28,6 +29,7 @@ pub fn Portion.piece(
     weight,
     at: square.keep_inside(at, radius(weight) + 3),
     flavor,
+    source,
     lands_at: tick + falling_ticks + dice.whole(0, 8),
   }
 }

@@ -93,12 +93,14 @@ fn World.serve(edit self, serving: Serving, at: Vec2) {
   spec room = max(700 - before, 0)
   claim @commons.crumbs.pieces.size == before + min(if serving == :crumbs { 12 } else { 1 }, room)
 
+  source = @commons.crumbs.next_drop()
   for k in 0..serving.pieces {
     invariant @commons.crumbs.pieces.size == before + min(k, room)
 
     (portion, over) = serving.part(k, at, edit @commons.dice)
     if @is_full() { continue }
-    @commons.crumbs.drop(portion.piece(over, @cake.flavor(), @commons.tick, edit @commons.dice))
+    piece = portion.piece(over, @cake.flavor(), source, @commons.tick, edit @commons.dice)
+    @commons.crumbs.drop(piece)
   }
 }
 
@@ -121,11 +123,11 @@ pub fn World.serve_from(edit self, edit plate: Plate, serving: Serving, at: Vec2
 
   // The ants share these dice, so a serving that comes to nothing mustn't have rolled them.
   var dice = copy @commons.dice
-  left = plate.left
+  (left, source) = (plate.left, @commons.crumbs.next_drop())
   for k in 0..serving.pieces {
     if plate.left == 0 or @is_full() { break }
     (portion, over) = serving.part(k, at, edit dice)
-    piece = portion.piece(over, @cake.flavor(), @commons.tick, edit dice, most: plate.left)
+    piece = portion.piece(over, @cake.flavor(), source, @commons.tick, edit dice, most: plate.left)
     plate.drop(piece, edit @commons.crumbs)
   }
 
