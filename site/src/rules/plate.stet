@@ -6,7 +6,7 @@ import ./species { Species }
 pub const full_weight = 3000
 pub const ring_radius: F32 = 20
 
-// Both are in milligrams, and only `drop` can change them.
+// Both are in milligrams, and only `drop` and `take_back` can change them.
 pub type Plate { pub readonly left: Size = full_weight, pub readonly used: Size = 0 }
   claim @left + @used == 3000
 
@@ -46,4 +46,11 @@ pub fn Plate.drop(edit self, piece: Piece, edit crumbs: Crumbs) {
   crumbs.drop(piece)
   @left -= piece.weight
   @used += piece.weight
+}
+
+// Puts back what's left in the square of the last drop. Any that the ants have got home stays used.
+pub fn Plate.take_back(edit self, edit crumbs: Crumbs) {
+  weight = crumbs.take_back()
+  @left += weight
+  @used -= weight
 }

@@ -1,7 +1,7 @@
 // What an ant does next, for each errand that she can be on.
 import shading { Vec2, vec2 }
 import ../rules/colony { Colony }
-import ../rules/crumbs { Piece, PieceId, is_only_gain, is_untouched }
+import ../rules/crumbs { Crumbs, Piece, PieceId, is_only_gain, is_untouched }
 import ../rules/judgment { judge }
 import ./ant { Ant }
 import ./commons { Commons }
@@ -94,6 +94,15 @@ pub fn head_home(edit ant: Ant, edit commons: Commons) {
   }
 
   ant.begin(:returning)
+}
+
+// If the piece that she has, or is going to, is gone, she looks for more where it was.
+pub fn notice_loss(edit ant: Ant, crumbs: Crumbs) {
+  match ant.errand {
+    :approaching(id) | :carrying(id) | :gnawing(id) | :hauling(id) if not crumbs.pieces.has(id) => ant.begin(:scouting(ant.at))
+    :marching(id, toward) if not crumbs.pieces.has(id) => ant.begin(:scouting(toward))
+    else => {}
+  }
 }
 
 // Somewhere to look next. Half the time she follows a whiff of cake, which gives only a rough idea.

@@ -10,7 +10,7 @@ pub const first_morning = 1
 
 pub data Wager { backed: Species, morning: Int = first_morning }
 
-// `used` is the milligrams of cake that the viewer dropped.
+// `used` is the milligrams of cake that the viewer dropped, and didn't take back.
 pub data Outcome { wager: Wager, verdict: Verdict, used: Int, tallies: List<Tally> }
 
 // `untouched` is the same morning with no viewer. It's stepped alongside, so there's nothing left
@@ -49,6 +49,10 @@ pub fn Match.obey(edit self, order: Order) -> Refusal? {
   match order {
     :serve(serving, at) => @world.serve_from(edit @plate, serving, at)
     :serve_in_shade(serving) => @world.serve_from(edit @plate, serving, @world.shade())
+    :take_back => {
+      @world.take_back_to(edit @plate)
+      none
+    }
     :move_parasol(_) => {
       @world.obey(order)
       @has_moved_parasol = true
@@ -105,11 +109,16 @@ pub fn Game.world(self) -> read World {
   }
 }
 
+pub fn Game.can_take_back(self) -> Bool {
+  if self is :playing(played) and played.is_over() { return false }
+  @world().commons.crumbs.can_take_back()
+}
+
 // Returns the reason to give the viewer, if cake that was asked for hasn't come.
 pub fn Game.obey(edit self, order: Order) -> Refusal? {
   match edit self {
     :watching(world) => {
-      is_refused = world.is_full() and order is not :move_parasol(_)
+      is_refused = world.is_full() and order is not :take_back | :move_parasol(_)
       world.obey(order)
       if is_refused { :full_square } else { none }
     }

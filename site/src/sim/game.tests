@@ -1,4 +1,6 @@
 import shading { vec2 }
+import ../rules/crumbs { Crumbs }
+import ./ant { Ant, Errand }
 import ./dice { Dice }
 import ./world { Serving }
 
@@ -137,4 +139,99 @@ test "just watching has no plate, rings or end" {
   expect game.world().weight_in_square() >= before + 3 * 1800
   for _ in 0..215 * 60 { game.step() }
   expect game.world().commons.tick == day.midnight + 60
+}
+
+// ## Taking back
+
+fn plate_of(game: Game) -> Int {
+  if game is :playing(played) { played.plate.left } else { panic("there's no plate") }
+}
+
+fn ants_in(world: World) -> List<Ant> { world.nests.flat_map(nest => nest.ants) }
+
+fn expect_nothing_to_take_back(edit game: Game) {
+  before = copy game.world()
+  expect not game.can_take_back() and game.obey(:take_back) is none
+  expect looks_same(game.world(), before) and ants_in(game.world()) == ants_in(before)
+}
+
+test "a handful is taken back whole, and the morsel before it is all that the result counts" {
+  set_time_limit(5m)
+  var game = Game(Wager { backed: :quick })
+  expect game.obey(:serve(:morsel, vec2(88, 70))) is none
+  (with_morsel, morsel) = (copy game.world(), 3000 - plate_of(game))
+  expect game.obey(:serve(:crumbs, vec2(88, 70))) is none and game.can_take_back()
+  expect game.world().commons.crumbs.pieces.size == with_morsel.commons.crumbs.pieces.size + 12
+
+  expect game.obey(:take_back) is none and looks_same(game.world(), with_morsel)
+  expect_nothing_to_take_back(edit game)
+  expect 150 <= morsel <= 380 and plate_of(game) == 3000 - morsel
+  :playing(played) = game else panic("it's a match")
+  var rest = copy played
+  expect finish(edit rest).used == morsel
+}
+
+test "a try of which nothing fell, or a call for a cake, leaves the drop before it the last" {
+  var game = Game(Wager { backed: :quick })
+  before = game.world().commons.crumbs.pieces
+  expect game.obey(:serve(:crumbs, vec2(58, 68))) is none
+  expect game.obey(:serve(:morsel, vec2(57, 68))) == Refusal.ring
+  for order in [Order.send_cake, :move_parasol(vec2(60, 30)), :take_back] {
+    expect game.obey(order) is none
+  }
+
+  expect game.world().commons.crumbs.pieces == before and plate_of(game) == 3000
+  expect game.world().parasol.at == vec2(60, 30)
+}
+
+test "taking back makes room on a full square, and isn't refused there" {
+  var game = Game(none)
+  while game.world().commons.crumbs.pieces.size < 700 {
+    expect game.obey(:serve(:morsel, vec2(88, 70))) is none
+  }
+
+  expect game.obey(:serve(:morsel, vec2(88, 70))) == Refusal.full_square
+  expect game.obey(:take_back) is none and game.world().commons.crumbs.pieces.size == 699
+  expect game.obey(:serve(:morsel, vec2(88, 70))) is none and game.world().is_full()
+}
+
+test "a drop can be taken back until midnight, and not after" {
+  set_time_limit(5m)
+  var game = Game(Wager { backed: :quick })
+  expect_nothing_to_take_back(edit game)
+  while game.world().commons.tick < day.midnight - 1 { game.step() }
+  expect game.obey(:serve(:slice, vec2(88, 70))) is none and game.can_take_back()
+  left = plate_of(game)
+  game.step()
+  expect_nothing_to_take_back(edit game)
+  expect plate_of(game) == left
+}
+
+// Whether her errand is one that needs a piece, and that piece isn't in the square.
+fn is_at_nothing(errand: Errand, crumbs: Crumbs) -> Bool {
+  errand is :approaching(id) | :marching(id, _) | :gnawing(id) | :hauling(id) | :carrying(id)
+    and not crumbs.pieces.has(id)
+}
+
+test "of a slice that's being eaten, all but what's home goes back, even from the ants' jaws" {
+  set_time_limit(5m)
+  var game = Game(Wager { backed: :strong })
+  expect game.obey(:serve(:slice, vec2(134, 48))) is none
+  slice = 3000 - plate_of(game)
+  for _ in 0..40 * 60 { game.step() }
+  before = copy game.world()
+  expect game.obey(:take_back) is none
+  after = game.world().commons.crumbs
+  gone = before.commons.crumbs.pieces.filter((id, _) => not after.pieces.has(id)).values()
+  back = gone.sum(piece => piece.weight)
+  expect gone.any(piece => piece.is_carried) and gone.any(piece => not piece.is_leftover)
+  expect 0 < back < slice and plate_of(game) == 3000 - slice + back
+  expect scores(game.world()) == scores(before) and game.world().commons.tick == before.commons.tick
+
+  for index, was in ants_in(before) {
+    now = ants_in(game.world())[index]
+    expect if is_at_nothing(was.errand, after) { now.errand is :scouting(_) } else { now == was }
+  }
+
+  expect_nothing_to_take_back(edit game)
 }

@@ -84,6 +84,11 @@ pub fn Nest.step(edit self, crowd: [Presence], edit commons: Commons) {
   if commons.tick % habits.of(@species()).ticks_apart == 0 { @send_out(edit commons) }
 }
 
+// Cake that's taken back goes between ticks, and perhaps in a pause, so this can't wait for a step.
+pub fn Nest.notice_loss(edit self, crumbs: Crumbs) {
+  for edit ant in @ants { errands.notice_loss(edit ant, crumbs) }
+}
+
 spec fn needs_help(id: PieceId, species: Species, crumbs: Crumbs) -> Bool {
   crumbs.pieces.get(id) is some(piece) and not piece.is_carried and piece.weight > species.lift
 }

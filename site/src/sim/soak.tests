@@ -253,6 +253,51 @@ test "the rules hold while the ants fight over cake along the square's edge" {
   }
 }
 
+// The pieces of the viewer's last drop, by the test's own account and not by their marks. A new
+// bite or flake is one of them if one of them has just lost weight. That can't be told in a tick
+// when other cake loses weight too, and only then does this go by the mark.
+fn follow_bites(edit mine: Set<PieceId>, before: Crumbs, after: Crumbs) {
+  bitten = before.pieces.filter((id, piece) => after.weight_of(id) < piece.weight).keys()
+  for id, piece in after.pieces {
+    if before.pieces.has(id) or not piece.is_leftover { continue }
+    is_mixed = bitten.any(other => mine.has(other)) and not bitten.all(other => mine.has(other))
+    if (if is_mixed { after.is_from_last_drop(piece) } else { mine.has(bitten[0]) }) {
+      mine.add(id)
+    }
+  }
+}
+
+test "the rules hold through a day of taking back, which removes the last drop and nothing else" {
+  set_time_limit(10m)
+  seed = each(6, 7)
+  var world = World(seed), dice = Dice(seed), mine = Set<PieceId>(), from_jaws = 0, from_crews = 0
+  while world.commons.tick < day.ticks_per_day {
+    before = copy world.commons.crumbs
+    if dice.chance(0.5) {
+      world.obey(meddle(edit dice))
+      fell = world.commons.crumbs.pieces.keys().filter(id => not before.pieces.has(id))
+      if not fell.is_empty() { mine = Set.of(fell) }
+    } else {
+      from_jaws += before.pieces.count((id, piece) => mine.has(id) and piece.is_carried)
+      from_crews += all_ants(world).count(ant => mine.any(id => ant.is_holding(id)))
+      world.obey(:take_back)
+      expect world.commons.crumbs.pieces == before.pieces.filter((id, _) => not mine.has(id))
+      expect Species.all.all(
+        species => world.commons.crumbs.score(species) == before.score(species)
+      )
+      check_loads(world)
+    }
+
+    for _ in 0..dice.whole(0, 12 * day.ticks_per_second) {
+      earlier = copy world.commons.crumbs
+      check_step(edit world)
+      follow_bites(edit mine, earlier, world.commons.crumbs)
+    }
+  }
+
+  expect from_jaws > 0 and from_crews > 0
+}
+
 // A find that the ant with this index was driven from, and when.
 data Concession { index: Int, piece: PieceId, tick: Int }
 

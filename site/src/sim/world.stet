@@ -38,7 +38,7 @@ fn Serving.part(self, number: Int, at: Vec2, edit dice: Dice) -> (Portion, Vec2)
 pub type Refusal = empty_plate | full_square | ring
 
 // Something that the viewer does.
-pub type Order = serve(Serving, Vec2) | serve_in_shade(Serving) | move_parasol(Vec2) | send_cake
+pub type Order = serve(Serving, Vec2) | serve_in_shade(Serving) | take_back | move_parasol(Vec2) | send_cake
 
 pub type World {
   pub readonly commons: Commons,
@@ -82,6 +82,7 @@ pub fn World.obey(edit self, order: Order) {
   match order {
     :serve(serving, at) => @serve(serving, at)
     :serve_in_shade(serving) => @serve(serving, @shade())
+    :take_back => @take_back()
     :move_parasol(to) => @parasol = Parasol(to)
     :send_cake => @send_cake()
   }
@@ -134,6 +135,23 @@ pub fn World.serve_from(edit self, edit plate: Plate, serving: Serving, at: Vec2
   if plate.left == left { return :ring }
   @commons.dice = dice
   none
+}
+
+fn World.take_back(edit self) {
+  if not @commons.crumbs.can_take_back() { return }
+  @commons.crumbs.take_back()
+  @notice_loss()
+}
+
+// Takes back the last drop as in a match.
+pub fn World.take_back_to(edit self, edit plate: Plate) {
+  if not @commons.crumbs.can_take_back() { return }
+  plate.take_back(edit @commons.crumbs)
+  @notice_loss()
+}
+
+fn World.notice_loss(edit self) {
+  for edit nest in @nests { nest.notice_loss(@commons.crumbs) }
 }
 
 fn World.send_cake(edit self) {
