@@ -20,12 +20,16 @@ main > footer {
   position: fixed;
   inset: auto 10px 10px;
   display: grid;
+  grid-template-columns: 100%;
   gap: 6px;
   justify-items: center;
   pointer-events: none;
 }
 
-.toolbar { display: flex; flex-wrap: wrap; gap: 2px; align-items: center; justify-content: center; padding: 5px; }
+/* The buttons keep to one row, so the icons get narrower where there isn't room. */
+.toolbar { display: flex; gap: 2px; align-items: center; max-width: 100%; padding: 5px; }
+.toolbar > * { flex: none; }
+.toolbar .icon { flex: 0 1 auto; min-width: 24px; padding-inline: 0; }
 .toolbar .icon[aria-pressed=true] { color: var(--primary-foreground); background: var(--primary); }
 
 .quick { --colony: #0a6fb4; }
@@ -165,5 +169,5 @@ dialog h2 { outline: none; }
 
 @media (max-width: 350px) {
   .toolbar { padding-inline: 2px; }
-  .toolbar .icon { width: 27px; min-width: 0; padding-inline: 0; }
+  .toolbar .segmented button { padding-inline: 4px; }
 }

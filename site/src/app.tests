@@ -446,6 +446,17 @@ test "the guide explains a match, and lists its keys" {
   expect tab.has_text(css(".shortcuts"), "New game") and tab.has_text(css(".shortcuts"), "result")
 }
 
+test "the guide explains taking back, and lists its key" {
+  tab = open_tab("/")
+  tab.press("?")
+  for words in ["or Z", "your last drop", "already brought home stays there"] {
+    expect tab.has_text(css(".guide .taking-back"), words)
+  }
+
+  tab.click("Keys")
+  expect tab.has_text(css(".shortcuts"), "Take back")
+}
+
 test "the hint shrinks as the viewer tries things" {
   tab = open_tab("/")
   expect tab.is_visible("Tap to drop cake. Drag the parasol to cool the stone.")

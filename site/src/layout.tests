@@ -107,6 +107,27 @@ fn does_all_fit(tab: BrowserTab, width: Int, height: Int) -> Bool {
     and not tab.overflows_horizontally(css(".panel"))
 }
 
+test "in any window, with a mouse or a touch screen, the buttons are in one row and all in reach" {
+  set_time_limit(12m)
+  tab = open_square(has_touch_screen: each(false, true))
+  tab.set_gpu_drawing(false)
+  back(tab, "Strong ants")
+  expect windows.filter(((width, height)) => not are_buttons_in_reach(tab, width, height)) == []
+}
+
+fn are_buttons_in_reach(tab: BrowserTab, width: Int, height: Int) -> Bool {
+  tab.resize(width, height)
+  (buttons, panels) = (tab.bounding_boxes(css("button")), tab.bounding_boxes(css(".panel")))
+  buttons.size == 10
+    and tab.bounding_box(css(".toolbar")).height < 60
+    and not tab.overflows_horizontally(css(".toolbar, button"))
+    and buttons.all(
+      button => is_inside(button, width, height)
+        and min(button.width, button.height) >= 24
+        and panels.count(panel => panel.overlaps(button)) == 1
+    )
+}
+
 test "in any window, the guide opens at its beginning" {
   set_time_limit(12m)
   tab = open_tab("/")

@@ -3,8 +3,8 @@ import math
 import shading { Vec2, vec2 }
 import test_tabs { BrowserTab, css, open_tab, wait }
 import ./looking {
-  back, color_of, drag, hue_of, is_inside, is_shown_upright, open_paused, open_square, skip_ahead,
-  tap,
+  back, brightness, color_of, drag, hue_of, is_inside, is_shown_upright, open_paused, open_square,
+  shows_sponge, skip_ahead, tap,
 }
 import ./rules/species { Species }
 import ./sim/world { World }
@@ -354,4 +354,165 @@ test "with no WebGPU, the same keys show no plate, morning or result" {
   tab.press("r")
   expect tab.count(css("dialog")) == 0
   expect ["plate", "Morning", "Result"].all(word => not tab.screen().contains(word))
+}
+
+// ## Taking back
+
+fn open_match() -> BrowserTab {
+  tab = open_paused()
+  back(tab, "Strong ants")
+  tab
+}
+
+// The key chooses the serving.
+fn drop(tab: BrowserTab, key: Str, place: Vec2) {
+  tab.press(key)
+  tap(tab, place)
+  wait(100ms)
+}
+
+fn press_z(tab: BrowserTab) {
+  tab.press("z")
+  wait(100ms)
+}
+
+// The milligrams on the plate, and in the square.
+fn weights(tab: BrowserTab) -> (Int, Int) { (figure(tab, ".plate"), figure(tab, ".left")) }
+
+fn expect_nothing_to_take_back(tab: BrowserTab) {
+  before = tab.screen()
+  expect tab.is_disabled("Take back")
+  press_z(tab)
+  expect tab.screen() == before and tab.is_disabled("Take back")
+}
+
+test "the button takes back a slice, and is then disabled until the next drop" {
+  set_time_limit(12m)
+  tab = open_match()
+  before = figure(tab, ".left")
+  expect_nothing_to_take_back(tab)
+  drop(tab, "3", vec2(88, 70))
+  expect figure(tab, ".plate") <= 1200
+  tab.click("Take back")
+  wait(100ms)
+  expect weights(tab) == (3000, before) and not tab.has_text(css(".hint"), "Tap to drop cake.")
+  expect_nothing_to_take_back(tab)
+
+  // The keys still work after the button that had the focus is disabled, even within one frame.
+  for key in ["d", "z", "z"] { tab.press(key) }
+  wait(100ms)
+  expect weights(tab) == (3000, before)
+  tab.press("d")
+  wait(100ms)
+  expect figure(tab, ".plate") <= 1200 and tab.is_enabled("Take back")
+}
+
+test "Z takes back a handful and leaves the morsel before it, which the result counts as used" {
+  set_time_limit(20m)
+  tab = open_match()
+  drop(tab, "2", vec2(88, 70))
+  with_morsel = weights(tab)
+  morsel = 3000 - with_morsel.0
+  drop(tab, "1", vec2(88, 70))
+  expect 150 <= morsel <= 380 and figure(tab, ".plate") < 3000 - morsel
+  press_z(tab)
+  expect weights(tab) == with_morsel
+  expect_nothing_to_take_back(tab)
+  run_to_midnight(tab)
+  expect tab.has_text(css(".summary"), "You used {morsel} mg of cake.")
+}
+
+test "five seconds later, Z takes a slice out of the picture, and the clock runs on" {
+  set_time_limit(12m)
+  tab = open_match()
+  tab.press("p")
+  drop(tab, "3", vec2(170, 95))
+  skip_ahead(tab, 5s)
+  landed = vec2(168, 92)  // It's kept inside the edge.
+  expect shows_sponge(tab, landed, 1) and text_of(tab, ".weather").starts_with("07:10")
+  tab.press("z")
+  skip_ahead(tab, 300ms)
+  expect not shows_sponge(tab, landed, 1) and figure(tab, ".plate") == 3000
+  expect text_of(tab, ".weather").starts_with("07:10")
+  skip_ahead(tab, 2s)
+  expect text_of(tab, ".weather").starts_with("07:20")
+}
+
+test "Z refills an empty plate with the second slice, which can be dropped and taken back again" {
+  set_time_limit(12m)
+  tab = open_match()
+  drop(tab, "3", vec2(88, 70))
+  with_first = weights(tab)
+  for _ in 0..2 { drop(tab, "3", vec2(88, 70)) }
+  expect figure(tab, ".plate") == 0 and reasons(tab) == ["Your plate is empty."]
+  press_z(tab)
+  expect weights(tab) == with_first and reasons(tab) == []
+
+  drop(tab, "2", vec2(88, 70))
+  expect 150 <= with_first.0 - figure(tab, ".plate") <= 380
+  press_z(tab)
+  expect weights(tab) == with_first
+}
+
+test "Z passes over a try of which nothing fell, and leaves the parasol where it was put" {
+  set_time_limit(12m)
+  tab = open_match()
+  before = figure(tab, ".left")
+  drop(tab, "1", vec2(58, 68))
+  drop(tab, "2", vec2(57, 68))
+  expect figure(tab, ".plate") < 3000 and reasons(tab) == ["That would land inside a nest's ring."]
+  drag(tab, vec2(24, 24), vec2(150, 40))
+  press_z(tab)
+  expect weights(tab) == (3000, before)
+  skip_ahead(tab, 200ms)
+  expect brightness(color_of(tab, vec2(150, 40) + 0.7)) > 190
+}
+
+test "in Just watch, Z makes room for one more on a full square" {
+  set_time_limit(12m)
+  tab = open_paused()
+  back(tab, "Just watch")
+  room = 699 - World(1).commons.crumbs.pieces.size
+  for (key, times) in [("1", room / 12), ("2", room % 12)] {
+    tab.press(key)
+    for _ in 0..times { tab.press("d") }
+  }
+
+  wait(100ms)
+  with_699 = figure(tab, ".left")
+  for _ in 0..2 {
+    drop(tab, "2", vec2(88, 70))
+    expect 150 <= figure(tab, ".left") - with_699 <= 380 and reasons(tab) == []
+    drop(tab, "2", vec2(88, 70))
+    expect reasons(tab) == ["The square is full. Let the ants clear some of it."]
+    press_z(tab)
+    expect figure(tab, ".left") == with_699 and reasons(tab) == []
+  }
+}
+
+test "a new game has nothing to take back, and ends as an untouched one does" {
+  set_time_limit(20m)
+  tab = open_match()
+  drop(tab, "3", vec2(88, 70))
+  expect tab.is_enabled("Take back")
+  back(tab, "Strong ants")
+  expect_nothing_to_take_back(tab)
+  run_to_midnight(tab)
+  expect rows(tab) == left_alone
+}
+
+test "Z works in fast forward, but not after midnight" {
+  set_time_limit(20m)
+  tab = open_match()
+  tab.press("f")
+  wait_small(tab, 53s)
+  drop(tab, "3", vec2(88, 70))
+  press_z(tab)
+  expect figure(tab, ".plate") == 3000
+  drop(tab, "3", vec2(88, 70))
+  expect tab.is_enabled("Take back")
+  wait(1s)
+  tab.click("See the square")
+  expect figure(tab, ".plate") <= 1200
+  expect_nothing_to_take_back(tab)
 }

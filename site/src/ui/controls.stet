@@ -12,6 +12,7 @@ import ./play
 pub type Action =
   | choose(Serving)
   | drop_in_shade
+  | take_back
   | nudge(x: Int, y: Int)
   | send_cake
   | follow
@@ -30,6 +31,7 @@ pub const commands: List<Command<Action>> = [
   Command { id: :choose(:morsel), label: "Drop morsels", keys: "2" },
   Command { id: :choose(:slice), label: "Drop slices", keys: "3" },
   Command { id: :drop_in_shade, label: "Drop cake in the shade", keys: "d" },
+  Command { id: :take_back, label: "Take back", keys: "z" },
   Command { id: :nudge(-1, 0), label: "Move the parasol left", keys: "left" },
   Command { id: :nudge(1, 0), label: "Move the parasol right", keys: "right" },
   Command { id: :nudge(0, -1), label: "Move the parasol up", keys: "up" },
@@ -56,6 +58,7 @@ pub fn run(chosen: Action) {
   match chosen {
     :choose(serving) => hands.choose(serving)
     :drop_in_shade => hands.drop_in_shade()
+    :take_back => hands.take_back()
     :nudge(x, y) => hands.nudge_parasol(x, y)
     :send_cake => hands.send_cake()
     :follow => hands.toggle_following()
@@ -78,6 +81,9 @@ pub view Toolbar() {
     } else {
       <button class="primary" on.click={run(:show_result)}>"Result"</button>
     }
+    <Tool label="Take back" disabled={not play.can_take_back} on.click={run(:take_back)}>
+      <Icon name={icons.undo_2}/>
+    </Tool>
     <Tool label="Send another cake" disabled={not play.can_send_cake} on.click={run(:send_cake)}>
       <Icon name={icons.cake}/>
     </Tool>

@@ -54,6 +54,8 @@ pub fn send_cake() { @orders.push(:send_cake) }
 
 pub fn drop_in_shade() { drop_cake(:serve_in_shade(@serving)) }
 
+pub fn take_back() { @orders.push(:take_back) }
+
 // x and y are steps across and down the window.
 pub fn nudge_parasol(x: Int, y: Int) {
   move_parasol(@parasol_at + @camera.turn(vec2(F32(x), F32(y))) * 4)

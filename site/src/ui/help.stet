@@ -21,12 +21,7 @@ pub table character(species: Species) -> Str {
 // It goes once the viewer has tried both things, or it's too late to.
 pub view Hint() {
   // In a match, a try may come to nothing.
-  has_dropped_cake = if play.stake is some(stake) {
-    stake.left < plate.full_weight
-  } else {
-    hands.has_dropped_cake
-  }
-
+  has_dropped_cake = play.stake?.has_dropped else hands.has_dropped_cake
   if (has_dropped_cake and hands.has_moved_parasol) or play.outcome is not none { return }
   <p class="panel hint">
     if not has_dropped_cake { "Tap to drop cake. " }
@@ -65,6 +60,13 @@ pub view Guide() {
       "Each morning goes the same way until you meddle, so the result shows the difference that you "
       "made. Just watch has no plate, rings or end."
     </p>
+    <h3>"A slip of the finger"</h3>
+    <p class="taking-back">
+      "Take back (the curved arrow, or Z) removes what's left of your last drop, even from the ants' "
+      "jaws. In a match that goes back on your plate, at any time before midnight. What a colony has "
+      "already brought home stays there, and counts as used. It goes back one drop and no farther."
+    </p>
+    <h3>"Looking around"</h3>
     <p>"Scroll or pinch to look closer, and drag the ground to look around."</p>
     <details>
       <summary>"Keys"</summary>

@@ -27,8 +27,8 @@ pub table Pace | rate: F64 {
   fast         | 4.0
 }
 
-// `left` is the milligrams on the plate.
-pub data Stake { wager: Wager, left: Int }
+// `left` is the milligrams on the plate. `has_dropped` stays true when a drop is taken back.
+pub data Stake { wager: Wager, left: Int, has_dropped: Bool }
 
 pub var has_gpu: Bool? = none
 pub var standings: Standings? = none  // There are none until the game starts.
@@ -36,6 +36,7 @@ pub var stake: Stake? = none          // There's one while a match is on.
 pub var outcome: Outcome? = none
 pub var pace = Pace.normal
 pub var can_send_cake = false
+pub var can_take_back = false
 
 var screen: HTMLCanvasElement? = none
 var wager: Wager? = none
@@ -44,7 +45,8 @@ var games_begun = 0
 pub fn show_on(canvas: HTMLCanvasElement) { @screen = canvas }
 
 pub fn begin(chosen: Wager?) {
-  (@wager, @outcome, @pace, @can_send_cake) = (chosen, none, :normal, false)
+  (@wager, @outcome, @pace) = (chosen, none, :normal)
+  (@can_send_cake, @can_take_back) = (false, false)
   @games_begun += 1
 
   // With a GPU, the next frame replaces these.
@@ -81,6 +83,8 @@ task run_world {
     if @has_gpu != true { continue }
 
     for order in hands.take_orders() {
+      // The plate won't be empty any more, or the square as full.
+      if order == :take_back and running.can_take_back() { refusals.forget() }
       if running.obey(order) is some(reason) { refusals.tell(reason) }
     }
 
@@ -102,12 +106,13 @@ task run_world {
     }
 
     @stake = if running is :playing(played) {
-      Stake { wager: played.wager, left: played.plate.left }
+      Stake { wager: played.wager, left: played.plate.left, has_dropped: world.commons.crumbs.drops > 0 }
     } else {
       none
     }
 
     @can_send_cake = running is :watching(_) and world.cake.is_gone()
+    @can_take_back = running.can_take_back()
     hands.see_parasol(world.parasol.at)
     show(world, canvas, F32(elapsed_ms / 1000.0))
   }

@@ -4,7 +4,7 @@ import ../sim/world { Refusal }
 
 const message_time = 2s
 
-// The reason that was last given in this game.
+// The reason that was last given, until a new game or a drop that's taken back makes it stale.
 var latest: Refusal? = none
 
 table message(reason: Refusal) -> Str {
