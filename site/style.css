@@ -129,9 +129,40 @@ main > header, main > header .panel { pointer-events: none; }
   footer:has(.caption) .headlines { display: none; }
 }
 
-@media (max-height: 420px) and (min-width: 540px) {
+@media (max-height: 420px) and (min-width: 721px) {
   .caption { grid-template-columns: 1fr auto; gap: 0 10px; align-items: center; width: min(42rem, 100%); padding-block: 3px; }
   .caption .segmented { grid-area: 1 / 2 / 3; }
+}
+
+/* A phone that's held sideways has no height to spare, so the header goes down its left side. */
+@media (max-height: 499px) and (min-width: 540px) and (max-width: 1080px) {
+  main { --header-width: 236px; --beside-header: calc(var(--header-width) + 18px); }
+  main > header { right: auto; width: var(--header-width); grid-template: "title" "game" "colonies" / 100%; gap: 4px; }
+  main > footer { left: var(--beside-header); }
+  .game { flex-direction: column; gap: 3px; align-items: stretch; padding: 4px 6px 6px; text-align: center; white-space: normal; }
+  .colonies { flex-direction: column; gap: 4px; }
+  .colony { grid-template-columns: 1fr auto; width: auto; padding-block: 3px 7px; line-height: 1.2; }
+
+  /* Stacked above the buttons, these would cover the lower nests, or the scout that's followed. */
+  .headlines, .caption { position: fixed; inset: 10px 10px auto var(--beside-header); }
+  .caption { width: auto; padding-block: 3px; font-size: 14px; }
+  .toasts { --toasts-inset: auto 10px 70px auto; }
+}
+
+@media (max-height: 499px) and (min-width: 540px) and (max-width: 720px) {
+  main { --header-width: 188px; }
+  .title h1 { font-size: 15px; }
+  .title p { line-height: 1.25; }
+  .title .left { white-space: nowrap; }
+  .colony .score { font-size: 14px; }
+  .colony .doing { grid-column: 1 / -1; }
+  .hint { font-size: 13px; }
+  .toolbar .segmented button { padding-inline: 6px; font-size: 13px; }
+}
+
+/* A browser's own bars can leave less height than the smallest phone has. */
+@media (max-height: 309px) and (min-width: 540px) and (max-width: 1080px) {
+  .colony small { display: none; }
 }
 
 .guide, .choices, .result { max-width: min(34rem, 100vw - 20px); }

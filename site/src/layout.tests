@@ -1,6 +1,10 @@
 // Page tests that nothing hides what the viewer needs to see or press.
+import shading { Vec2, vec2 }
 import test_tabs { BoundingBox, BrowserTab, becomes_true, css, open_tab, wait }
-import ./looking { back, is_inside, is_shown_upright, open_paused, open_square }
+import ./looking {
+  back, brightness, is_inside, is_shown_upright, open_paused, open_square, skip_ahead,
+}
+import ./rules/species { Species }
 
 with test_tabs
 
@@ -30,6 +34,7 @@ const windows = [
   (320, 568), (375, 660), (420, 740), (421, 740), (480, 800), (481, 800), (560, 800), (561, 800),
   (568, 320), (667, 375), (720, 500), (721, 500), (844, 390), (880, 500), (768, 1024), (1080, 700),
   (1081, 701), (1180, 600), (1181, 600), (1279, 720), (1280, 720), (1920, 1080),
+  (640, 309), (640, 310), (720, 499), (721, 499), (1080, 499),
 ]
 
 test "in any window, a message covers no button and no score" {
@@ -150,6 +155,63 @@ test "in any upright window, the whole square is shown clear of the title, the p
     header = tab.bounding_box(css("main > header"))
     expect tab.bounding_boxes(css(".title, .game, .colony"))
       .all(box => box.y + box.height <= header.y + header.height + 0.01)
+  }
+}
+
+// On a phone that's held sideways, the whole square is 8 pixels clear of the header at its left and
+// the toolbar below it. This gives the part of the window that's within `reach` cm of a place.
+fn sideways_box(tab: BrowserTab, place: Vec2, reach: F64) -> BoundingBox {
+  (window, header) = (tab.bounding_box(css("canvas")), tab.bounding_box(css("main > header")))
+  (left, bottom) = (header.x + header.width + 8, tab.bounding_box(css(".toolbar")).y - 8)
+  pixels = min((window.width - left) / 176, bottom / 100)
+  BoundingBox {
+    x: (left + window.width) / 2 + (F64(place.x) - 88 - reach) * pixels,
+    y: bottom / 2 + (F64(place.y) - 50 - reach) * pixels,
+    width: reach * 2 * pixels,
+    height: reach * 2 * pixels,
+  }
+}
+
+// Whether each nest's hole, which is the only black, is just where `sideways_box` puts it.
+fn is_shown_sideways(tab: BrowserTab) -> Bool {
+  skip_ahead(tab, 200ms)
+  tab.set_gpu_drawing(false)
+  Species.all.all(species => {
+    hole = sideways_box(tab, species.nest(), 0)
+    brightness(tab.color_at(css("canvas"), hole.x, hole.y)) < 40
+  })
+}
+
+// A nest's mound reaches 6.5 cm from its hole.
+fn are_nests_and_parasol_clear(tab: BrowserTab) -> Bool {
+  mounds = Species.all.map(species => sideways_box(tab, species.nest(), 6.5))
+  needed = mounds + [sideways_box(tab, vec2(24, 24), 2)]
+  not tab.bounding_boxes(css(".panel")).any(panel => needed.any(box => box.overlaps(panel)))
+}
+
+test "when a game begins on a sideways phone, no panel covers a nest or the parasol's middle" {
+  set_time_limit(12m)
+  (choice, has_touch_screen) = each(("Just watch", false), ("Strong ants", true))
+  tab = open_square(has_touch_screen: has_touch_screen)
+  tab.set_gpu_drawing(false)
+  for (width, height) in [(568, 320), (667, 375), (844, 390)] {
+    tab.resize(width, height)
+    tab.press("+")
+    back(tab, choice)
+    expect is_shown_sideways(tab) and are_nests_and_parasol_clear(tab)
+  }
+}
+
+// A later morning may begin with news.
+test "on any sideways phone, the hint and the news leave the nests and the parasol's middle clear" {
+  set_time_limit(12m)
+  tab = open_busy()
+  tab.press("0")
+  wait(2s)
+  for (width, height) in windows.filter(((_, height)) => height < 500) {
+    tab.resize(width, height)
+    expect tab.is_visible(css(".hint")) and tab.count(css(".headlines li")) > 0
+    expect are_nests_and_parasol_clear(tab)
   }
 }
 

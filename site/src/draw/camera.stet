@@ -7,22 +7,23 @@ const closest_zoom: F32 = 6
 // A zoom to glide to, which stands for as far out as the camera goes.
 pub const whole_square: F32 = 0
 
-// At a zoom of 1, the square just fits the window. In a tall one, the camera goes farther out, to
-// fit it between the pixels that panels take up `above` and `below` it.
+// At a zoom of 1, the square just fits the window. In a tall one, or one with panels down its left
+// side, the camera goes farther out, to fit it clear of the pixels that panels take up.
 pub type Camera {
   pub readonly window: Vec2 = vec2(1, 1),
   above: F32 = 0,
   below: F32 = 0,
+  left: F32 = 0,
   center: Vec2 = square.size / 2,
   pub readonly zoom: F32 = 1,
 }
 
 pub fn Camera.new() -> Camera { Camera {} }
 
-pub fn Camera.resize(edit self, window: Vec2, above: F32 = 0, below: F32 = 0) {
+pub fn Camera.resize(edit self, window: Vec2, above: F32 = 0, below: F32 = 0, left: F32 = 0) {
   was_whole = @zoom < @widest_zoom() * 1.001  // A glide never quite arrives.
   @window = window.max(vec2(1, 1))
-  (@above, @below) = if @is_turned() { (above, below) } else { (0, 0) }
+  (@above, @below, @left) = if @is_turned() or left > 0 { (above, below, left) } else { (0, 0, 0) }
   @zoom = if was_whole { @widest_zoom() } else { max(@zoom, @widest_zoom()) }
   @look_at(@center)
 }
@@ -38,7 +39,7 @@ pub fn Camera.turn(self, v: Vec2) -> Vec2 {
 fn Camera.fitting(self, box: Vec2) -> F32 { (square.size / @turn(box)).max_abs_component() }
 
 fn Camera.widest_zoom(self) -> F32 {
-  @fitting(@window) / @fitting(vec2(@window.x, max(@window.y - @above - @below, 1)))
+  @fitting(@window) / @fitting((@window - vec2(@left, @above + @below)).max(vec2(1, 1)))
 }
 
 fn Camera.centimeters_per_pixel(self) -> F32 { @fitting(@window) / @zoom }
@@ -70,6 +71,6 @@ pub fn Camera.glide(edit self, place: Vec2, zoom: F32, share: F32) {
 // The closer the camera is, the nearer it may go to an edge, so the square can't be lost.
 fn Camera.look_at(edit self, place: Vec2) {
   margin = square.size / 2 / (@zoom / @widest_zoom()).powi(2)
-  shift = @turn(vec2(0, @below - @above)) / 2 * @centimeters_per_pixel()
+  shift = @turn(vec2(-@left, @below - @above)) / 2 * @centimeters_per_pixel()
   @center = place.max(margin + shift).min(square.size - margin + shift)
 }

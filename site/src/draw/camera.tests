@@ -63,3 +63,15 @@ test "panels change nothing in a wide window, or in a close look" {
     expect is_near(paneled.place_under(point), bare.place_under(point))
   }
 }
+
+// The panels leave 352 by 240 pixels, and the square takes two of them for each centimeter.
+test "a wide window shows the whole square beside panels at its left, and above its buttons" {
+  var camera = camera_for(320, 568)
+  camera.resize(vec2(568, 320), below: 80, left: 216)
+  for _ in 0..2 {
+    expect is_near(camera.place_under(vec2(216, 20)), vec2(0, 0))
+    expect is_near(camera.place_under(vec2(568, 220)), square.size)
+    camera.drag(vec2(100, 100), vec2(900, -900), 4)
+    camera.drag(vec2(300, 20), Vec2.zero(), 0.001)
+  }
+}

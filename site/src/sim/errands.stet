@@ -99,7 +99,8 @@ pub fn head_home(edit ant: Ant, edit commons: Commons) {
 // If the piece that she has, or is going to, is gone, she looks for more where it was.
 pub fn notice_loss(edit ant: Ant, crumbs: Crumbs) {
   match ant.errand {
-    :approaching(id) | :carrying(id) | :gnawing(id) | :hauling(id) if not crumbs.pieces.has(id) => ant.begin(:scouting(ant.at))
+    :approaching(id) | :carrying(id) | :gnawing(id) | :hauling(id) if not crumbs.pieces.has(id) =>
+      ant.begin(:scouting(ant.at))
     :marching(id, toward) if not crumbs.pieces.has(id) => ant.begin(:scouting(toward))
     else => {}
   }

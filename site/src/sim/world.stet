@@ -38,7 +38,12 @@ fn Serving.part(self, number: Int, at: Vec2, edit dice: Dice) -> (Portion, Vec2)
 pub type Refusal = empty_plate | full_square | ring
 
 // Something that the viewer does.
-pub type Order = serve(Serving, Vec2) | serve_in_shade(Serving) | take_back | move_parasol(Vec2) | send_cake
+pub type Order =
+  | serve(Serving, Vec2)
+  | serve_in_shade(Serving)
+  | take_back
+  | move_parasol(Vec2)
+  | send_cake
 
 pub type World {
   pub readonly commons: Commons,

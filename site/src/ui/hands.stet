@@ -37,8 +37,8 @@ pub fn take_orders() -> List<Order> { replace(edit @orders, []) }
 
 pub fn see_parasol(at: Vec2) { @parasol_at = at }
 
-pub fn aim_camera(window: Vec2, above: F32, below: F32, followed: Vec2?, seconds: F32) {
-  @camera.resize(window, above: above, below: below)
+pub fn aim_camera(window: Vec2, above: F32, below: F32, left: F32, followed: Vec2?, seconds: F32) {
+  @camera.resize(window, above: above, below: below, left: left)
   @camera.glide(
     followed else @camera.place_under(window / 2),
     @wanted_zoom else @camera.zoom,

@@ -22,6 +22,7 @@ pub table character(species: Species) -> Str {
 pub view Hint() {
   // In a match, a try may come to nothing.
   has_dropped_cake = play.stake?.has_dropped else hands.has_dropped_cake
+
   if (has_dropped_cake and hands.has_moved_parasol) or play.outcome is not none { return }
   <p class="panel hint">
     if not has_dropped_cake { "Tap to drop cake. " }

@@ -18,7 +18,7 @@ const longest_frame_ms = 100.0
 const ms_per_reading = 250.0
 const most_pixels = 3_000_000
 
-// The pixels that are left between the whole square and the panels at its ends.
+// The pixels that are left between the whole square and the panels around it.
 const panel_gap = 8.0
 
 pub table Pace | rate: F64 {
@@ -106,7 +106,11 @@ task run_world {
     }
 
     @stake = if running is :playing(played) {
-      Stake { wager: played.wager, left: played.plate.left, has_dropped: world.commons.crumbs.drops > 0 }
+      Stake {
+        wager: played.wager,
+        left: played.plate.left,
+        has_dropped: world.commons.crumbs.drops > 0,
+      }
     } else {
       none
     }
@@ -123,13 +127,16 @@ fn show(world: World, canvas: HTMLCanvasElement, seconds: F32) {
   window = vec2(F32(canvas.client_width), F32(canvas.client_height))
   header = page.rect("main > header") else panic("the page has no header")
   toolbar = page.rect(".toolbar") else panic("the page has no toolbar")
-  hands.aim_camera(
-    window,
-    F32(header.y + header.height + panel_gap),
-    window.y - F32(toolbar.y - panel_gap),
-    followed?.at,
-    seconds,
-  )
+
+  // On a phone that's held sideways, the style sheet puts the header down the left side.
+  (above, left) = if header.x + header.width <= toolbar.x {
+    (0.0, header.x + header.width + panel_gap)
+  } else {
+    (header.y + header.height + panel_gap, 0.0)
+  }
+
+  below = window.y - F32(toolbar.y - panel_gap)
+  hands.aim_camera(window, F32(above), below, F32(left), followed?.at, seconds)
   graphics.resize_to_display(canvas, most_pixels)
   scene.draw(canvas, world, hands.camera, followed, @stake is not none)
 }
