@@ -1,6 +1,6 @@
 // The viewer's cake in a match, and the rings that keep it away from the nests.
 import shading { Vec2 }
-import ./crumbs { Crumbs, Piece, PieceId, is_untouched }
+import ./crumbs { Crumbs, Piece, PieceId, is_taken_back, is_untouched }
 import ./species { Species }
 
 pub const full_weight = 3000
@@ -50,6 +50,9 @@ pub fn Plate.drop(edit self, piece: Piece, edit crumbs: Crumbs) {
 
 // Puts back what's left in the square of the last drop. Any that the ants have got home stays used.
 pub fn Plate.take_back(edit self, edit crumbs: Crumbs) {
+  proved require crumbs.last_drop_weight() <= @used
+  claim is_taken_back(old crumbs, crumbs) and @left == old @left + (old crumbs).last_drop_weight()
+
   weight = crumbs.take_back()
   @left += weight
   @used -= weight

@@ -34,6 +34,11 @@ fn Cake.place_after(self, ticks: Int) -> Vec2 {
 }
 
 pub fn Cake.roll(edit self, edit crumbs: Crumbs, tick: Int) {
+  // What it sheds is never part of a drop of the viewer's.
+  claim every id, piece in crumbs.pieces {
+    (old crumbs).pieces.has(id) or piece.source == :passing_cake
+  }
+
   if @is_gone() { return }
   @ticks += 1
   if crumbs.is_full() { return }

@@ -1,4 +1,5 @@
 // The two ways to play: just watching, or a match that ends at midnight.
+import ../rules/crumbs { is_taken_back }
 import ../rules/outcome { Tally, Verdict }
 import ../rules/plate { Plate, is_fair_drop }
 import ../rules/species { Species }
@@ -22,10 +23,15 @@ pub type Match {
   untouched: World,
   has_moved_parasol: Bool = false,
 }
-  claim if @plate.used == 0 and not @has_moved_parasol { identical(@world, @untouched) }
+  claim if @world.commons.crumbs.drops == 0 and not @has_moved_parasol {
+    identical(@world, @untouched)
+  }
+  // Taking back can't put more on the plate than came off it.
+  claim @world.commons.crumbs.last_drop_weight() <= @plate.used
+  claim if @world.commons.crumbs.drops == 0 { @plate.used == 0 }
 
 pub fn Match.new(wager: Wager) -> Match {
-  claim result.plate.left == 3000
+  claim result.plate.left == 3000 and result.world.commons.crumbs.drops == 0
 
   world = World(wager.morning)
   Match { wager, world, untouched: world }
@@ -34,10 +40,27 @@ pub fn Match.new(wager: Wager) -> Match {
 pub fn Match.is_over(self) -> Bool { @world.commons.tick >= day.midnight }
 
 pub fn Match.obey(edit self, order: Order) -> Refusal? {
-  // The plate pays for just what falls, and none of that lands in a ring.
+  // The plate pays for just what falls, and none of that lands in a ring. It gets back just what's
+  // taken out of the square.
   claim @plate.used - old @plate.used
     == @world.commons.crumbs.fallen - old @world.commons.crumbs.fallen
-  claim is_fair_drop(old @world.commons.crumbs, @world.commons.crumbs)
+  claim if order == :take_back and old @world.commons.tick < 13_500 {
+    is_taken_back(old @world.commons.crumbs, @world.commons.crumbs)
+  } else {
+    is_fair_drop(old @world.commons.crumbs, @world.commons.crumbs)
+  }
+
+  // Only cake that comes off the plate makes a drop.
+  claim @world.commons.crumbs.drops
+    == old @world.commons.crumbs.drops + (if @plate.used > old @plate.used { 1 } else { 0 })
+  claim if order == :take_back {
+    @world.commons.tick == old @world.commons.tick and identical(@world.parasol, old @world.parasol)
+  }
+
+  claim if order == :take_back and not (old @world).commons.crumbs.can_take_back() {
+    identical(self, old self)
+  }
+
   claim if old @world.commons.tick >= 13_500 or result is not none or order == :send_cake {
     identical(self, old self)
   }
@@ -70,6 +93,7 @@ pub fn Match.step(edit self) {
   }
 
   claim identical(@plate, old @plate) and @has_moved_parasol == old @has_moved_parasol
+  claim @world.commons.crumbs.drops == old @world.commons.crumbs.drops
 
   if @is_over() { return }
   @world.step()
@@ -78,7 +102,7 @@ pub fn Match.step(edit self) {
 
 pub fn Match.outcome(self) -> Outcome? {
   claim (result is none) == (@world.commons.tick < 13_500)
-  claim if result is some(ended) and @plate.used == 0 and not @has_moved_parasol {
+  claim if result is some(ended) and @world.commons.crumbs.drops == 0 and not @has_moved_parasol {
     every tally in ended.tallies { tally.score == tally.untouched }
   }
 

@@ -1,5 +1,6 @@
 // Everything that happens in the square. None of it needs a GPU.
 import shading { Vec2 }
+import ../rules/crumbs { is_new_drop, is_taken_back, keeps_last_drop }
 import ../rules/plate { Plate, is_fair_drop }
 import ../rules/species { Species }
 import ./cake { Cake }
@@ -84,6 +85,13 @@ pub fn World.obey(edit self, order: Order) {
     @commons.crumbs.score(species) == old @commons.crumbs.score(species)
   }
 
+  claim if order == :take_back { is_taken_back(old @commons.crumbs, @commons.crumbs) }
+  claim if order is :serve(_, _) | :serve_in_shade(_) and old @commons.crumbs.pieces.size < 700 {
+    is_new_drop(old @commons.crumbs, @commons.crumbs)
+  } else if order != :take_back {
+    identical(@commons.crumbs, old @commons.crumbs)
+  }
+
   match order {
     :serve(serving, at) => @serve(serving, at)
     :serve_in_shade(serving) => @serve(serving, @shade())
@@ -98,10 +106,21 @@ fn World.serve(edit self, serving: Serving, at: Vec2) {
   spec before = (old @commons).crumbs.pieces.size
   spec room = max(700 - before, 0)
   claim @commons.crumbs.pieces.size == before + min(if serving == :crumbs { 12 } else { 1 }, room)
+  claim if room > 0 {
+    is_new_drop(old @commons.crumbs, @commons.crumbs)
+  } else {
+    identical(@commons.crumbs, old @commons.crumbs)
+  }
 
   source = @commons.crumbs.next_drop()
   for k in 0..serving.pieces {
     invariant @commons.crumbs.pieces.size == before + min(k, room)
+    invariant every id, _ in (old @commons).crumbs.pieces { @commons.crumbs.pieces.has(id) }
+    invariant if min(k, room) > 0 {
+      is_new_drop(old @commons.crumbs, @commons.crumbs)
+    } else {
+      identical(@commons.crumbs, old @commons.crumbs)
+    }
 
     (portion, over) = serving.part(k, at, edit @commons.dice)
     if @is_full() { continue }
@@ -116,6 +135,8 @@ pub fn World.serve_from(edit self, edit plate: Plate, serving: Serving, at: Vec2
   claim is_fair_drop(old @commons.crumbs, @commons.crumbs) and @commons.tick == old @commons.tick
   claim if result is none {
     plate.used > old plate.used
+      and is_new_drop(old @commons.crumbs, @commons.crumbs)
+      and @commons.crumbs.last_drop_weight() == plate.used - old plate.used
   } else {
     identical(self, old self) and identical(plate, old plate)
   }
@@ -150,6 +171,10 @@ fn World.take_back(edit self) {
 
 // Takes back the last drop as in a match.
 pub fn World.take_back_to(edit self, edit plate: Plate) {
+  proved require @commons.crumbs.last_drop_weight() <= plate.used
+  claim is_taken_back(old @commons.crumbs, @commons.crumbs)
+  claim plate.left == old plate.left + (old @commons).crumbs.last_drop_weight()
+
   if not @commons.crumbs.can_take_back() { return }
   plate.take_back(edit @commons.crumbs)
   @notice_loss()
@@ -175,6 +200,8 @@ pub fn World.step(edit self) {
     @commons.crumbs.fallen == old @commons.crumbs.fallen
   }
 
+  claim keeps_last_drop(old @commons.crumbs, @commons.crumbs)
+
   @commons.tick += 1
   if @commons.tick % ticks_per_weather == 0 {
     @commons.ground.weather(
@@ -192,6 +219,8 @@ pub fn World.step(edit self) {
 }
 
 fn World.step_ants(edit self) {
+  claim keeps_last_drop(old @commons.crumbs, @commons.crumbs)
+
   crowd = @nests.flat_map(nest => nest.presences())
   for edit nest in @nests { nest.step(crowd, edit @commons) }
   if @commons.tick % day.ticks_per_second == 0 {
