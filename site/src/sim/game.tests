@@ -235,3 +235,24 @@ test "of a slice that's being eaten, all but what's home goes back, even from th
 
   expect_nothing_to_take_back(edit game)
 }
+
+// The scores and the weight left after two minutes of dropping cake and moving the parasol.
+fn figures_after_meddling(wager: Wager?) -> List<Int> {
+  var game = Game(wager), dice = Dice(9)
+  for _ in 0..40 {
+    at = vec2(dice.between(-30, 200), dice.between(-20, 120))
+    _ = game.obey(
+      if dice.chance(0.2) { :move_parasol(at) } else { :serve(Serving.all[dice.whole(0, 1)], at) }
+    )
+    for _ in 0..3 * 60 { game.step() }
+  }
+
+  scores(game.world()) + [game.world().weight_in_square()]
+}
+
+// These figures are from the program as it was before anything could be taken back.
+test "a game in which nothing is taken back goes just as it always did" {
+  set_time_limit(5m)
+  expect figures_after_meddling(none) == [2858, 4167, 5160, 5217]
+  expect figures_after_meddling(Wager { backed: :quick }) == [2633, 3865, 4135, 2337]
+}
