@@ -58,3 +58,57 @@ I saw each of these. They're deliberate, or could be, so I don't count them as b
 7. **In "Just watch", a handful that's refused still changes the game.** On a full square nothing fell, but a
    minute later the scores were 2,486, 2,015 and 1,674, against 2,587, 2,186 and 1,335 without the try.
    README.md called it proved that such a try changes nothing. That's true only of a match.
+
+## 2027-01-09, a second look, at 557b22a
+
+Two more bugs, both in pinching on a touch screen. I found no fault in the rules. The code hasn't changed
+since the review above, and I didn't try its findings again.
+
+### What I tried
+
+- **The built site in Chromium, outside the page tests,** with a software GPU and an emulated touch screen,
+  and not on a real phone. Pinches on the parasol, the panels and the guide. Held keys, Caps Lock, French
+  and Russian keyboards, and keys after the focused button is disabled. A message under the pointer, a
+  click outside a dialog, taps at midnight, and windows up to 3,840 by 2,160.
+- **Other words in the panels,** which README.md says aren't tested. In 15 sizes of window, at 20 moments of
+  long games, with scores of up to 299,907 mg, and with 1,387,046 mg in the square, nothing was cut off.
+  Over some 30 days of the game, the page's heap stayed under 7 MB.
+- **The rules, without the page.** Mornings 1 to 40 left alone, in which no ant was stuck or worked at a
+  piece that had gone. Two days after slices or morsels were heaped on each nest, checked at every tick.
+  Each serving in each corner, all of which was taken home in the end.
+
+### Bugs
+
+1. **A pinch on the caption can put every button and score out of reach.**
+   - Input: a 375 by 660 touch screen. Back the strong ants and choose "Follow a scout". Put two fingers on
+     the caption's first line, and spread them from 80 to 240 pixels apart. Then drag the ground.
+   - Right answer: the buttons can still be reached, or a pinch on the ground brings them back. The guide
+     says to pinch to look closer, and the ticket wants every button in reach.
+   - What it did: the whole page was magnified 1.9 times, and the drag closed the caption. That left no
+     button, card, plate or clock on the screen, with the match running. Pinching and dragging the ground
+     didn't bring them back, and a double tap dropped 670 mg of cake, with "Take back" out of sight. I got
+     out by turning the phone, which showed part of the bar of buttons, and pinching on that.
+   - Pinching the guide to read it, and then closing it with Escape, does the same.
+2. **A pinch with one finger on a panel moves the parasol, and so changes the match.**
+   - Input: the same screen. Back the strong ants and pause. Put one finger on the parasol's middle and a
+     second on the left edge of the bar of buttons. Move the first 100 pixels right and 120 down, lift
+     both, and play on to midnight.
+   - Right answer: the parasol stays, as it does when the second finger is on the ground. README.md says "A
+     touch is a pinch from when a second finger lands, anywhere on the page".
+   - What it did: the parasol went with the finger, to the middle of the square. The result said "You used
+     0 mg", with differences of −587, −222 and −2,345. The parasol also moves if the finger on the bar lands
+     first, or if the second is on "New game".
+
+### For the owner to decide
+
+I saw each of these. They're deliberate, or could be, so I don't count them as bugs.
+
+1. **A tap that's meant for the square at midnight can throw the result away.** At 375 by 660, "Next morning"
+   appears over the square. I was tapping there as the match ended, and the result showed for under a second
+   before morning 2 began. Nothing brings it back.
+2. **Close up, a drag to look around can move the parasol instead.** It's then faint, and on a phone it can
+   fill nearly all of the picture. Moving it changes the match, and can't be taken back. Such a drag also
+   keeps a followed scout, though README.md says that a drag stops following.
+3. **A held key repeats.** With "Slice" chosen, one repeat of `D` empties the plate, and `Z` then gives back
+   only the second slice, which was 567 mg. A repeat of `P` undoes the pause.
+4. **`Z` does nothing on a Russian keyboard,** where that key gives "я". The button still works.
