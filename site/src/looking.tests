@@ -96,11 +96,39 @@ pub fn back(tab: BrowserTab, choice: Str) {
   wait(200ms)
 }
 
+// A match on a 375 by 660 touch screen, backing the strong ants and paused.
+pub fn open_phone() -> BrowserTab {
+  tab = open_square(has_touch_screen: true)
+  tab.set_gpu_drawing(false)
+  tab.resize(375, 660)
+  back(tab, "Strong ants")
+  tab
+}
+
 pub fn drag(tab: BrowserTab, from: Vec2, to: Vec2) {
   point_to(tab, from)
   tab.pointer_down()
   point_to(tab, to)
   tab.pointer_up()
+}
+
+// A step names a point by an element that can be touched, and an open dialog leaves only itself.
+// This gives that element, and where a point of the window is from its corner.
+fn from_front(tab: BrowserTab, x: F64, y: F64) -> (Text, F64, F64) {
+  if tab.count(css("dialog")) == 0 { return (css("html"), x, y) }
+  dialog = tab.bounding_box(css("dialog"))
+  (css("dialog"), x - dialog.x, y - dialog.y)
+}
+
+// These take a point of the window, whatever is there.
+pub fn land(tab: BrowserTab, x: F64, y: F64, finger: Int = 1) {
+  (target, across, down) = from_front(tab, x, y)
+  tab.finger_down(target, across, down, finger: finger)
+}
+
+pub fn slide(tab: BrowserTab, x: F64, y: F64, finger: Int = 1) {
+  (target, across, down) = from_front(tab, x, y)
+  tab.finger_move(target, across, down, finger: finger)
 }
 
 // In a tall window, the whole square is on its side, and 8 pixels clear of the header and the
