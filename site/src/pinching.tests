@@ -10,11 +10,13 @@ fn is_magnified_by_pinch(tab: BrowserTab, x: F64, y: F64) -> Bool {
   before = tab.bounding_box(css("canvas"))
   land(tab, x - 40, y)
   land(tab, x + 40, y, finger: 2)
-  slide(tab, x - 120, y)
-  slide(tab, x + 120, y, finger: 2)
-  during = tab.bounding_box(css("canvas"))
+  is_magnified = [(1, x - 120), (2, x + 120)].any(((finger, to)) => {
+    slide(tab, to, y, finger: finger)
+    tab.bounding_box(css("canvas")) != before
+  })
+
   for finger in 1..=2 { tab.finger_up(finger: finger) }
-  during != before
+  is_magnified
 }
 
 fn expect_all_in_reach(tab: BrowserTab) {
@@ -55,4 +57,42 @@ test "a pinch on the guide loses no button, and one finger still scrolls it to i
   expect is_inside(tab.bounding_box("Back to the square"), 375, 660)
   tab.tap("Back to the square")
   expect_all_in_reach(tab)
+}
+
+// Pinches across the window at `count` heights, from its top to its bottom, and returns those that
+// magnify the page. `prepare` comes before each.
+fn magnifying_rows(tab: BrowserTab, count: Int, prepare: fn()) -> List<Int> {
+  List.filled_by(count, row => 5 + row * 630 / (count - 1)).filter(y => {
+    prepare()
+    is_magnified_by_pinch(tab, 187, F64(y))
+  })
+}
+
+fn keep_open(tab: BrowserTab, dialog: Str, key: Str) {
+  if tab.count(css(dialog)) == 1 { return }
+  tab.press(key)
+  wait(500ms)
+  expect tab.count(css(dialog)) == 1
+}
+
+test "no pinch magnifies the page, wherever it begins and whatever is showing" {
+  set_time_limit(20m)
+  tab = open_phone()
+  for key in ["s", "3", "d", "d"] { tab.press(key) }
+  var rows = List<List<Int>>()
+  rows.push(magnifying_rows(tab, 15, () => {
+    tab.press("d")
+    wait(100ms)
+    expect tab.is_visible(css(".toast")) and tab.is_visible(css(".caption"))
+  }))
+
+  for (dialog, key) in [(".guide", "?"), (".choices", "n")] {
+    rows.push(magnifying_rows(tab, 5, () => keep_open(tab, dialog, key)))
+    if tab.count(css(dialog)) == 1 { tab.press("escape") }
+  }
+
+  tab.press("f")
+  wait(54s)
+  rows.push(magnifying_rows(tab, 5, () => keep_open(tab, ".result", "r")))
+  expect rows == [[], [], [], []]
 }
