@@ -3,10 +3,15 @@
 @palette { color: #b4496b; gray: warm }
 
 html, body { margin: 0; height: 100%; overflow: hidden; background: #3a332e; }
-canvas { position: fixed; inset: 0; width: 100%; height: 100%; touch-action: none; }
+canvas { position: fixed; inset: 0; width: 100%; height: 100%; }
 main > .alert { position: fixed; inset: 40% 0 auto; width: fit-content; margin: auto; }
 canvas { cursor: crosshair; }
 canvas.grab { cursor: grab; }
+
+/* A pinch on the ground moves the camera, so it couldn't undo one that had magnified the page. The
+   browser may only scroll, and only in a dialog. */
+*, ::backdrop { touch-action: pan-x pan-y; }
+main > :not(dialog) { touch-action: none; }
 
 .panel {
   border-radius: 14px;

@@ -19,6 +19,7 @@ view Page() {
     class="light"
     on.keydown={if @keys.press(event, controls.commands) is some(chosen) { controls.run(chosen) }}
     on.pointerdown={hands.notice_press(event)}
+    on.wheel={hands.notice_wheel(event)}
   >
     <canvas
       role="img"

@@ -100,6 +100,11 @@ pub fn notice_press(event: PointerEvent) {
   @is_pinch = is_primary == false or @pointers.count() > 1
 }
 
+// A pinch on a trackpad comes as the wheel with Ctrl held, and the browser would magnify the page.
+pub fn notice_wheel(event: PointerEvent) {
+  if event.ctrl { event.prevent_default() }
+}
+
 // ## For the canvas
 
 // A finger, a pen's tip and the mouse's main button are all button 0.
