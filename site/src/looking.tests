@@ -114,20 +114,21 @@ pub fn drag(tab: BrowserTab, from: Vec2, to: Vec2) {
 
 // A step names a point by an element that can be touched, and an open dialog leaves only itself.
 // This gives that element, and where a point of the window is from its corner.
-fn from_front(tab: BrowserTab, x: F64, y: F64) -> (Text, F64, F64) {
+fn from_front(tab: BrowserTab, point: Vec2) -> (Text, F64, F64) {
+  (x, y) = (F64(point.x), F64(point.y))
   if tab.count(css("dialog")) == 0 { return (css("html"), x, y) }
   dialog = tab.bounding_box(css("dialog"))
   (css("dialog"), x - dialog.x, y - dialog.y)
 }
 
 // These take a point of the window, whatever is there.
-pub fn land(tab: BrowserTab, x: F64, y: F64, finger: Int = 1) {
-  (target, across, down) = from_front(tab, x, y)
+pub fn land(tab: BrowserTab, point: Vec2, finger: Int = 1) {
+  (target, across, down) = from_front(tab, point)
   tab.finger_down(target, across, down, finger: finger)
 }
 
-pub fn slide(tab: BrowserTab, x: F64, y: F64, finger: Int = 1) {
-  (target, across, down) = from_front(tab, x, y)
+pub fn slide(tab: BrowserTab, point: Vec2, finger: Int = 1) {
+  (target, across, down) = from_front(tab, point)
   tab.finger_move(target, across, down, finger: finger)
 }
 
@@ -139,14 +140,19 @@ pub fn upright_fit(tab: BrowserTab) -> (Vec2, F32) {
   (vec2(F32(width / 2), F32((top + bottom) / 2)), F32(min((bottom - top) / 176, width / 100)))
 }
 
+// The point of a tall window at which a place in the square is shown.
+pub fn upright_point(tab: BrowserTab, place: Vec2) -> Vec2 {
+  (middle, pixels) = upright_fit(tab)
+  middle + vec2(place.y - 50, place.x - 88) * pixels
+}
+
 // Whether each nest's hole, which is the only black, is just where `upright_fit` puts it.
 pub fn is_shown_upright(tab: BrowserTab) -> Bool {
   skip_ahead(tab, 300ms)
   tab.set_gpu_drawing(false)
-  (middle, pixels) = upright_fit(tab)
   Species.all.all(species => {
-    away = (species.nest() - vec2(88, 50)) * pixels
-    brightness(tab.color_at(css("canvas"), F64(middle.x + away.y), F64(middle.y + away.x))) < 40
+    hole = upright_point(tab, species.nest())
+    brightness(tab.color_at(css("canvas"), F64(hole.x), F64(hole.y))) < 40
   })
 }
 
@@ -155,4 +161,15 @@ pub fn is_inside(box: BoundingBox, width: Int, height: Int) -> Bool {
     and box.x + box.width <= F64(width)
     and box.y >= 0
     and box.y + box.height <= F64(height)
+}
+
+pub fn middle_of(box: BoundingBox) -> Vec2 {
+  vec2(F32(box.x + box.width / 2), F32(box.y + box.height / 2))
+}
+
+pub fn text_of(tab: BrowserTab, selector: Str) -> Text { tab.texts(css(selector)).join(" | ") }
+
+// The figure at the start of a text, such as "1,234 mg left".
+pub fn figure(tab: BrowserTab, selector: Str) -> Int {
+  text_of(tab, selector).cut(' ').0.replace(",", "").to_int() else panic("there's no figure")
 }

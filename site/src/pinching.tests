@@ -1,17 +1,18 @@
 // Page tests that a pinch changes nothing but the camera, wherever its fingers land.
+import shading { Vec2, vec2 }
 import test_tabs { BrowserTab, css, wait }
-import ./looking { is_inside, land, open_phone, slide }
+import ./looking { is_inside, land, middle_of, open_phone, slide }
 
 with test_tabs
 
 // Whether the browser magnifies the page when two fingers spread from 80 to 240 pixels apart, on
 // each side of a point. A test's browser undoes that as they lift, so this looks before they do.
-fn is_magnified_by_pinch(tab: BrowserTab, x: F64, y: F64) -> Bool {
+fn is_magnified_by_pinch(tab: BrowserTab, middle: Vec2) -> Bool {
   before = tab.bounding_box(css("canvas"))
-  land(tab, x - 40, y)
-  land(tab, x + 40, y, finger: 2)
-  is_magnified = [(1, x - 120), (2, x + 120)].any(((finger, to)) => {
-    slide(tab, to, y, finger: finger)
+  land(tab, middle - vec2(40, 0))
+  land(tab, middle + vec2(40, 0), finger: 2)
+  is_magnified = [(1, vec2(-120, 0)), (2, vec2(120, 0))].any(((finger, away)) => {
+    slide(tab, middle + away, finger: finger)
     tab.bounding_box(css("canvas")) != before
   })
 
@@ -30,11 +31,10 @@ test "a pinch on the caption leaves every button and card on the screen" {
   tab = open_phone()
   tab.tap("Follow a scout")
   wait(100ms)
-  line = tab.bounding_box(css(".thought"))
-  expect not is_magnified_by_pinch(tab, 187, line.y + line.height / 2)
+  expect not is_magnified_by_pinch(tab, middle_of(tab.bounding_box(css(".thought"))))
 
-  land(tab, 187, 400)
-  slide(tab, 100, 300)
+  land(tab, vec2(187, 400))
+  slide(tab, vec2(100, 300))
   tab.finger_up()
   expect tab.count(css(".caption")) == 0
   expect_all_in_reach(tab)
@@ -45,12 +45,12 @@ test "a pinch on the guide loses no button, and one finger still scrolls it to i
   tab = open_phone()
   tab.tap("How it works")
   wait(500ms)
-  expect not is_magnified_by_pinch(tab, 187, 330)
+  expect not is_magnified_by_pinch(tab, vec2(187, 330))
 
   expect not is_inside(tab.bounding_box("Back to the square"), 375, 660)
   for _ in 0..3 {
-    land(tab, 187, 550)
-    slide(tab, 187, 100)
+    land(tab, vec2(187, 550))
+    slide(tab, vec2(187, 100))
     tab.finger_up()
   }
 
@@ -64,7 +64,7 @@ test "a pinch on the guide loses no button, and one finger still scrolls it to i
 fn magnifying_rows(tab: BrowserTab, count: Int, prepare: fn()) -> List<Int> {
   List.filled_by(count, row => 5 + row * 630 / (count - 1)).filter(y => {
     prepare()
-    is_magnified_by_pinch(tab, 187, F64(y))
+    is_magnified_by_pinch(tab, vec2(187, F32(y)))
   })
 }
 

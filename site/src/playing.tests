@@ -3,15 +3,13 @@ import math
 import shading { Vec2, vec2 }
 import test_tabs { BrowserTab, css, open_tab, wait }
 import ./looking {
-  back, brightness, color_of, drag, hue_of, is_inside, is_shown_upright, open_paused, open_square,
-  shows_sponge, skip_ahead, tap,
+  back, brightness, color_of, drag, figure, hue_of, is_inside, is_shown_upright, open_paused,
+  open_square, shows_sponge, skip_ahead, tap, text_of,
 }
 import ./rules/species { Species }
 import ./sim/world { World }
 
 with test_tabs
-
-fn text_of(tab: BrowserTab, selector: Str) -> Text { tab.texts(css(selector)).join(" | ") }
 
 test "the page invites the viewer to back a colony, and offers each one or just watching" {
   tab = open_tab("/")
@@ -61,11 +59,6 @@ test "closing New game changes nothing, and Just watch begins as a fresh page do
   tab.press("p")
   wait(100ms)
   expect tab.screen() == fresh and picture(tab) == fresh_picture
-}
-
-// The figure at the start of a text, such as "1,234 mg left".
-fn figure(tab: BrowserTab, selector: Str) -> Int {
-  text_of(tab, selector).cut(' ').0.replace(",", "").to_int() else panic("there's no figure")
 }
 
 test "a match shows its morning, its colony and a plate that each piece comes off" {
