@@ -62,6 +62,23 @@ test "a pinch zooms and a drag pans, and neither drops cake or moves the parasol
   expect is_showing(tab, 1)
 }
 
+test "a pinch and a drag work through the scoreboard" {
+  set_time_limit(12m)
+  tab = open_paused()
+  cards = tab.bounding_box(css(".colonies"))
+  y = cards.y + cards.height / 2
+  tab.finger_down(css("canvas"), 240.0, y)
+  tab.finger_down(css("canvas"), 440.0, y, finger: 2)
+  tab.finger_move(css("canvas"), 215.0, y)
+  tab.finger_move(css("canvas"), 465.0, y, finger: 2)
+  for finger in 1..=2 { tab.finger_up(finger: finger) }
+  pinched = vec2(68, F32(y / 5))
+  expect is_showing(tab, 1.25, about: pinched)
+
+  drag(tab, pinched, pinched + vec2(10, -5))
+  expect is_showing(tab, 1.25, about: pinched, shift: vec2(10, -5))
+}
+
 test "the keys zoom and look around, as the wheel and a drag do" {
   set_time_limit(12m)
   tab = open_paused()

@@ -2,7 +2,7 @@
 import shading { Vec2, vec2 }
 import test_tabs { BoundingBox, BrowserTab, becomes_true, css, open_tab, wait }
 import ./looking {
-  back, brightness, is_inside, is_shown_upright, open_paused, open_square, skip_ahead,
+  back, brightness, is_inside, is_shown_upright, open_paused, open_square, skip_ahead, windows,
 }
 import ./rules/species { Species }
 
@@ -28,14 +28,6 @@ test "a full square says so once, however often it's asked, and leaves Pause in 
   expect tab.bounding_boxes(toast).all(box => not box.overlaps(tab.bounding_box("Pause")))
   expect tab.count(toast) == 1
 }
-
-// Phones both ways up, tablets and desktops, and each side of the style sheet's steps.
-const windows = [
-  (320, 568), (375, 660), (420, 740), (421, 740), (480, 800), (481, 800), (560, 800), (561, 800),
-  (568, 320), (667, 375), (720, 500), (721, 500), (844, 390), (880, 500), (768, 1024), (1080, 700),
-  (1081, 701), (1180, 600), (1181, 600), (1279, 720), (1280, 720), (1920, 1080),
-  (640, 309), (640, 310), (720, 499), (721, 499), (1080, 499),
-]
 
 test "in any window, a message covers no button and no score" {
   set_time_limit(12m)

@@ -10,6 +10,14 @@ import ./sim/world { World }
 const scale: F32 = 5
 const loading = 300ms
 
+// Phones both ways up, tablets and desktops, and each side of the style sheet's steps.
+pub const windows = [
+  (320, 568), (375, 660), (420, 740), (421, 740), (480, 800), (481, 800), (560, 800), (561, 800),
+  (568, 320), (667, 375), (720, 500), (721, 500), (844, 390), (880, 500), (768, 1024), (1080, 700),
+  (1081, 701), (1180, 600), (1181, 600), (1279, 720), (1280, 720), (1920, 1080),
+  (640, 309), (640, 310), (720, 499), (721, 499), (1080, 499),
+]
+
 // The GPU is drawn in software, and is slow, so only the frames that a test looks at are drawn.
 pub fn open_square(has_touch_screen: Bool = false) -> BrowserTab {
   tab = open_blank_tab()
@@ -122,6 +130,11 @@ fn from_front(tab: BrowserTab, point: Vec2) -> (Text, F64, F64) {
 }
 
 // These take a point of the window, whatever is there.
+pub fn move_mouse(tab: BrowserTab, point: Vec2) {
+  (target, across, down) = from_front(tab, point)
+  tab.point_at(target, across, down)
+}
+
 pub fn land(tab: BrowserTab, point: Vec2, finger: Int = 1) {
   (target, across, down) = from_front(tab, point)
   tab.finger_down(target, across, down, finger: finger)

@@ -1,7 +1,9 @@
 // Page tests that cake falls only for a tap or a click that's meant for the square.
 import shading { Vec2, vec2 }
-import test_tabs { BrowserTab, css, wait }
-import ./looking { figure, land, middle_of, open_phone, upright_point }
+import test_tabs { BoundingBox, BrowserTab, becomes_true, css, wait }
+import ./looking {
+  back, figure, land, middle_of, move_mouse, open_paused, open_phone, slide, upright_point, windows,
+}
 
 with test_tabs
 
@@ -11,6 +13,29 @@ fn touch(tab: BrowserTab, point: Vec2) {
   tab.finger_up()
   wait(100ms)
 }
+
+fn click(tab: BrowserTab, point: Vec2) {
+  move_mouse(tab, point)
+  tab.pointer_down()
+  tab.pointer_up()
+}
+
+// Whether cake has fallen or been refused since this was last asked. It takes back any that fell.
+fn has_dropped(tab: BrowserTab) -> Bool {
+  wait(100ms)
+  if tab.is_disabled("Take back") { return tab.count(css(".toast")) > 0 }
+  tab.press("z")
+  wait(100ms)
+  true
+}
+
+// The middle of a box's left side and of its right, this many pixels inside it.
+fn sides_of(box: BoundingBox, depth: F32) -> [Vec2; 2] {
+  across = vec2(F32(box.width / 2) - depth, 0)
+  [middle_of(box) - across, middle_of(box) + across]
+}
+
+// ## Panels
 
 test "a tap on the title, the plate or a card does nothing, and one on the hint drops cake" {
   set_time_limit(12m)
@@ -29,4 +54,54 @@ test "a tap on the title, the plate or a card does nothing, and one on the hint 
   expect figure(tab, ".plate") == 3000
   touch(tab, middle_of(tab.bounding_box(css(".hint"))))
   expect 1800 <= 3000 - figure(tab, ".plate") <= 2600
+}
+
+// The hint and the news are the only panels that a tap goes through.
+const solid_panels = css(".panel:not(.hint, .headlines *)")
+
+test "in any window and either kind of game, a click on a panel does nothing" {
+  set_time_limit(20m)
+  tab = open_paused()
+  back(tab, each("Just watch", "Strong ants"))
+  tab.press("s")
+  for (width, height) in windows {
+    tab.resize(width, height)
+    wait(100ms)
+    before = tab.screen()
+    for box in tab.bounding_boxes(solid_panels) {
+      for point in sides_of(box, 1.5) { click(tab, point) }
+    }
+
+    wait(100ms)
+    expect tab.screen() == before
+  }
+}
+
+test "a tap that slips onto a panel or off it drops no cake, and one just beside it does" {
+  set_time_limit(12m)
+  tab = open_phone()
+  for box in tab.bounding_boxes(css("header .panel")).filter(box => box.x < 20) {
+    (inside, outside) = (sides_of(box, 1.5)[0], sides_of(box, -1.5)[0])
+    for (from, to) in [(inside, outside), (outside, inside), (outside, outside)] {
+      land(tab, from)
+      slide(tab, to)
+      tab.finger_up()
+      expect has_dropped(tab) == (from == to)
+    }
+  }
+}
+
+test "a tap on a disabled button drops no cake, and one on the news does" {
+  set_time_limit(12m)
+  tab = open_phone()
+  for button in ["Take back", "Send another cake"] {
+    touch(tab, middle_of(tab.bounding_box(button)))
+    expect not has_dropped(tab)
+  }
+
+  tab.press("f")
+  expect becomes_true(20s, () => tab.count(css(".headlines li")) > 0)
+  tab.press("p")
+  touch(tab, middle_of(tab.bounding_box(css(".headlines li"))))
+  expect has_dropped(tab)
 }
