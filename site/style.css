@@ -50,7 +50,7 @@ main > header {
   font-variant-numeric: tabular-nums;
 }
 
-/* The square can be touched through the scoreboard. */
+/* Drags, pinches and the wheel go through the scoreboard. Taps are stopped by ui/shields.stet. */
 main > header, main > header .panel { pointer-events: none; }
 
 .title { grid-area: title; padding: 7px 14px; }

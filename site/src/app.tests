@@ -87,11 +87,11 @@ test "a tap drops the chosen size of cake where it lands" {
   tab = open_square()
   tap(tab, vec2(20, 90))
   tab.click("Slice")
-  tap(tab, vec2(160, 15))
+  tap(tab, vec2(160, 30))
   skip_ahead(tab, 700ms)
   expect shows_sponge(tab, vec2(20, 90), 1)
   expect not shows_sponge(tab, vec2(20, 90), 3.3)
-  expect shows_sponge(tab, vec2(160, 15), 3.3)
+  expect shows_sponge(tab, vec2(160, 30), 3.3)
 }
 
 test "dragging the parasol moves it and its shade" {

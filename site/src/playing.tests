@@ -219,7 +219,7 @@ test "drops in a ring, the key for a cake, following and the pace change no scor
   wait(100ms)
   tap(tab, vec2(57, 78))
   tab.press("3")
-  tap(tab, vec2(92, 5))
+  tap(tab, vec2(92, 1))
   wait(100ms)
   expect reasons(tab) == ["That would land inside a nest's ring."] and figure(tab, ".plate") == 3000
 

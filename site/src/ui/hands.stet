@@ -8,6 +8,7 @@ import ../sim/square
 import ../sim/world { Order, Serving }
 import ./following
 import ./play
+import ./shields { is_shielded }
 
 const following_zoom: F32 = 3.5
 const zoom_per_key: F32 = 1.35
@@ -27,6 +28,9 @@ var grip: Vec2? = none
 
 // Whether a second finger has touched since the first one did, even if it has lifted again.
 var is_pinch = false
+
+// Whether the latest press on the canvas was where a tap drops nothing.
+var was_shielded = false
 
 // The zoom that the camera is gliding to, until the viewer takes it in hand.
 var wanted_zoom: F32? = none
@@ -111,6 +115,7 @@ pub fn notice_wheel(event: PointerEvent) {
 pub fn press(event: PointerEvent) {
   if event.button != 0 { return }
   @pointers.press(event)
+  @was_shielded = is_shielded(event)
   can_grip = @pointers.count() == 1 and is_on_parasol(event)
   @grip = if can_grip { @parasol_at - place_of(event) } else { none }
 }
@@ -126,10 +131,13 @@ pub fn move(event: PointerEvent) {
   move_camera(motion)
 }
 
-// A tap drops cake, even through the parasol.
+// A tap drops cake, even through the parasol. It may slip a little, so both its ends count.
 pub fn lift(event: PointerEvent) {
   @grip = none
-  if @pointers.lift(event) and not @is_pinch { drop_cake(:serve(@serving, place_of(event))) }
+  is_tap = @pointers.lift(event) and not @is_pinch
+  if is_tap and not @was_shielded and not is_shielded(event) {
+    drop_cake(:serve(@serving, place_of(event)))
+  }
 }
 
 pub fn cancel(event: PointerEvent) {
