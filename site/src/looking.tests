@@ -180,6 +180,12 @@ pub fn middle_of(box: BoundingBox) -> Vec2 {
   vec2(F32(box.x + box.width / 2), F32(box.y + box.height / 2))
 }
 
+// The middle of a box's left side and of its right, this many pixels inside it.
+pub fn sides_of(box: BoundingBox, depth: F32) -> [Vec2; 2] {
+  across = vec2(F32(box.width / 2) - depth, 0)
+  [middle_of(box) - across, middle_of(box) + across]
+}
+
 pub fn text_of(tab: BrowserTab, selector: Str) -> Text { tab.texts(css(selector)).join(" | ") }
 
 // The figure at the start of a text, such as "1,234 mg left".

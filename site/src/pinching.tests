@@ -1,7 +1,10 @@
 // Page tests that a pinch changes nothing but the camera, wherever its fingers land.
 import shading { Vec2, vec2 }
 import test_tabs { BrowserTab, css, wait }
-import ./looking { is_inside, land, middle_of, open_phone, slide }
+import ./looking {
+  is_inside, land, middle_of, move_mouse, open_phone, sides_of, slide, text_of, upright_fit,
+  upright_point,
+}
 
 with test_tabs
 
@@ -95,4 +98,55 @@ test "no pinch magnifies the page, wherever it begins and whatever is showing" {
   wait(54s)
   rows.push(magnifying_rows(tab, 5, () => keep_open(tab, ".result", "r")))
   expect rows == [[], [], [], []]
+}
+
+// ## The parasol
+
+// Whether the parasol is within a centimeter of a place, going by where the mouse may grab it.
+fn is_parasol_at(tab: BrowserTab, place: Vec2) -> Bool {
+  wait(100ms)
+  [vec2(13, 0), vec2(-13, 0), vec2(0, 13), vec2(0, -13)].all(away => {
+    move_mouse(tab, upright_point(tab, place + away))
+    tab.attribute(css("canvas"), "class") == "grab"
+  })
+}
+
+fn left_edge(tab: BrowserTab, selector: Str) -> Vec2 {
+  sides_of(tab.bounding_box(css(selector)), 3)[0]
+}
+
+test "a pinch on the parasol and the bar of buttons leaves the match untouched" {
+  set_time_limit(20m)
+  tab = open_phone()
+  points = [upright_point(tab, vec2(24, 24)), left_edge(tab, ".toolbar")]
+  for (order, lifts_early) in [([1, 2], false), ([2, 1], false), ([1, 2], true)] {
+    for finger in order { land(tab, points[finger - 1], finger: finger) }
+    if lifts_early { tab.finger_up(finger: 2) }
+    slide(tab, points[0] + vec2(100, 120))
+    tab.finger_up()
+    if not lifts_early { tab.finger_up(finger: 2) }
+    expect is_parasol_at(tab, vec2(24, 24)) and tab.has_text(css(".hint"), "Drag the parasol")
+  }
+
+  tab.press("f")
+  wait(54s)
+  expect text_of(tab, ".score") == "6,691 mg | 7,702 mg | 6,851 mg" and tab.is_visible("You won")
+}
+
+test "a second finger stops the parasol where it is, until both have lifted" {
+  set_time_limit(12m)
+  tab = open_phone()
+  (start, down) = (upright_point(tab, vec2(24, 24)), vec2(0, 50))
+  moved = vec2(50 / upright_fit(tab).1, 0)  // The square is on its side.
+  land(tab, start)
+  slide(tab, start + down)
+  land(tab, left_edge(tab, ".toolbar"), finger: 2)
+  slide(tab, start + down * 2)
+  for finger in 1..=2 { tab.finger_up(finger: finger) }
+  expect is_parasol_at(tab, vec2(24, 24) + moved)
+
+  land(tab, start + down)
+  slide(tab, start + down * 2)
+  tab.finger_up()
+  expect is_parasol_at(tab, vec2(24, 24) + moved * 2)
 }

@@ -1,8 +1,9 @@
 // Page tests that cake falls only for a tap or a click that's meant for the square.
 import shading { Vec2, vec2 }
-import test_tabs { BoundingBox, BrowserTab, becomes_true, css, wait }
+import test_tabs { BrowserTab, becomes_true, css, wait }
 import ./looking {
-  back, figure, land, middle_of, move_mouse, open_paused, open_phone, slide, upright_point, windows,
+  back, figure, land, middle_of, move_mouse, open_paused, open_phone, sides_of, slide,
+  upright_point, windows,
 }
 
 with test_tabs
@@ -27,12 +28,6 @@ fn has_dropped(tab: BrowserTab) -> Bool {
   tab.press("z")
   wait(100ms)
   true
-}
-
-// The middle of a box's left side and of its right, this many pixels inside it.
-fn sides_of(box: BoundingBox, depth: F32) -> [Vec2; 2] {
-  across = vec2(F32(box.width / 2) - depth, 0)
-  [middle_of(box) - across, middle_of(box) + across]
 }
 
 // ## Panels
