@@ -2,9 +2,10 @@
 import shading { Vec2, vec2 }
 import test_tabs { BrowserTab, css, wait }
 import ./looking {
-  is_inside, land, middle_of, move_mouse, open_phone, sides_of, slide, text_of, upright_fit,
-  upright_point,
+  back, figure, is_inside, land, middle_of, move_mouse, open_phone, sides_of, slide, text_of,
+  upright_fit, upright_point,
 }
+import ./rules/species { Species }
 
 with test_tabs
 
@@ -149,4 +150,77 @@ test "a second finger stops the parasol where it is, until both have lifted" {
   slide(tab, start + down * 2)
   tab.finger_up()
   expect is_parasol_at(tab, vec2(24, 24) + moved * 2)
+}
+
+// What happens to the finger that's on the parasol, and to the other one.
+type Step = grab | pull | let_go | other_lands | other_slides | other_lifts
+
+const pinches: List<List<Step>> = [
+  [:grab, :other_lands, :pull, :other_lifts, :pull, :let_go],
+  [:other_lands, :grab, :pull, :other_lifts, :pull, :let_go],
+  [:other_lands, :other_slides, :grab, :pull, :let_go, :other_lifts],
+  [:grab, :pull, :other_lands, :pull, :let_go, :grab, :pull, :other_lifts, :let_go],
+]
+
+// Takes the steps, and returns where the parasol belongs: it goes with a finger only until there
+// has been a second one.
+fn pinch(tab: BrowserTab, steps: [Step], parasol: Vec2, other: Vec2) -> Vec2 {
+  var place = parasol, held = parasol, has_other_landed = false
+  for step in steps {
+    match step {
+      :grab => {
+        held = place
+        land(tab, upright_point(tab, held))
+      }
+      :pull => {
+        held += vec2(0, 8)
+        slide(tab, upright_point(tab, held))
+        if not has_other_landed { place = held }
+      }
+      :let_go => tab.finger_up()
+      :other_lands => {
+        has_other_landed = true
+        land(tab, other, finger: 2)
+      }
+      :other_slides => slide(tab, other - vec2(0, 30), finger: 2)
+      :other_lifts => tab.finger_up(finger: 2)
+    }
+  }
+
+  place
+}
+
+test "no pinch moves the parasol or drops cake, wherever its other finger lands and whenever" {
+  set_time_limit(20m)
+  tab = open_phone()
+  others = [
+    "canvas",
+    ".title",
+    ".game button",
+    ".toast",
+    ".caption",
+    ".toolbar",
+    "[aria-label=Pause]",
+    "[aria-label='Take back']",
+  ]
+  expect others.filter(other => not are_pinches_harmless(tab, other)) == []
+}
+
+fn are_pinches_harmless(tab: BrowserTab, other: Str) -> Bool {
+  // The parasol goes to the middle of a new game, with the caption up and the whole square shown.
+  back(tab, "Strong ants")
+  for key in ["s", "-"] { tab.press(key) }
+  var parasol = vec2(88, 50)
+  land(tab, upright_point(tab, vec2(24, 24)))
+  slide(tab, upright_point(tab, parasol))
+  tab.finger_up()
+  pinches.all(steps => {
+    // A tap on a nest brings up the message.
+    land(tab, upright_point(tab, Species.sun.nest()))
+    tab.finger_up()
+    wait(500ms)
+    parasol = pinch(tab, steps, parasol, left_edge(tab, other))
+    for _ in 0..3 { tab.press("-") }
+    is_parasol_at(tab, parasol) and figure(tab, ".plate") == 3000
+  })
 }
