@@ -98,10 +98,12 @@ pub fn start_over() {
 // ## For the whole page
 
 // Either finger of a pinch may land on a panel, where the canvas doesn't hear of it. The browser
-// calls a finger primary if no other was down when it touched.
+// calls a finger primary if no other was down when it touched. This runs after `press`, so it also
+// undoes a grip that a second finger has just taken.
 pub fn notice_press(event: PointerEvent) {
   is_primary = browser.event_of(event.handle)?.as<browser.PointerEvent>()?.is_primary
   @is_pinch = is_primary == false or @pointers.count() > 1
+  if @is_pinch { @grip = none }
 }
 
 // A pinch on a trackpad comes as the wheel with Ctrl held, and the browser would magnify the page.
@@ -116,8 +118,7 @@ pub fn press(event: PointerEvent) {
   if event.button != 0 { return }
   @pointers.press(event)
   @was_shielded = is_shielded(event)
-  can_grip = @pointers.count() == 1 and is_on_parasol(event)
-  @grip = if can_grip { @parasol_at - place_of(event) } else { none }
+  @grip = if is_on_parasol(event) { @parasol_at - place_of(event) } else { none }
 }
 
 // A drag moves the parasol if it began there, and otherwise moves the camera. While a scout is
