@@ -2,8 +2,8 @@
 import shading { Vec2, vec2 }
 import test_tabs { BrowserTab, becomes_true, css, wait }
 import ./looking {
-  back, figure, land, middle_of, move_mouse, open_paused, open_phone, sides_of, slide,
-  upright_point, windows,
+  back, figure, land, middle_of, move_mouse, open_paused, open_phone, shows_sponge, sides_of,
+  skip_ahead, slide, tap, text_of, upright_point, windows,
 }
 
 with test_tabs
@@ -99,4 +99,47 @@ test "a tap on a disabled button drops no cake, and one on the news does" {
   tab.press("p")
   touch(tab, middle_of(tab.bounding_box(css(".headlines li"))))
   expect has_dropped(tab)
+}
+
+// ## Buttons that close a dialog
+
+// Opens "New game", and returns the middle of one of its buttons.
+fn find_choice(tab: BrowserTab, label: Str) -> Vec2 {
+  tab.click("New game")
+  wait(500ms)
+  middle_of(tab.bounding_box(css("dialog button", text: label)))
+}
+
+test "a double tap on Close drops no cake" {
+  set_time_limit(12m)
+  tab = open_phone()
+  tab.tap("Slice")
+  close = find_choice(tab, "Close")
+  for _ in 0..2 { touch(tab, close) }
+  expect tab.count(css("dialog")) == 0 and text_of(tab, ".plate") == "3,000 mg on the plate"
+  expect tab.count(css(".toast")) == 0
+}
+
+test "a double click on a colony drops no cake, and a click there a second later does" {
+  set_time_limit(12m)
+  tab = open_paused()
+  choice = find_choice(tab, "Sun ants")
+  click(tab, choice)
+  wait(100ms)
+  click(tab, choice)
+  wait(1s)
+  expect figure(tab, ".plate") == 3000 and tab.is_disabled("Take back")
+  click(tab, choice)
+  wait(100ms)
+  expect 150 <= 3000 - figure(tab, ".plate") <= 380
+}
+
+test "just after a colony is chosen, a click elsewhere drops a morsel there" {
+  set_time_limit(12m)
+  tab = open_paused()
+  click(tab, find_choice(tab, "Sun ants"))
+  wait(100ms)
+  tap(tab, vec2(170, 95))
+  skip_ahead(tab, 700ms)
+  expect 150 <= 3000 - figure(tab, ".plate") <= 380 and shows_sponge(tab, vec2(170, 95), 1)
 }
