@@ -53,6 +53,19 @@ pub fn fast_forward(tab: BrowserTab, time: Duration) {
   tab.click("Fast forward")
 }
 
+// A small window's frames cost less.
+pub fn wait_small(tab: BrowserTab, time: Duration) {
+  tab.resize(320, 200)
+  wait(time - 100ms)
+  tab.resize(880, 500)
+  wait(100ms)
+}
+
+pub fn run_to_midnight(tab: BrowserTab) {
+  tab.press("f")
+  wait_small(tab, 54s)
+}
+
 pub fn color_of(tab: BrowserTab, place: Vec2) -> TestColor {
   tab.color_at(css("canvas"), F64(place.x * scale), F64(place.y * scale))
 }

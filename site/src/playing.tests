@@ -4,7 +4,7 @@ import shading { Vec2, vec2 }
 import test_tabs { BrowserTab, css, open_tab, wait }
 import ./looking {
   back, brightness, color_of, drag, figure, hue_of, is_inside, is_shown_upright, open_paused,
-  open_square, shows_sponge, skip_ahead, tap, text_of,
+  open_square, run_to_midnight, shows_sponge, skip_ahead, tap, text_of, wait_small,
 }
 import ./rules/species { Species }
 import ./sim/world { World }
@@ -160,19 +160,6 @@ test "a game that's chosen while the GPU is lost shows none of the last one, and
 fn rows(tab: BrowserTab) -> List<Text> { tab.texts(css(".result tbody tr")) }
 
 fn has_result(tab: BrowserTab) -> Bool { tab.count(css(".result")) == 1 }
-
-// A small window's frames cost less.
-fn wait_small(tab: BrowserTab, time: Duration) {
-  tab.resize(320, 200)
-  wait(time - 100ms)
-  tab.resize(880, 500)
-  wait(100ms)
-}
-
-fn run_to_midnight(tab: BrowserTab) {
-  tab.press("f")
-  wait_small(tab, 54s)
-}
 
 const left_alone: List<Text> = [
   "Quick ants 6,691 6,691 0",

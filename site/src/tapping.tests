@@ -1,9 +1,9 @@
 // Page tests that cake falls only for a tap or a click that's meant for the square.
 import shading { Vec2, vec2 }
-import test_tabs { BrowserTab, becomes_true, css, wait }
+import test_tabs { BoundingBox, BrowserTab, becomes_true, css, wait }
 import ./looking {
-  back, figure, land, middle_of, move_mouse, open_paused, open_phone, shows_sponge, sides_of,
-  skip_ahead, slide, tap, text_of, upright_point, windows,
+  back, figure, land, middle_of, move_mouse, open_paused, open_phone, run_to_midnight, shows_sponge,
+  sides_of, skip_ahead, slide, tap, text_of, upright_point, windows,
 }
 
 with test_tabs
@@ -142,4 +142,67 @@ test "just after a colony is chosen, a click elsewhere drops a morsel there" {
   tap(tab, vec2(170, 95))
   skip_ahead(tab, 700ms)
   expect 150 <= 3000 - figure(tab, ".plate") <= 380 and shows_sponge(tab, vec2(170, 95), 1)
+}
+
+// Whether a click at each side of a box drops cake, this many pixels inside it.
+fn drops_at_sides(tab: BrowserTab, box: BoundingBox, depth: F32) -> Bool {
+  for point in sides_of(box, depth) { click(tab, point) }
+  has_dropped(tab)
+}
+
+// Presses one of the open dialog's buttons, and says whether cake is then dropped by clicks on its
+// place after no time, 0.4 seconds and 0.6.
+fn drops_after(tab: BrowserTab, label: Str) -> List<Bool> {
+  wait(500ms)
+  button = css("dialog button", text: label)
+  tab.focus(button)  // This scrolls to it.
+  box = tab.bounding_box(button)
+  tab.click(button)
+  var drops = List<Bool>()
+  for pause in [0ms, 300ms, 100ms] {
+    wait(pause)
+    drops.push(drops_at_sides(tab, box, 2))
+  }
+
+  wait(3s)  // Any message has gone by then.
+  drops
+}
+
+test "the place of any button that closes a dialog drops no cake for half a second" {
+  set_time_limit(20m)
+  tab = open_paused()
+  var seen = List<(Text, List<Bool>)>()
+  for key in ["?", "n"] {
+    tab.press(key)
+    labels = tab.texts(css("dialog button"))
+    tab.press("escape")
+    for label in labels {
+      tab.press(key)
+      seen.push((label, drops_after(tab, label)))
+    }
+  }
+
+  // Nothing falls after midnight, so only the result's buttons that begin a game are tried.
+  back(tab, "Strong ants")
+  for label in ["Same morning", "Next morning"] {
+    run_to_midnight(tab)
+    seen.push((label, drops_after(tab, label)))
+  }
+
+  expect seen.size == 8 and seen.filter(((_, drops)) => drops != [false, false, true]) == []
+}
+
+test "two buttons in a row both shield their places, and keys and other clicks work at once" {
+  set_time_limit(12m)
+  tab = open_paused()
+  tab.press("n")
+  wait(500ms)
+  boxes = ["Close", "Just watch"].map(label => tab.bounding_box(label))
+  tab.click("Close")
+  tab.press("n")
+  tab.press_in("Just watch", "enter")
+  expect not boxes.any(box => drops_at_sides(tab, box, 2))
+  expect drops_at_sides(tab, boxes[1], -2)
+  tab.press("d")
+  expect has_dropped(tab)
 }
