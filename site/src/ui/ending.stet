@@ -9,6 +9,7 @@ import ./controls
 import ./help
 import ./new_game
 import ./play
+import ./shields { ClosingButton }
 import ./standings { milligrams }
 
 var is_put_aside = false
@@ -61,15 +62,15 @@ pub view Result() {
     <Scores tallies={ended.tallies}/>
     <small>"In mg. Untouched is what this morning gives if you do nothing."</small>
     <footer>
-      <button on.click={new_game.begin(ended.wager)}>"Same morning"</button>
-      <button
+      <ClosingButton on.click={new_game.begin(ended.wager)}>"Same morning"</ClosingButton>
+      <ClosingButton
         class="primary"
         on.click={new_game.begin(Wager { ..ended.wager, morning: ended.wager.morning + 1 })}
       >
         "Next morning"
-      </button>
-      <button on.click={new_game.open()}>"New game"</button>
-      <button on.click={@is_put_aside = true}>"See the square"</button>
+      </ClosingButton>
+      <ClosingButton on.click={new_game.open()}>"New game"</ClosingButton>
+      <ClosingButton on.click={@is_put_aside = true}>"See the square"</ClosingButton>
     </footer>
   </Dialog>
 }

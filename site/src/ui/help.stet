@@ -6,6 +6,7 @@ import ../rules/species { Species }
 import ./controls
 import ./hands
 import ./play
+import ./shields { ClosingButton }
 import ./standings
 
 pub var is_open = false
@@ -74,7 +75,9 @@ pub view Guide() {
       <shortcuts.Sheet commands={controls.commands}/>
     </details>
     <footer>
-      <button class="primary" on.click={@is_open = false}>"Back to the square"</button>
+      <ClosingButton class="primary" on.click={@is_open = false}>
+        "Back to the square"
+      </ClosingButton>
     </footer>
   </Dialog>
 }

@@ -7,6 +7,7 @@ import ./hands
 import ./help
 import ./play
 import ./refusals
+import ./shields { ClosingButton }
 import ./standings
 
 pub var is_open = false
@@ -29,14 +30,16 @@ pub view Choices() {
     <p>"Back a colony, and help it to bring home the most cake by midnight."</p>
     for species in Species.all {
       <div class="choice {species.name}">
-        <button on.click={begin(Wager { backed: species })}>{standings.name(species)}</button>
+        <ClosingButton on.click={begin(Wager { backed: species })}>
+          {standings.name(species)}
+        </ClosingButton>
         <small>"They {help.character(species)}"</small>
       </div>
     }
     <div class="choice">
-      <button on.click={begin(none)}>"Just watch"</button>
+      <ClosingButton on.click={begin(none)}>"Just watch"</ClosingButton>
       <small>"Drop as much cake as you like, for as long as you like."</small>
     </div>
-    <footer><button on.click={@is_open = false}>"Close"</button></footer>
+    <footer><ClosingButton on.click={@is_open = false}>"Close"</ClosingButton></footer>
   </Dialog>
 }
