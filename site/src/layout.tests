@@ -2,7 +2,8 @@
 import shading { Vec2, vec2 }
 import test_tabs { BoundingBox, BrowserTab, becomes_true, css, open_tab, wait }
 import ./looking {
-  back, brightness, is_inside, is_shown_upright, open_paused, open_square, skip_ahead, windows,
+  back, brightness, is_inside, is_shown_upright, open_paused, open_phone, open_square, skip_ahead,
+  windows,
 }
 import ./rules/species { Species }
 
@@ -78,6 +79,17 @@ test "a phone on its side shows the scout that's being followed" {
 test "in any window, no panel covers the scout that's being followed" {
   set_time_limit(12m)
   tab = open_busy()
+  expect windows.filter(((width, height)) => not is_ant_clear(tab, width, height)) == []
+}
+
+// A touch screen's words and buttons are larger, and a caption this long takes two lines on a
+// phone.
+test "in any window, no panel covers her on a touch screen, even under a long caption" {
+  set_time_limit(12m)
+  tab = open_phone()
+  for key in ["s", "f"] { tab.press(key) }
+  expect becomes_true(50s, () => tab.texts(css(".thought"))[0].size >= 48)
+  tab.press("p")
   expect windows.filter(((width, height)) => not is_ant_clear(tab, width, height)) == []
 }
 

@@ -3,6 +3,7 @@ import shading { Camera2d, Vec2, clamp, vec2 }
 import ../sim/square
 
 const closest_zoom: F32 = 6
+pub const following_zoom: F32 = 3.5
 
 // A zoom to glide to, which stands for as far out as the camera goes.
 pub const whole_square: F32 = 0
@@ -60,6 +61,9 @@ pub fn Camera.drag(edit self, point: Vec2, shift: Vec2, scale: F32) {
   @zoom = clamp(@zoom * scale, @widest_zoom(), closest_zoom)
   @look_at(@center + held - @place_under(point))
 }
+
+// The share of its way that a glide covers in a frame this long.
+pub fn glide_share(seconds: F32) -> F32 { min(seconds * 5, 1) }
 
 // Goes a `share` of the way to a place and a zoom.
 pub fn Camera.glide(edit self, place: Vec2, zoom: F32, share: F32) {

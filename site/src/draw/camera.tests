@@ -1,3 +1,6 @@
+import ../looking { windows }
+import ../sim/dice { Dice }
+
 fn camera_for(width: F32, height: F32) -> Camera {
   var camera = Camera()
   camera.resize(vec2(width, height))
@@ -73,5 +76,48 @@ test "a wide window shows the whole square beside panels at its left, and above 
     expect is_near(camera.place_under(vec2(568, 220)), square.size)
     camera.drag(vec2(100, 100), vec2(900, -900), 4)
     camera.drag(vec2(300, 20), Vec2.zero(), 0.001)
+  }
+}
+
+// How far a scout gets from the window's middle, in centimeters, leaving out the first second after
+// each change of scout. Each one starts anywhere, and runs from edge to edge or stops at one.
+fn farthest_from_middle(window: Vec2, frames_per_second: Int, speed: F32, edit dice: Dice) -> F32 {
+  var camera = Camera(), farthest: F32 = 0
+  seconds = 1 / F32(frames_per_second)
+  is_sideways = window.y < 500
+  for _ in 0..4 {
+    var scout = anywhere(edit dice), goal = anywhere(edit dice)
+    for frame in 1..=6 * frames_per_second {
+      if dice.chance(seconds) { goal = anywhere(edit dice) }
+      stride = (goal - scout).normalize_or_zero() * min((goal - scout).length(), speed * seconds)
+      scout += stride
+      if is_sideways {
+        camera.resize(window, below: 72, left: 254)
+      } else {
+        camera.resize(window, above: 188, below: 72)
+      }
+
+      camera.glide(scout, following_zoom, glide_share(seconds))
+      if frame < frames_per_second { continue }
+      farthest = max(farthest, (camera.place_under(window / 2) - scout).length())
+    }
+  }
+
+  farthest
+}
+
+// Most of these are as near to an edge or a corner as an ant can get.
+fn anywhere(edit dice: Dice) -> Vec2 {
+  square.keep_inside(vec2(F32(dice.whole(-90, 266)), F32(dice.whole(-50, 150))), 1)
+}
+
+// layout.tests keeps every panel 1.7 cm from the middle. The speeds are a pause, and more than any
+// ant's at normal pace and in fast forward.
+test "in any window and at any pace, a followed scout stays within 1.7 cm of the middle" {
+  (speed, frames_per_second) = (each(F32(0), 30, 120), each(10, 30, 60, 144))
+  var dice = Dice(1)
+  for (width, height) in windows {
+    window = vec2(F32(width), F32(height))
+    expect farthest_from_middle(window, frames_per_second, speed, edit dice) < 1.7
   }
 }

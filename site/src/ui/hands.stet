@@ -2,7 +2,7 @@
 import browser
 import shading { Vec2, vec2 }
 import extra/gestures { Motion }
-import ../draw/camera { Camera, whole_square }
+import ../draw/camera { Camera, following_zoom, glide_share, whole_square }
 import ../sim/parasol
 import ../sim/square
 import ../sim/world { Order, Serving }
@@ -10,7 +10,6 @@ import ./following
 import ./play
 import ./shields { is_shielded }
 
-const following_zoom: F32 = 3.5
 const zoom_per_key: F32 = 1.35
 
 pub var serving = Serving.morsel
@@ -46,7 +45,7 @@ pub fn aim_camera(window: Vec2, above: F32, below: F32, left: F32, followed: Vec
   @camera.glide(
     followed else @camera.place_under(window / 2),
     @wanted_zoom else @camera.zoom,
-    min(seconds * 5, 1),
+    glide_share(seconds),
   )
 }
 
