@@ -1,19 +1,17 @@
 // Page tests that the scout who's followed can be seen while she runs.
-import shading { vec2 }
+import shading { Vec2, direction, vec2 }
 import test_tabs { BoundingBox, BrowserTab, css, wait }
-import ./looking { hue_of, open_square }
-import ./rules/species { Species }
-import ./sim/ant { Ant }
+import ./looking { brightness, open_square }
 import ./sim/game
 import ./sim/world { World }
 import ./ui/thoughts
 
 with test_tabs
 
-// The quick scout who's followed at the end of each second of fast forward, at 60 frames a second,
-// with her caption. It's none where she took another's place during that second.
-fn scouts_by_second(seconds: Int) -> List<(Ant, Text)?> {
-  var world = World(game.first_morning), number: Int? = none, seen = List<(Ant, Text)?>()
+// The caption of the quick scout who's followed, at the end of each second of fast forward at 60
+// frames a second. It's none where she took another's place during that second.
+fn captions_by_second(seconds: Int) -> List<Text?> {
+  var world = World(game.first_morning), number: Int? = none, seen = List<Text?>()
   for _ in 0..seconds {
     var has_changed = false
     for _ in 0..60 {
@@ -24,21 +22,28 @@ fn scouts_by_second(seconds: Int) -> List<(Ant, Text)?> {
     }
 
     ant = world.nests[0].ants[number else 0]
-    seen.push(if has_changed { none } else { (ant, thoughts.describe(ant, world.commons.crumbs)) })
+    seen.push(if has_changed { none } else { thoughts.describe(ant, world.commons.crumbs) })
   }
 
   seen
 }
 
-// Whether her gaster is drawn just behind the window's middle, and no panel is over her.
-fn is_seen(tab: BrowserTab, scout: Ant, width: Int, height: Int) -> Bool {
+// Whether the pale halo that's 5 cm around her is about the window's middle, and no panel is over
+// her. Ants and marks may hide some of it.
+fn is_seen(tab: BrowserTab, width: Int, height: Int) -> Bool {
   pixels = 3.5 * min(F32(max(width, height)) / 176, F32(min(width, height)) / 100)
-  back = scout.heading * (scout.habits().length * -0.3 * pixels)
   middle = vec2(F32(width), F32(height)) / 2
-  gaster = middle + (if width > height { back } else { vec2(back.y, back.x) })
+  ways = List.filled_by(8, k => direction(F32(k) * 0.785) * pixels)
+  has_halo = ways.count(
+    way => brightest(tab, middle, way, [4.7, 5, 5.3]) > brightest(tab, middle, way, [4.2, 5.8]) + 5
+  ) >= 5
   body = BoundingBox { x: F64(middle.x) - 12, y: F64(middle.y) - 12, width: 24, height: 24 }
-  hue_of(tab.color_at(css("canvas"), F64(gaster.x), F64(gaster.y))) == Species.quick
-    and not tab.bounding_boxes(css(".panel")).any(panel => panel.overlaps(body))
+  has_halo and not tab.bounding_boxes(css(".panel")).any(panel => panel.overlaps(body))
+}
+
+fn brightest(tab: BrowserTab, from: Vec2, way: Vec2, distances: [F32]) -> Int {
+  points = distances.map(distance => from + way * distance)
+  points.map(at => brightness(tab.color_at(css("canvas"), F64(at.x), F64(at.y)))).max() else 0
 }
 
 test "through 50 seconds of fast forward on the smallest phone, the scout is seen each second" {
@@ -53,14 +58,14 @@ test "through 50 seconds of fast forward on the smallest phone, the scout is see
   for key in ["s", "f"] { tab.press(key) }
   wait(17ms)  // A game's first frame only starts its clock.
   var lost = List<Int>(), looks = 0
-  for second, followed in scouts_by_second(50) {
+  for second, caption in captions_by_second(50) {
     wait(980ms)
-    tab.set_gpu_drawing(followed is not none)
+    tab.set_gpu_drawing(caption is not none)
     wait(20ms)
     tab.set_gpu_drawing(false)
-    (scout, thought) = followed else continue
+    thought = caption else continue
     expect tab.texts(css(".thought")) == [thought]
-    if not is_seen(tab, scout, width, height) { lost.push(second) }
+    if not is_seen(tab, width, height) { lost.push(second) }
     looks += 1
   }
 

@@ -1,5 +1,5 @@
 // The part of the square that the window shows. Places in the window are in CSS pixels.
-import shading { Camera2d, Vec2, clamp, vec2 }
+import shading { Camera2d, Vec2, clamp, smoothstep, vec2 }
 import ../sim/square
 
 const closest_zoom: F32 = 6
@@ -17,6 +17,7 @@ pub type Camera {
   left: F32 = 0,
   center: Vec2 = square.size / 2,
   pub readonly zoom: F32 = 1,
+  scout: Vec2 = square.size / 2,  // Where a followed scout was last seen.
 }
 
 pub fn Camera.new() -> Camera { Camera {} }
@@ -72,9 +73,21 @@ pub fn Camera.glide(edit self, place: Vec2, zoom: F32, share: F32) {
   @look_at(@center.mix(place, share))
 }
 
-// The closer the camera is, the nearer it may go to an edge, so the square can't be lost.
+// Glides to a scout who has just moved by `stride`. It moves by as much first, or it would trail
+// farther behind the faster she went.
+pub fn Camera.follow(edit self, scout: Vec2, stride: Vec2, zoom: F32, share: F32) {
+  @scout = scout
+  @center += stride
+  @glide(scout, zoom, share)
+}
+
+// The closer the camera is, the nearer it may go to an edge, so the square can't be lost. From the
+// zoom that following begins with, it may go right up to the scout. That lasts after she's let go,
+// so that the picture doesn't jump.
 fn Camera.look_at(edit self, place: Vec2) {
   margin = square.size / 2 / (@zoom / @widest_zoom()).powi(2)
   shift = @turn(vec2(-@left, @below - @above)) / 2 * @centimeters_per_pixel()
-  @center = place.max(margin + shift).min(square.size - margin + shift)
+  (low, high) = (margin + shift, square.size - margin + shift)
+  give = smoothstep(following_zoom - 1, following_zoom, @zoom)
+  @center = place.max(low.min(low.mix(@scout, give))).min(high.max(high.mix(@scout, give)))
 }

@@ -97,7 +97,7 @@ fn farthest_from_middle(window: Vec2, frames_per_second: Int, speed: F32, edit d
         camera.resize(window, above: 188, below: 72)
       }
 
-      camera.glide(scout, following_zoom, glide_share(seconds))
+      camera.follow(scout, stride, following_zoom, glide_share(seconds))
       if frame < frames_per_second { continue }
       farthest = max(farthest, (camera.place_under(window / 2) - scout).length())
     }
@@ -120,4 +120,14 @@ test "in any window and at any pace, a followed scout stays within 1.7 cm of the
     window = vec2(F32(width), F32(height))
     expect farthest_from_middle(window, frames_per_second, speed, edit dice) < 1.7
   }
+}
+
+test "the picture stays put when a scout in a corner is let go, and can still show the whole square" {
+  var camera = Camera()
+  camera.resize(vec2(320, 568), above: 160, below: 56)
+  camera.follow(vec2(175, 1), Vec2.zero(), following_zoom, 1)
+  camera.drag(vec2(100, 100), Vec2.zero(), 1)
+  expect is_near(camera.place_under(vec2(160, 284)), vec2(175, 1))
+  camera.drag(vec2(100, 100), Vec2.zero(), 0.001)
+  expect fits_between_panels(camera)
 }

@@ -42,11 +42,12 @@ pub fn see_parasol(at: Vec2) { @parasol_at = at }
 
 pub fn aim_camera(window: Vec2, above: F32, below: F32, left: F32, followed: Vec2?, seconds: F32) {
   @camera.resize(window, above: above, below: below, left: left)
-  @camera.glide(
-    followed else @camera.place_under(window / 2),
-    @wanted_zoom else @camera.zoom,
-    glide_share(seconds),
-  )
+  (zoom, share) = (@wanted_zoom else @camera.zoom, glide_share(seconds))
+  if followed is some(scout) {
+    @camera.follow(scout, following.stride, zoom, share)
+  } else {
+    @camera.glide(@camera.place_under(window / 2), zoom, share)
+  }
 }
 
 // ## For the buttons and keys
