@@ -152,6 +152,21 @@ test "a second finger stops the parasol where it is, until both have lifted" {
   expect is_parasol_at(tab, vec2(24, 24) + moved * 2)
 }
 
+test "a finger on a dialog or behind it also stops the parasol" {
+  set_time_limit(12m)
+  tab = open_phone()
+  start = upright_point(tab, vec2(24, 24))
+  for other in [vec2(30, 330), vec2(4, 330)] {
+    land(tab, start)
+    keep_open(tab, ".choices", "n")
+    land(tab, other, finger: 2)
+    tab.press("escape")
+    slide(tab, start + vec2(100, 120))
+    for finger in 1..=2 { tab.finger_up(finger: finger) }
+    expect is_parasol_at(tab, vec2(24, 24))
+  }
+}
+
 // What happens to the finger that's on the parasol, and to the other one.
 type Step = grab | pull | let_go | other_lands | other_slides | other_lifts
 
