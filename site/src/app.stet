@@ -18,7 +18,7 @@ view Page() {
   <main
     class="light"
     on.keydown={if @keys.press(event, controls.commands) is some(chosen) { controls.run(chosen) }}
-    on.pointerdown={hands.notice_press(event)}
+    on.mount={hands.watch_presses(element)}
     on.wheel={hands.notice_wheel(event)}
   >
     <canvas

@@ -97,12 +97,15 @@ pub fn start_over() {
 
 // ## For the whole page
 
-// Either finger of a pinch may land on a panel, where the canvas doesn't hear of it. The browser
-// calls a finger primary if no other was down when it touched. This runs after `press`, so it also
-// undoes a grip that a second finger has just taken.
-pub fn notice_press(event: PointerEvent) {
-  is_primary = browser.event_of(event.handle)?.as<browser.PointerEvent>()?.is_primary
-  @is_pinch = is_primary == false or @pointers.count() > 1
+// Either finger of a pinch may land on a panel, where the canvas doesn't hear of it, or on a
+// dialog, which no press bubbles out of. So this hears each press first, on its way down. The
+// browser calls a finger primary if no other was down when it touched.
+pub fn watch_presses(root: HTMLElement) {
+  root.on_pointerdown(event => notice_press(event.is_primary), capture: true)
+}
+
+fn notice_press(is_primary: Bool) {
+  @is_pinch = not is_primary
   if @is_pinch { @grip = none }
 }
 
@@ -117,8 +120,10 @@ pub fn notice_wheel(event: PointerEvent) {
 pub fn press(event: PointerEvent) {
   if event.button != 0 { return }
   @pointers.press(event)
+  @is_pinch = @is_pinch or @pointers.count() > 1
   @was_shielded = is_shielded(event)
-  @grip = if is_on_parasol(event) { @parasol_at - place_of(event) } else { none }
+  can_grip = not @is_pinch and is_on_parasol(event)
+  @grip = if can_grip { @parasol_at - place_of(event) } else { none }
 }
 
 // A drag moves the parasol if it began there, and otherwise moves the camera. While a scout is

@@ -14,7 +14,8 @@ pub fn is_shielded(event: PointerEvent) -> Bool {
     or @closing_clicks.any(click => click.is_recent(event) and is_in(click.button, event))
 }
 
-// A button that closes its dialog, so that the second half of a double click lands on the square.
+// A button that closes its dialog. The second half of a double click would land on the square, so
+// its place is shielded for a moment.
 pub view ClosingButton(on.click, children: view(), ...button) {
   <button
     on.click={
