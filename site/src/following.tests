@@ -46,9 +46,17 @@ fn brightest(tab: BrowserTab, from: Vec2, way: Vec2, distances: [F32]) -> Int {
   points.map(at => brightness(tab.color_at(css("canvas"), F64(at.x), F64(at.y)))).max() else 0
 }
 
-test "through 50 seconds of fast forward on the smallest phone, the scout is seen each second" {
+test "through 50 seconds of fast forward on a sideways phone, the scout is seen each second" {
   set_time_limit(20m)
-  (width, height) = each((568, 320), (320, 568))
+  expect_scout_seen(568, 320)
+}
+
+test "through 50 seconds of fast forward on an upright phone, the scout is seen each second" {
+  set_time_limit(20m)
+  expect_scout_seen(320, 568)
+}
+
+fn expect_scout_seen(width: Int, height: Int) {
   tab = open_square(has_touch_screen: true)
   tab.set_gpu_drawing(false)
   tab.resize(width, height)

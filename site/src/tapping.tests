@@ -54,10 +54,19 @@ test "a tap on the title, the plate or a card does nothing, and one on the hint 
 // The hint and the news are the only panels that a tap goes through.
 const solid_panels = css(".panel:not(.hint, .headlines *)")
 
-test "in any window and either kind of game, a click on a panel does nothing" {
+test "in any window, a click on a panel does nothing in Just watch" {
   set_time_limit(20m)
+  expect_panels_solid("Just watch")
+}
+
+test "in any window, a click on a panel does nothing in a match" {
+  set_time_limit(20m)
+  expect_panels_solid("Strong ants")
+}
+
+fn expect_panels_solid(choice: Str) {
   tab = open_paused()
-  back(tab, each("Just watch", "Strong ants"))
+  back(tab, choice)
   tab.press("s")
   for (width, height) in windows {
     tab.resize(width, height)
