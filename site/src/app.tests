@@ -1,8 +1,8 @@
 import shading { Vec2, vec2 }
 import test_tabs { BrowserTab, css, open_tab, wait }
 import ./looking {
-  brightness, color_of, drag, fast_forward, hue_of, is_shown_upright, open_square, point_to,
-  shows_sponge, tap, skip_ahead, world_after,
+  brightness, color_of, drag, fast_forward, hue_of, is_shown_upright, open_square, point_to, back,
+  figure, land, open_phone, text_of, shows_sponge, tap, skip_ahead, world_after,
 }
 import ./draw/lanterns
 import ./draw/light { Light }
@@ -476,6 +476,36 @@ test "the game goes on from where it was after the GPU is lost" {
   tab.lose_gpu(missing_for: 1s)
   skip_ahead(tab, 3s)
   expect shows_sponge(tab, vec2(160, 88), 1)
+}
+
+// The GPU comes back within three seconds.
+fn tap_with_no_gpu(tab: BrowserTab) {
+  tab.lose_gpu(missing_for: 1s)
+  wait(200ms)
+  land(tab, vec2(250, 380))
+  tab.finger_up()
+  wait(100ms)
+}
+
+test "in a match, a tap while the GPU is lost counts for the hint only once its cake has fallen" {
+  set_time_limit(12m)
+  tab = open_phone()
+  tap_with_no_gpu(tab)
+  expect tab.has_text(css(".hint"), "Tap to drop cake.") and figure(tab, ".plate") == 3000
+  wait(3s)
+  expect text_of(tab, ".hint") == "Drag the parasol to cool the stone."
+  expect figure(tab, ".plate") == 2770
+}
+
+test "in Just watch, a tap while the GPU is lost counts for the hint at once, and falls later" {
+  set_time_limit(12m)
+  tab = open_phone()
+  back(tab, "Just watch")
+  tap_with_no_gpu(tab)
+  expect text_of(tab, ".hint") == "Drag the parasol to cool the stone."
+  expect figure(tab, ".left") == 6643
+  wait(3s)
+  expect figure(tab, ".left") == 6873
 }
 
 test "a phone shows the square on its side, with the buttons in one row" {

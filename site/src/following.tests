@@ -1,7 +1,7 @@
 // Page tests that the scout who's followed can be seen while she runs.
 import shading { Vec2, direction, vec2 }
 import test_tabs { BoundingBox, BrowserTab, css, wait }
-import ./looking { brightness, open_square }
+import ./looking { brightness, figure, land, open_phone, open_square, slide, upright_point }
 import ./sim/game
 import ./sim/world { World }
 import ./ui/thoughts
@@ -78,4 +78,23 @@ fn expect_scout_seen(width: Int, height: Int) {
   }
 
   expect looks >= 25 and lost == []
+}
+
+test "a drag of the parasol keeps the followed scout, and one of the ground lets her go" {
+  set_time_limit(12m)
+  tab = open_phone()
+  for key in ["s", "-"] { tab.press(key) }
+  start = upright_point(tab, vec2(24, 24))
+  land(tab, start)
+  slide(tab, start + 50)
+  tab.finger_up()
+  wait(100ms)
+  expect tab.is_visible(css(".caption"))
+
+  land(tab, vec2(250, 380))
+  slide(tab, vec2(200, 380))
+  tab.finger_up()
+  wait(100ms)
+  expect tab.count(css(".caption")) == 0 and figure(tab, ".plate") == 3000
+  expect tab.texts(css(".hint")) == ["Tap to drop cake."]
 }

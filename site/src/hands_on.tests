@@ -2,8 +2,8 @@
 import shading { Vec2, vec2 }
 import test_tabs { BrowserTab, css, open_tab, wait }
 import ./looking {
-  brightness, color_of, drag, fast_forward, hue_of, open_paused, open_square, point_to, skip_ahead,
-  upright_fit, world_after,
+  back, tap, text_of, wait_small, brightness, color_of, drag, fast_forward, hue_of, open_paused,
+  open_square, point_to, skip_ahead, upright_fit, world_after,
 }
 import ./rules/species { Species }
 import ./sim/ant { Ant }
@@ -152,6 +152,36 @@ test "a full square says so, and takes no more cake" {
   expect tab.is_visible(full) and tab.texts(css(".left")) == left
   wait(3s)
   expect not tab.is_visible(full)
+}
+
+test "in Just watch, a handful that a full square refuses still changes how the game goes" {
+  set_time_limit(20m)
+  (clicks, scores) =
+    each((70, "2,469 mg | 2,125 mg | 1,472 mg"), (71, "2,508 mg | 2,041 mg | 1,550 mg"))
+  tab = open_paused()
+  back(tab, "Just watch")
+  tab.click("Crumbs")
+  for _ in 0..clicks { tap(tab, vec2(88, 70)) }
+  wait(100ms)
+  expect tab.is_visible(full)
+
+  tab.press("f")
+  wait_small(tab, 15s)  // That's a minute at normal pace.
+  tab.press("p")
+  wait(100ms)
+  expect text_of(tab, ".score") == scores
+}
+
+test "Pause and Fast forward are never both on, and leaving either gives normal pace" {
+  tab = open_tab("/")
+  tab.press("p")
+  for (key, pause, fast) in [
+    ("f", "false", "true"), ("p", "true", "false"), ("p", "false", "false"),
+  ] {
+    tab.press(key)
+    expect tab.attribute("Pause", "aria-pressed") == pause
+    expect tab.attribute("Fast forward", "aria-pressed") == fast
+  }
 }
 
 test "the keys choose a serving and a pace, follow a scout and open the guide" {

@@ -167,6 +167,36 @@ test "a finger on a dialog or behind it also stops the parasol" {
   }
 }
 
+test "a finger on the ground makes a pinch with the mouse, which lets go of the parasol" {
+  set_time_limit(12m)
+  tab = open_phone()
+  start = upright_point(tab, vec2(24, 24))
+  move_mouse(tab, start)
+  tab.pointer_down()
+  land(tab, vec2(250, 380))
+  move_mouse(tab, start + 50)
+  tab.pointer_up()
+  tab.finger_up()
+  wait(100ms)
+  expect tab.has_text(css(".hint"), "Drag the parasol") and figure(tab, ".plate") == 3000
+}
+
+test "a tap on the parasol drops cake, and doesn't count as moving it" {
+  set_time_limit(12m)
+  tab = open_phone()
+  land(tab, upright_point(tab, vec2(24, 24)))
+  tab.finger_up()
+  expect is_parasol_at(tab, vec2(24, 24)) and figure(tab, ".plate") == 3000 - 230
+  expect text_of(tab, ".hint") == "Drag the parasol to cool the stone."
+}
+
+test "the right arrow moves the parasol toward the right of an upright window" {
+  set_time_limit(12m)
+  tab = open_phone()
+  for _ in 0..5 { tab.press("right") }
+  expect is_parasol_at(tab, vec2(24, 44))
+}
+
 // What happens to the finger that's on the parasol, and to the other one.
 type Step = grab | pull | let_go | other_lands | other_slides | other_lifts
 

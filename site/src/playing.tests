@@ -267,6 +267,20 @@ test "the result tells the difference that was made, and leads to the same morni
   expect text_of(tab, ".wager") == "Morning 1 · backing Quick ants" and not has_result(tab)
 }
 
+// The README's example.
+test "a slice at (88, 70) helps the strong ants to 10,057 mg" {
+  set_time_limit(20m)
+  tab = open_match()
+  tab.click("Slice")
+  tap(tab, vec2(88, 70))
+  wait(100ms)
+  expect figure(tab, ".plate") == 921
+  run_to_midnight(tab)
+  expect tab.is_visible("You won") and tab.has_text(css(".summary"), "You used 2,079 mg")
+  expect column(tab, 1) == ["5,031", "10,057", "4,363"]
+  expect column(tab, 3) == ["−1,660", "+2,355", "−2,488"]
+}
+
 test "a finger that's on the parasol at midnight doesn't spoil the next game's first tap" {
   set_time_limit(20m)
   tab = open_paused()
@@ -495,4 +509,15 @@ test "Z works in fast forward, but not after midnight" {
   tab.click("See the square")
   expect figure(tab, ".plate") <= 1200
   expect_nothing_to_take_back(tab)
+}
+
+test "a slice that's taken back at once costs nothing, and still changes the scores" {
+  set_time_limit(20m)
+  tab = open_match()
+  drop(tab, "3", vec2(88, 70))
+  press_z(tab)
+  run_to_midnight(tab)
+  expect tab.is_visible("You won") and tab.has_text(css(".summary"), "You used 0 mg")
+  expect column(tab, 1) == ["5,434", "8,664", "4,921"]
+  expect column(tab, 3) == ["−1,257", "+962", "−1,930"]
 }
