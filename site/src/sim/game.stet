@@ -70,14 +70,14 @@ pub fn Match.obey(edit self, order: Order) -> Refusal? {
 
   if @is_over() { return none }
   match order {
-    :serve(serving, at) => @world.serve_from(edit @plate, serving, at)
-    :serve_in_shade(serving) => @world.serve_from(edit @plate, serving, @world.shade())
+    :serve(serving, at) => @world.serve_in_match(edit @plate, serving, at)
+    :serve_in_shade(serving) => @world.serve_in_match(edit @plate, serving, @world.shade())
     :take_back => {
       @world.take_back_to(edit @plate)
       none
     }
-    :move_parasol(_) => {
-      @world.obey(order)
+    :move_parasol(to) => {
+      @world.move_parasol(to)
       @has_moved_parasol = true
       none
     }
@@ -141,11 +141,7 @@ pub fn Game.can_take_back(self) -> Bool {
 // Returns the reason to give the viewer, if cake that was asked for hasn't come.
 pub fn Game.obey(edit self, order: Order) -> Refusal? {
   match edit self {
-    :watching(world) => {
-      is_refused = world.is_full() and order is not :take_back | :move_parasol(_)
-      world.obey(order)
-      if is_refused { :full_square } else { none }
-    }
+    :watching(world) => world.obey(order)
     :playing(played) => played.obey(order)
   }
 }

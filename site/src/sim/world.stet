@@ -1,6 +1,8 @@
 // Everything that happens in the square. None of it needs a GPU.
 import shading { Vec2 }
-import ../rules/crumbs { is_new_drop, is_taken_back, keeps_last_drop }
+import ../rules/crumbs {
+  Flavor, Piece, Source, Weight, is_new_drop, is_taken_back, keeps_last_drop,
+}
 import ../rules/plate { Plate, is_fair_drop }
 import ../rules/species { Species }
 import ./cake { Cake }
@@ -26,16 +28,26 @@ pub table Serving | pieces: Size {
   slice           | 1
 }
 
-// The size of one of its pieces, and where that's let go if the serving is aimed at `at`.
-fn Serving.part(self, number: Int, at: Vec2, edit dice: Dice) -> (Portion, Vec2) {
-  match self {
-    :crumbs => (if number < 8 { :speck } else { :crumb }, at + dice.within(6))
-    :morsel => (:morsel, at)
-    :slice => (:slice, at)
-  }
+// A serving that's aimed at `at`, and is about to fall.
+data Drop { serving: Serving, at: Vec2, flavor: Flavor, source: Source, tick: Int }
+
+// Where one of its pieces is let go.
+fn Drop.place(self, edit dice: Dice) -> Vec2 {
+  if @serving == :crumbs { @at + dice.within(6) } else { @at }
 }
 
-// Why nothing of a serving fell.
+fn Drop.piece(self, number: Int, edit dice: Dice, most: Weight = Int.max_value()) -> Piece {
+  portion: Portion = match @serving {
+    :crumbs => if number < 8 { :speck } else { :crumb }
+    :morsel => :morsel
+    :slice => :slice
+  }
+
+  over = @place(edit dice)
+  portion.piece(over, @flavor, @source, @tick, edit dice, most: most)
+}
+
+// Why cake that was asked for hasn't come.
 pub type Refusal = empty_plate | full_square | ring
 
 // Something that the viewer does.
@@ -80,7 +92,10 @@ pub fn World.shade(self) -> Vec2 { @parasol.shade_center(@day()) }
 
 pub fn World.is_full(self) -> Bool { @commons.crumbs.is_full() }
 
-pub fn World.obey(edit self, order: Order) {
+// ## What the viewer does
+
+// Obeys as in "Just watch", where only a full square refuses cake. `Match.obey` is for a match.
+pub fn World.obey(edit self, order: Order) -> ignorable Refusal? {
   claim every species: Species {
     @commons.crumbs.score(species) == old @commons.crumbs.score(species)
   }
@@ -92,27 +107,38 @@ pub fn World.obey(edit self, order: Order) {
     identical(@commons.crumbs, old @commons.crumbs)
   }
 
-  match order {
-    :serve(serving, at) => @serve(serving, at)
-    :serve_in_shade(serving) => @serve(serving, @shade())
-    :take_back => @take_back()
-    :move_parasol(to) => @parasol = Parasol(to)
-    :send_cake => @send_cake()
+  claim if order is :take_back | :move_parasol(_) or old @commons.crumbs.pieces.size < 700 {
+    result is none
+  } else {
+    result == Refusal.full_square
   }
+
+  match order {
+    :serve(serving, at) => return @serve_while_watching(serving, at)
+    :serve_in_shade(serving) => return @serve_while_watching(serving, @shade())
+    :send_cake => return @send_cake()
+    :take_back => @take_back()
+    :move_parasol(to) => @move_parasol(to)
+  }
+
+  none
 }
 
-fn World.serve(edit self, serving: Serving, at: Vec2) {
+// The ants share the dice that a serving rolls, and the two kinds of game treat them differently.
+// Here each piece that there's no room for still rolls for its place, so even a handful that's
+// refused changes how the game goes. In a match it rolls nothing.
+fn World.serve_while_watching(edit self, serving: Serving, at: Vec2) -> Refusal? {
   // As much of the serving falls as there's room for.
   spec before = (old @commons).crumbs.pieces.size
   spec room = max(700 - before, 0)
   claim @commons.crumbs.pieces.size == before + min(if serving == :crumbs { 12 } else { 1 }, room)
   claim if room > 0 {
-    is_new_drop(old @commons.crumbs, @commons.crumbs)
+    result is none and is_new_drop(old @commons.crumbs, @commons.crumbs)
   } else {
-    identical(@commons.crumbs, old @commons.crumbs)
+    result == Refusal.full_square and identical(@commons.crumbs, old @commons.crumbs)
   }
 
-  source = @commons.crumbs.next_drop()
+  (was_full, drop) = (@is_full(), @next_drop(serving, at))
   for k in 0..serving.pieces {
     invariant @commons.crumbs.pieces.size == before + min(k, room)
     invariant every id, _ in (old @commons).crumbs.pieces { @commons.crumbs.pieces.has(id) }
@@ -122,15 +148,18 @@ fn World.serve(edit self, serving: Serving, at: Vec2) {
       identical(@commons.crumbs, old @commons.crumbs)
     }
 
-    (portion, over) = serving.part(k, at, edit @commons.dice)
-    if @is_full() { continue }
-    piece = portion.piece(over, @cake.flavor(), source, @commons.tick, edit @commons.dice)
-    @commons.crumbs.drop(piece)
+    if @is_full() {
+      _ = drop.place(edit @commons.dice)
+    } else {
+      @commons.crumbs.drop(drop.piece(k, edit @commons.dice))
+    }
   }
+
+  if was_full { :full_square } else { none }
 }
 
-// Serves cake as in a match. If none of it falls, this says why.
-pub fn World.serve_from(edit self, edit plate: Plate, serving: Serving, at: Vec2) -> Refusal? {
+// If none of the serving falls, this says why, and nothing changes.
+pub fn World.serve_in_match(edit self, edit plate: Plate, serving: Serving, at: Vec2) -> Refusal? {
   claim plate.used - old plate.used == @commons.crumbs.fallen - old @commons.crumbs.fallen
   claim is_fair_drop(old @commons.crumbs, @commons.crumbs) and @commons.tick == old @commons.tick
   claim if result is none {
@@ -148,19 +177,36 @@ pub fn World.serve_from(edit self, edit plate: Plate, serving: Serving, at: Vec2
   if plate.left == 0 { return :empty_plate }
   if @is_full() { return :full_square }
 
-  // The ants share these dice, so a serving that comes to nothing mustn't have rolled them.
+  // A serving that comes to nothing mustn't have rolled the ants' dice, so it rolls a copy.
   var dice = copy @commons.dice
-  (left, source) = (plate.left, @commons.crumbs.next_drop())
+  (left, drop) = (plate.left, @next_drop(serving, at))
   for k in 0..serving.pieces {
+    invariant plate.left <= left
+    invariant every id, _ in (old @commons).crumbs.pieces { @commons.crumbs.pieces.has(id) }
+    invariant if plate.left < left {
+      is_new_drop(old @commons.crumbs, @commons.crumbs)
+        and @commons.crumbs.last_drop_weight() == left - plate.left
+    } else {
+      identical(@commons.crumbs, old @commons.crumbs)
+    }
+
     if plate.left == 0 or @is_full() { break }
-    (portion, over) = serving.part(k, at, edit dice)
-    piece = portion.piece(over, @cake.flavor(), source, @commons.tick, edit dice, most: plate.left)
-    plate.drop(piece, edit @commons.crumbs)
+    plate.drop(drop.piece(k, edit dice, most: plate.left), edit @commons.crumbs)
   }
 
   if plate.left == left { return :ring }
   @commons.dice = dice
   none
+}
+
+fn World.next_drop(self, serving: Serving, at: Vec2) -> Drop {
+  Drop {
+    serving,
+    at,
+    flavor: @cake.flavor(),
+    source: @commons.crumbs.next_drop(),
+    tick: @commons.tick,
+  }
 }
 
 fn World.take_back(edit self) {
@@ -184,11 +230,18 @@ fn World.notice_loss(edit self) {
   for edit nest in @nests { nest.notice_loss(@commons.crumbs) }
 }
 
-fn World.send_cake(edit self) {
-  if not @cake.is_gone() or @is_full() { return }
+pub fn World.move_parasol(edit self, to: Vec2) { @parasol = Parasol(to) }
+
+// While a cake is still crossing there's no other, but that isn't a refusal.
+fn World.send_cake(edit self) -> ignorable Refusal? {
+  if @is_full() { return :full_square }
+  if not @cake.is_gone() { return none }
   @cake = Cake(@cakes_sent, edit @commons.dice)
   @cakes_sent += 1
+  none
 }
+
+// ## Time
 
 // Moves the world on by one tick.
 pub fn World.step(edit self) {

@@ -162,14 +162,12 @@ test gets_another_cake {
 test "the viewer can send a cake once the last has gone, unless the square is full" {
   var world = World(1)
   crossing = world.cake.at()
-  world.obey(:send_cake)
-  expect world.cake.at() == crossing
+  expect world.obey(:send_cake) is none and world.cake.at() == crossing
 
   while not world.cake.is_gone() { world.step() }
   var full = copy world
   while not full.is_full() { full.obey(:serve(:slice, vec2(20, 90))) }
-  world.obey(:send_cake)
-  full.obey(:send_cake)
+  expect world.obey(:send_cake) is none and full.obey(:send_cake) == Refusal.full_square
   expect not world.cake.is_gone() and full.cake.is_gone()
 }
 
@@ -248,19 +246,20 @@ test "a piece that would land in a ring doesn't fall, and one on the line does" 
     (:slice, vec2(92, 44.99), false),
   )
   var world = world_at(1, hour: 17), mine = Plate()
-  expect world.serve_from(edit mine, serving, at) == if falls { none } else { some(Refusal.ring) }
+  expect world.serve_in_match(edit mine, serving, at)
+    == if falls { none } else { some(Refusal.ring) }
   expect weights(world).size == (if falls { 1 } else { 0 })
   expect mine.left == 3000 - weights(world).sum()
 }
 
 test "a second slice weighs all that's left, and then the plate is empty even inside a ring" {
   var world = world_at(each(1..20), hour: 17), mine = Plate()
-  expect world.serve_from(edit mine, :slice, vec2(88, 70)) is none
+  expect world.serve_in_match(edit mine, :slice, vec2(88, 70)) is none
   expect weights(world) is [first] and 1800 <= first <= 2600 and mine.left == 3000 - first
-  expect world.serve_from(edit mine, :slice, vec2(88, 70)) is none
+  expect world.serve_in_match(edit mine, :slice, vec2(88, 70)) is none
   expect weights(world).size == 2 and world.weight_in_square() == 3000 and mine.left == 0
   for at in [vec2(88, 70), vec2(38, 68)] {
-    expect world.serve_from(edit mine, :slice, at) == Refusal.empty_plate
+    expect world.serve_in_match(edit mine, :slice, at) == Refusal.empty_plate
   }
 
   expect world.weight_in_square() == 3000 and mine.used == 3000
@@ -273,21 +272,21 @@ test "of a handful on a ring's line, just the crumbs that land outside it fall" 
   ringless.obey(:serve(:crumbs, vec2(58, 68)))
   outside = ringless.commons.crumbs.pieces.values()
     .filter(piece => (piece.at - vec2(38, 68)).length() >= 20)
-  expect world.serve_from(edit mine, :crumbs, vec2(58, 68)) is none
+  expect world.serve_in_match(edit mine, :crumbs, vec2(58, 68)) is none
   expect 0 < outside.size < 12 and world.commons.crumbs.pieces.values() == outside
   expect mine.left == 3000 - outside.sum(piece => piece.weight)
 }
 
 test "with 5 mg on the plate, a handful drops exactly 5 mg" {
   var world = world_at(each(1..20), hour: 17), mine = plate_with(5)
-  expect world.serve_from(edit mine, :crumbs, vec2(88, 70)) is none
+  expect world.serve_in_match(edit mine, :crumbs, vec2(88, 70)) is none
   expect world.weight_in_square() == 5 and mine.left == 0
 }
 
 // A whole slice would land 8 cm inside the edge, which is in the sun ants' ring.
 test "a piece that's cut down to what's left lands as one of its own size does" {
   var world = world_at(1, hour: 17), mine = plate_with(5)
-  expect world.serve_from(edit mine, :slice, vec2(92, -5)) is none
+  expect world.serve_in_match(edit mine, :slice, vec2(92, -5)) is none
   expect world.commons.crumbs.pieces.values() is [piece]
     and piece.weight == 5
     and 3 < piece.at.y < 4
@@ -301,12 +300,25 @@ test "the reason is an empty plate, else a full square, else the ring" {
     (1, 699, :ring),
   )
   var world = world_with(pieces), mine = plate_with(left)
-  expect world.serve_from(edit mine, :crumbs, vec2(38, 68)) == reason and mine.left == left
+  expect world.serve_in_match(edit mine, :crumbs, vec2(38, 68)) == reason and mine.left == left
 }
 
 test "a handful that fills the square costs only the crumbs that fell" {
   var world = world_with(697), mine = Plate()
   before = world.weight_in_square()
-  expect world.serve_from(edit mine, :crumbs, vec2(88, 70)) is none
+  expect world.serve_in_match(edit mine, :crumbs, vec2(88, 70)) is none
   expect weights(world).size == 700 and mine.used == world.weight_in_square() - before
+}
+
+fn next_roll(world: World) -> Int {
+  var dice = copy world.commons.dice
+  dice.whole(0, 1_000_000)
+}
+
+test "a handful that a full square refuses rolls the dice in Just watch, and not in a match" {
+  var watched = world_with(700), played = world_with(700), mine = Plate()
+  untried = next_roll(watched)
+  expect watched.obey(:serve(:crumbs, vec2(88, 70))) == Refusal.full_square
+  expect played.serve_in_match(edit mine, :crumbs, vec2(88, 70)) == Refusal.full_square
+  expect next_roll(watched) != untried and next_roll(played) == untried
 }
