@@ -1,12 +1,12 @@
 // The viewer's cake in a match, and the rings that keep it away from the nests.
 import shading { Vec2 }
-import ./crumbs { Crumbs, Piece, PieceId, is_taken_back, is_untouched }
+import ./crumbs { Crumbs, Piece, PieceId, is_untouched }
 import ./species { Species }
 
 pub const full_weight = 3000
 pub const ring_radius: F32 = 20
 
-// Both are in milligrams, and only `drop` and `take_back` can change them.
+// Both are in milligrams, and only `drop` and `put_back` can change them.
 pub type Plate { pub readonly left: Size = full_weight, pub readonly used: Size = 0 }
   claim @left + @used == 3000
 
@@ -48,12 +48,11 @@ pub fn Plate.drop(edit self, piece: Piece, edit crumbs: Crumbs) {
   @used += piece.weight
 }
 
-// Puts back what's left in the square of the last drop. Any that the ants have got home stays used.
-pub fn Plate.take_back(edit self, edit crumbs: Crumbs) {
-  proved require crumbs.last_drop_weight() <= @used
-  claim is_taken_back(old crumbs, crumbs) and @left == old @left + (old crumbs).last_drop_weight()
+// Puts back cake that has been taken out of the square.
+pub fn Plate.put_back(edit self, weight: Int) {
+  proved require 0 <= weight <= @used
+  claim @left == old @left + weight
 
-  weight = crumbs.take_back()
   @left += weight
   @used -= weight
 }

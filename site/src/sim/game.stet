@@ -50,6 +50,10 @@ pub fn Match.obey(edit self, order: Order) -> Refusal? {
     is_fair_drop(old @world.commons.crumbs, @world.commons.crumbs)
   }
 
+  claim if order == :take_back and old @world.commons.tick < 13_500 {
+    @plate.left == old @plate.left + (old @world).commons.crumbs.last_drop_weight()
+  }
+
   // Only cake that comes off the plate makes a drop.
   claim @world.commons.crumbs.drops
     == old @world.commons.crumbs.drops + (if @plate.used > old @plate.used { 1 } else { 0 })
@@ -73,7 +77,7 @@ pub fn Match.obey(edit self, order: Order) -> Refusal? {
     :serve(serving, at) => @world.serve_in_match(edit @plate, serving, at)
     :serve_in_shade(serving) => @world.serve_in_match(edit @plate, serving, @world.shade())
     :take_back => {
-      @world.take_back_to(edit @plate)
+      @plate.put_back(@world.take_back())
       none
     }
     :move_parasol(to) => {

@@ -209,25 +209,15 @@ fn World.next_drop(self, serving: Serving, at: Vec2) -> Drop {
   }
 }
 
-fn World.take_back(edit self) {
-  if not @commons.crumbs.can_take_back() { return }
-  @commons.crumbs.take_back()
-  @notice_loss()
-}
-
-// Takes back the last drop as in a match.
-pub fn World.take_back_to(edit self, edit plate: Plate) {
-  proved require @commons.crumbs.last_drop_weight() <= plate.used
+// Takes the last drop out of the square, in either kind of game, and returns the weight that left.
+pub fn World.take_back(edit self) -> ignorable Int {
   claim is_taken_back(old @commons.crumbs, @commons.crumbs)
-  claim plate.left == old plate.left + (old @commons).crumbs.last_drop_weight()
+  claim result == (old @commons).crumbs.last_drop_weight()
 
-  if not @commons.crumbs.can_take_back() { return }
-  plate.take_back(edit @commons.crumbs)
-  @notice_loss()
-}
-
-fn World.notice_loss(edit self) {
+  if not @commons.crumbs.can_take_back() { return 0 }
+  weight = @commons.crumbs.take_back()
   for edit nest in @nests { nest.notice_loss(@commons.crumbs) }
+  weight
 }
 
 pub fn World.move_parasol(edit self, to: Vec2) { @parasol = Parasol(to) }
