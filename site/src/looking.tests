@@ -10,7 +10,9 @@ import ./sim/world { World }
 const scale: F32 = 5
 const loading = 300ms
 
-// Phones both ways up, tablets and desktops, and each side of the style sheet's steps.
+// Phones both ways up, tablets and desktops. The pairs that are a pixel apart are on each side of a
+// step in the style sheet, except that 480 and 481 are just two more phones. Its steps at 350 and
+// 540 pixels wide, and at 420 tall, have no such pair.
 pub const windows = [
   (320, 568), (375, 660), (420, 740), (421, 740), (480, 800), (481, 800), (560, 800), (561, 800),
   (568, 320), (667, 375), (720, 500), (721, 500), (844, 390), (880, 500), (768, 1024), (1080, 700),

@@ -1,8 +1,8 @@
 import shading { vec2 }
 import ../rules/crumbs { Crumbs }
-import ./ant { Ant, Errand }
+import ./ant { Errand }
 import ./dice { Dice }
-import ./world { Serving }
+import ./world { Serving, all_ants }
 
 const first_scores = [6691, 7702, 6851]
 
@@ -147,12 +147,10 @@ fn plate_of(game: Game) -> Int {
   if game is :playing(played) { played.plate.left } else { panic("there's no plate") }
 }
 
-fn ants_in(world: World) -> List<Ant> { world.nests.flat_map(nest => nest.ants) }
-
 fn expect_nothing_to_take_back(edit game: Game) {
   before = copy game.world()
   expect not game.can_take_back() and game.obey(:take_back) is none
-  expect looks_same(game.world(), before) and ants_in(game.world()) == ants_in(before)
+  expect looks_same(game.world(), before) and all_ants(game.world()) == all_ants(before)
 }
 
 test "a handful is taken back whole, and the morsel before it is all that the result counts" {
@@ -228,8 +226,8 @@ test "of a slice that's being eaten, all but what's home goes back, even from th
   expect 0 < back < slice and plate_of(game) == 3000 - slice + back
   expect scores(game.world()) == scores(before) and game.world().commons.tick == before.commons.tick
 
-  for index, was in ants_in(before) {
-    now = ants_in(game.world())[index]
+  for index, was in all_ants(before) {
+    now = all_ants(game.world())[index]
     expect if is_at_nothing(was.errand, after) { now.errand is :scouting(_) } else { now == was }
   }
 
@@ -250,8 +248,8 @@ fn figures_after_meddling(wager: Wager?) -> List<Int> {
   scores(game.world()) + [game.world().weight_in_square()]
 }
 
-// These figures are from the program as it was before anything could be taken back.
-test "a game in which nothing is taken back goes just as it always did" {
+// These figures were recorded from a run, so that any change in how a game goes is noticed.
+test "a game of random orders ends on the recorded scores" {
   set_time_limit(5m)
   expect figures_after_meddling(none) == [2858, 4167, 5160, 5217]
   expect figures_after_meddling(Wager { backed: :quick }) == [2633, 3865, 4135, 2337]

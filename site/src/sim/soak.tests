@@ -10,9 +10,7 @@ import ./dice { Dice }
 import ./nest { Nest }
 import ./senses
 import ./square
-import ./world { Order, Serving, World }
-
-fn all_ants(world: World) -> List<Ant> { world.nests.flat_map(nest => nest.ants) }
+import ./world { Order, Serving, World, all_ants }
 
 // Some of these places are outside the square, as a tap in a wide window can be.
 fn meddle(edit dice: Dice) -> Order {

@@ -1,7 +1,10 @@
 import shading { vec2 }
 import ../rules/crumbs { Crumbs, Piece }
+import ./ant { Ant }
 import ./news { Deed }
 import ./square
+
+pub fn all_ants(world: World) -> List<Ant> { world.nests.flat_map(nest => nest.ants) }
 
 test "a handful of crumbs falls near the tap" {
   var world = World(1)
