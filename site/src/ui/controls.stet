@@ -1,14 +1,17 @@
 // The bar of buttons, and their keys.
 import icons { Icon }
+import shading { vec2 }
 import widgets/shortcuts { Command }
 import ../sim/world { Serving }
 import ./ending
 import ./following
-import ./hands
 import ./help
 import ./new_game
+import ./orders
 import ./play
+import ./steering
 
+// x and y are steps across and down the window, whichever way the square is shown.
 pub type Action =
   | choose(Serving)
   | drop_in_shade
@@ -56,16 +59,16 @@ pub const commands: List<Command<Action>> = [
 
 pub fn run(chosen: Action) {
   match chosen {
-    :choose(serving) => hands.choose(serving)
-    :drop_in_shade => hands.drop_in_shade()
-    :take_back => hands.take_back()
-    :nudge(x, y) => hands.nudge_parasol(x, y)
-    :send_cake => hands.send_cake()
-    :follow => hands.toggle_following()
-    :zoom_in => hands.zoom(1)
-    :zoom_out => hands.zoom(-1)
-    :look(x, y) => hands.look(x, y)
-    :show_all => hands.show_all()
+    :choose(serving) => orders.choose(serving)
+    :drop_in_shade => orders.drop_in_shade()
+    :take_back => orders.take_back()
+    :nudge(x, y) => orders.nudge_parasol(steering.camera.turn(vec2(F32(x), F32(y))))
+    :send_cake => orders.send_cake()
+    :follow => steering.toggle_following()
+    :zoom_in => steering.zoom(1)
+    :zoom_out => steering.zoom(-1)
+    :look(x, y) => steering.look(x, y)
+    :show_all => steering.show_all()
     :pause => play.toggle_pace(:paused)
     :hurry => play.toggle_pace(:fast)
     :new_game => new_game.open()
@@ -106,13 +109,13 @@ pub view Toolbar() {
 
 view Servings() {
   <div class="segmented" role="group" aria-label="What to drop">
-    <button aria-pressed={hands.serving == :crumbs} on.click={run(:choose(:crumbs))}>
+    <button aria-pressed={orders.serving == :crumbs} on.click={run(:choose(:crumbs))}>
       "Crumbs"
     </button>
-    <button aria-pressed={hands.serving == :morsel} on.click={run(:choose(:morsel))}>
+    <button aria-pressed={orders.serving == :morsel} on.click={run(:choose(:morsel))}>
       "Morsel"
     </button>
-    <button aria-pressed={hands.serving == :slice} on.click={run(:choose(:slice))}>"Slice"</button>
+    <button aria-pressed={orders.serving == :slice} on.click={run(:choose(:slice))}>"Slice"</button>
   </div>
 }
 

@@ -5,19 +5,23 @@ import ../sim/game { Wager }
 import ./ending
 import ./hands
 import ./help
+import ./orders
 import ./play
 import ./refusals
 import ./shields { ClosingButton }
 import ./standings
+import ./steering
 
 pub var is_open = false
 
 pub fn open() { @is_open = true }
 
-// With no wager, the viewer just watches.
+// With no wager, the viewer just watches. Nothing that was done in the last game carries over.
 pub fn begin(wager: Wager?) {
   @is_open = false
   hands.start_over()
+  orders.start_over()
+  steering.start_over()
   refusals.forget()
   ending.bring_back()
   play.begin(wager)

@@ -9,9 +9,10 @@ import ../sim/day
 import ../sim/game { Game, Outcome, Wager }
 import ../sim/world { World }
 import ./following
-import ./hands
+import ./orders
 import ./refusals
 import ./standings { Standings }
+import ./steering
 
 // A hidden tab gets no frames, and mustn't have to catch up on all that it missed.
 const longest_frame_ms = 100.0
@@ -82,7 +83,7 @@ task run_world {
     elapsed_ms = min(now - replace(edit last_frame, now), longest_frame_ms)
     if @has_gpu != true { continue }
 
-    for order in hands.take_orders() {
+    for order in orders.take_waiting() {
       // The plate won't be empty any more, or the square as full.
       if order == :take_back and running.can_take_back() { refusals.forget() }
       if running.obey(order) is some(reason) { refusals.tell(reason) }
@@ -117,7 +118,7 @@ task run_world {
 
     @can_send_cake = running is :watching(_) and world.cake.is_gone()
     @can_take_back = running.can_take_back()
-    hands.see_parasol(world.parasol.at)
+    orders.see_parasol(world.parasol.at)
     show(world, canvas, F32(elapsed_ms / 1000.0))
   }
 }
@@ -136,7 +137,7 @@ fn show(world: World, canvas: HTMLCanvasElement, seconds: F32) {
   }
 
   below = window.y - F32(toolbar.y - panel_gap)
-  hands.aim_camera(window, F32(above), below, F32(left), followed?.at, seconds)
+  steering.aim(window, F32(above), below, F32(left), followed?.at, seconds)
   graphics.resize_to_display(canvas, most_pixels)
-  scene.draw(canvas, world, hands.camera, followed, @stake is not none)
+  scene.draw(canvas, world, steering.camera, followed, @stake is not none)
 }
