@@ -4,6 +4,7 @@ import shading { Vec2, vec2 }
 import extra/gestures
 import ../sim/parasol
 import ./following
+import ./gesture { Gesture }
 import ./orders
 import ./play
 import ./shields { is_shielded }
@@ -12,31 +13,19 @@ import ./steering
 pub var is_over_parasol = false
 
 var pointers = gestures.Pointers()
+var gesture = Gesture()
 
-// While the parasol is held, this is the way from the pointer to its middle.
-var grip: Vec2? = none
-
-// Whether a second finger has touched since the first one did, even if it has lifted again.
-var is_pinch = false
-
-// Whether the latest press on the canvas was where a tap drops nothing.
-var was_shielded = false
-
-pub fn start_over() { @grip = none }
+pub fn start_over() { @gesture.let_go_of_parasol() }
 
 // ## For the whole page
 
 // Either finger of a pinch may land on a panel, where the canvas doesn't hear of it, or on a
-// dialog, which no press bubbles out of. So this hears each press first, on its way down. The
-// browser calls a finger primary if no other was down when it touched.
+// dialog, which no press bubbles out of. So this hears each press first, on its way down.
 pub fn watch_presses(root: HTMLElement) {
   root.on_pointerdown(event => notice_press(event.is_primary), capture: true)
 }
 
-fn notice_press(is_primary: Bool) {
-  @is_pinch = not is_primary
-  if @is_pinch { @grip = none }
-}
+fn notice_press(is_primary: Bool) { @gesture.press_on_page(is_primary) }
 
 // A pinch on a trackpad comes as the wheel with Ctrl held, and the browser would magnify the page.
 pub fn notice_wheel(event: PointerEvent) {
@@ -49,32 +38,36 @@ pub fn notice_wheel(event: PointerEvent) {
 pub fn press(event: PointerEvent) {
   if event.button != 0 { return }
   @pointers.press(event)
-  @is_pinch = @is_pinch or @pointers.count() > 1
-  @was_shielded = is_shielded(event)
-  can_grip = not @is_pinch and is_on_parasol(event)
-  @grip = if can_grip { orders.parasol_at - place_of(event) } else { none }
+  grip = if is_on_parasol(event) { orders.parasol_at - place_of(event) } else { none }
+  @gesture.press_on_canvas(@pointers.count(), grip, is_shielded(event))
 }
 
-// A drag moves the parasol if it began there, and otherwise moves the camera. While a scout is
-// followed, a pinch only zooms, so that it can't push her out of the picture.
 pub fn move(event: PointerEvent) {
   @is_over_parasol = is_on_parasol(event)
   motion = @pointers.move(event) else return
-  if @grip is some(grip) { return orders.move_parasol(place_of(event) + grip) }
-  if @is_pinch and following.species is not none { return steering.zoom_by(F32(motion.scale)) }
-  following.stop()
-  steering.move(motion)
+  match @gesture.hold {
+    :parasol(grip) => orders.move_parasol(place_of(event) + grip)
+
+    // This only zooms, so that it can't push a followed scout out of the picture.
+    :pinch if following.species is not none => steering.zoom_by(F32(motion.scale))
+    :pinch | :ground => {
+      following.stop()
+      steering.move(motion)
+    }
+  }
 }
 
-// A tap drops cake, even through the parasol. It may slip a little, so both its ends count.
+// A tap may slip a little, onto a shield or off it, so both its ends count.
 pub fn lift(event: PointerEvent) {
-  @grip = none
-  is_tap = @pointers.lift(event) and not @is_pinch
-  if is_tap and not @was_shielded and not is_shielded(event) { orders.drop_at(place_of(event)) }
+  @gesture.let_go_of_parasol()
+  is_tap = @pointers.lift(event)
+  if is_tap and @gesture.may_drop_cake() and not is_shielded(event) {
+    orders.drop_at(place_of(event))
+  }
 }
 
 pub fn cancel(event: PointerEvent) {
-  @grip = none
+  @gesture.let_go_of_parasol()
   @pointers.cancel(event)
 }
 
