@@ -9,6 +9,7 @@ import ./help
 import ./new_game
 import ./orders
 import ./play
+import ./readings
 import ./steering
 
 // x and y are steps across and down the window, whichever way the square is shown.
@@ -79,15 +80,19 @@ pub fn run(chosen: Action) {
 
 pub view Toolbar() {
   <div class="toolbar panel">
-    if play.outcome is none {
+    if readings.outcome is none {
       <Servings/>
     } else {
       <button class="primary" on.click={run(:show_result)}>"Result"</button>
     }
-    <Tool label="Take back" disabled={not play.can_take_back} on.click={run(:take_back)}>
+    <Tool label="Take back" disabled={not readings.can_take_back} on.click={run(:take_back)}>
       <Icon name={icons.undo_2}/>
     </Tool>
-    <Tool label="Send another cake" disabled={not play.can_send_cake} on.click={run(:send_cake)}>
+    <Tool
+      label="Send another cake"
+      disabled={not readings.can_send_cake}
+      on.click={run(:send_cake)}
+    >
       <Icon name={icons.cake}/>
     </Tool>
     <Tool

@@ -8,7 +8,7 @@ import ../sim/game { Wager }
 import ./controls
 import ./help
 import ./new_game
-import ./play
+import ./readings
 import ./shields { ClosingButton }
 import ./standings { milligrams }
 
@@ -46,7 +46,7 @@ fn Row.of(tally: Tally) -> Row {
 pub view Result() {
   var keys = shortcuts.Listener()
 
-  ended = play.outcome else return
+  ended = readings.outcome else return
 
   if @is_put_aside or new_game.is_open or help.is_open { return }
   <Dialog

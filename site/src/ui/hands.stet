@@ -6,7 +6,7 @@ import ../sim/parasol
 import ./following
 import ./gesture { Gesture }
 import ./orders
-import ./play
+import ./readings
 import ./shields { is_shielded }
 import ./steering
 
@@ -82,5 +82,5 @@ fn place_of(event: PointerEvent) -> Vec2 {
 
 // Once a match is over, the parasol is just part of the ground.
 fn is_on_parasol(event: PointerEvent) -> Bool {
-  play.outcome is none and (place_of(event) - orders.parasol_at).length() < parasol.radius
+  readings.outcome is none and (place_of(event) - orders.parasol_at).length() < parasol.radius
 }

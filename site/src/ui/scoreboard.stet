@@ -1,13 +1,13 @@
 // The title, the weather, the plate, a card for each colony, and the news.
 import ./new_game
-import ./play
+import ./readings
 import ./standings { Standing, milligrams }
 
 pub view Scoreboard() {
   <header>
     <div class="panel title">
       <h1>"Crumbs From the Wedding"</h1>
-      if play.standings is some(now) {
+      if readings.standings is some(now) {
         <p>
           <span class="weather">"{now.clock} · stone {now.stone_heat} °C"</span>
           " · "
@@ -16,7 +16,7 @@ pub view Scoreboard() {
       }
     </div>
     <Plate/>
-    if play.standings is some(now) {
+    if readings.standings is some(now) {
       <ul class="colonies">
         for colony in now.colonies { <Card colony={colony}/> }
       </ul>
@@ -27,7 +27,7 @@ pub view Scoreboard() {
 // While the viewer just watches, an invitation takes the plate's place.
 view Plate() {
   <div class="panel game">
-    if play.stake is some(stake) {
+    if readings.stake is some(stake) {
       <p class="stake {stake.wager.backed.name}">
         <strong class="plate">"{milligrams(stake.left)} on the plate"</strong>
         <small class="wager">{standings.describe(stake.wager)}</small>
@@ -53,7 +53,7 @@ view Card(colony: Standing) {
 }
 
 pub view Headlines() {
-  now = play.standings else return
+  now = readings.standings else return
 
   <ul class="headlines" aria-label="News">
     for index, headline in now.headlines key index {

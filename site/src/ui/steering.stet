@@ -4,6 +4,7 @@ import extra/gestures { Motion }
 import ../draw/camera { Camera, following_zoom, glide_share, whole_square }
 import ../sim/square
 import ./following
+import ./margins { Margins }
 
 const zoom_per_key: F32 = 1.35
 
@@ -52,8 +53,8 @@ pub fn start_over() {
 
 // ## For the loop
 
-pub fn aim(window: Vec2, above: F32, below: F32, left: F32, followed: Vec2?, seconds: F32) {
-  @camera.resize(window, above: above, below: below, left: left)
+pub fn aim(window: Vec2, margins: Margins, followed: Vec2?, seconds: F32) {
+  @camera.resize(window, above: margins.above, below: margins.below, left: margins.left)
   (zoom, share) = (@wanted_zoom else @camera.zoom, glide_share(seconds))
   if followed is some(scout) {
     @camera.follow(scout, following.stride, zoom, share)
