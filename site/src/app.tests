@@ -466,6 +466,22 @@ test "the hint shrinks as the viewer tries things" {
   expect tab.count(css(".hint")) == 0
 }
 
+test "any new game brings back the hint, unless cake is dropped before its first frame" {
+  set_time_limit(12m)
+  tab = open_phone()
+  for is_quick in [false, true] {
+    for choice in ["Just watch", "Just watch", "Sun ants", "Sun ants"] {
+      tab.press("d")
+      wait(100ms)
+      tab.press("n")
+      tab.click(css(".choice button", text: choice))
+      if is_quick { tab.press("d") }
+      wait(300ms)
+      expect tab.has_text(css(".hint"), "Tap to drop cake.") == not is_quick
+    }
+  }
+}
+
 test "the game goes on from where it was after the GPU is lost" {
   set_time_limit(12m)
   tab = open_square()

@@ -21,12 +21,11 @@ pub table character(species: Species) -> Str {
 
 // It goes once the viewer has tried both things, or it's too late to.
 pub view Hint() {
-  // In a match, a try may come to nothing.
-  has_dropped_cake = readings.stake?.has_dropped else orders.has_dropped_cake
-
-  if (has_dropped_cake and orders.has_moved_parasol) or readings.outcome is not none { return }
+  if (readings.has_dropped_cake and orders.has_moved_parasol) or readings.outcome is not none {
+    return
+  }
   <p class="panel hint">
-    if not has_dropped_cake { "Tap to drop cake. " }
+    if not readings.has_dropped_cake { "Tap to drop cake. " }
     if not orders.has_moved_parasol { "Drag the parasol to cool the stone." }
   </p>
 }

@@ -2,9 +2,9 @@
 import shading { Vec2 }
 import ../sim/parasol
 import ../sim/world { Order, Serving }
+import ./readings
 
 pub var serving = Serving.morsel
-pub var has_dropped_cake = false
 pub var has_moved_parasol = false
 
 // Where the parasol will be once the waiting orders have been obeyed.
@@ -19,7 +19,7 @@ pub fn drop_at(place: Vec2) { drop_cake(:serve(@serving, place)) }
 pub fn drop_in_shade() { drop_cake(:serve_in_shade(@serving)) }
 
 fn drop_cake(order: Order) {
-  @has_dropped_cake = true
+  readings.notice_try()
   @waiting.push(order)
 }
 
@@ -36,7 +36,7 @@ pub fn move_parasol(to: Vec2) {
 pub fn nudge_parasol(way: Vec2) { move_parasol(@parasol_at + way * 4) }
 
 pub fn start_over() {
-  (@serving, @has_dropped_cake, @has_moved_parasol) = (:morsel, false, false)
+  (@serving, @has_moved_parasol) = (:morsel, false)
   (@waiting, @parasol_at) = ([], parasol.opening_place)
 }
 

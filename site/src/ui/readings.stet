@@ -4,14 +4,18 @@ import ./standings { Standings }
 
 const ms_per_reading = 250.0
 
-// `left` is the milligrams on the plate. `has_dropped` stays true when a drop is taken back.
-pub data Stake { wager: Wager, left: Int, has_dropped: Bool }
+// `left` is the milligrams on the plate.
+pub data Stake { wager: Wager, left: Int }
 
 pub var standings: Standings? = none  // There are none until the game starts.
 pub var stake: Stake? = none          // There's one while a match is on.
 pub var outcome: Outcome? = none
 pub var can_send_cake = false
 pub var can_take_back = false
+
+// While a plate is showing, a try may come to nothing, so only cake that has fallen counts.
+// Otherwise a try counts at once, even if it's waiting for a GPU. Taking back doesn't undo it.
+pub var has_dropped_cake = false
 
 var next_reading = 0.0
 
@@ -20,6 +24,11 @@ pub fn start_over(has_gpu: Bool) {
 
   // With a GPU, the next frame replaces these.
   if not has_gpu { (@standings, @stake) = (none, none) }
+  if @stake is none { @has_dropped_cake = false }
+}
+
+pub fn notice_try() {
+  if @stake is none { @has_dropped_cake = true }
 }
 
 // `now` is the frame's time in milliseconds.
@@ -33,16 +42,17 @@ pub fn update(running: Game, now: F64, is_paused: Bool) {
     (@standings, @next_reading) = (Standings.of(running.world()), now + ms_per_reading)
   }
 
-  @stake = stake_in(running)
+  // A plate that's showing in Just watch is the last game's, and this frame takes it away.
+  if running is :playing(_) or @stake is not none {
+    @has_dropped_cake = running.world().commons.crumbs.drops > 0
+  }
+
+  @stake = if running is :playing(played) {
+    Stake { wager: played.wager, left: played.plate.left }
+  } else {
+    none
+  }
+
   @can_send_cake = running is :watching(world) and world.cake.is_gone()
   @can_take_back = running.can_take_back()
-}
-
-fn stake_in(running: Game) -> Stake? {
-  :playing(played) = running else return none
-  Stake {
-    wager: played.wager,
-    left: played.plate.left,
-    has_dropped: played.world.commons.crumbs.drops > 0,
-  }
 }
