@@ -1,13 +1,15 @@
 import shading { Vec2, vec2 }
 import test_tabs { BrowserTab, css, open_tab, wait }
-import ./looking {
-  brightness, color_of, drag, fast_forward, hue_of, is_shown_upright, open_square, point_to, back,
-  figure, land, open_phone, text_of, shows_sponge, tap, skip_ahead, world_after,
-}
 import ./draw/lanterns
 import ./draw/light { Light }
 import ./draw/petals
 import ./draw/signs
+import ./helpers/games {
+  begin_paused, fast_forward, open_phone, open_square, skip_ahead, world_after,
+}
+import ./helpers/looking { brightness, color_of, hue_of, is_shown_upright, shows_sponge }
+import ./helpers/pointing { click_place, drag_place, hover_place, land }
+import ./helpers/reading { figure, text_of }
 import ./rules/species { Species }
 import ./sim/ant { Ant }
 import ./sim/day
@@ -85,9 +87,9 @@ test "the cake is seen crossing, and its slices lie where they fell" {
 test "a tap drops the chosen size of cake where it lands" {
   set_time_limit(12m)
   tab = open_square()
-  tap(tab, vec2(20, 90))
+  click_place(tab, vec2(20, 90))
   tab.click("Slice")
-  tap(tab, vec2(160, 30))
+  click_place(tab, vec2(160, 30))
   skip_ahead(tab, 700ms)
   expect shows_sponge(tab, vec2(20, 90), 1)
   expect not shows_sponge(tab, vec2(20, 90), 3.3)
@@ -100,9 +102,9 @@ test "dragging the parasol moves it and its shade" {
   (from, to) = (world_after(0s).parasol.at, vec2(140, 15))
   shade = to + vec2(17, 8)
   (canopy_before, sunlit) = (color_of(tab, from + 0.7), color_of(tab, shade))
-  point_to(tab, from + 3)
+  hover_place(tab, from + 3)
   tab.pointer_down()
-  point_to(tab, to + 3)
+  hover_place(tab, to + 3)
   tab.pointer_up()
   wait(100ms)
   expect brightness(color_of(tab, from + 0.7)) < brightness(canopy_before) - 20
@@ -166,7 +168,7 @@ test "at noon, ants and cake keep their colors under the parasol" {
 }
 
 fn move_parasol(tab: BrowserTab, edit held: Vec2, to: Vec2) {
-  drag(tab, held, to)
+  drag_place(tab, held, to)
   held = to
   skip_ahead(tab, 200ms)
   tab.set_gpu_drawing(false)
@@ -485,7 +487,7 @@ test "any new game brings back the hint, unless cake is dropped before its first
 test "the game goes on from where it was after the GPU is lost" {
   set_time_limit(12m)
   tab = open_square()
-  tap(tab, vec2(160, 88))
+  click_place(tab, vec2(160, 88))
   skip_ahead(tab, 700ms)
   tab.click("Pause")
   tab.set_gpu_drawing(false)
@@ -516,7 +518,7 @@ test "in a match, a tap while the GPU is lost counts for the hint only once its 
 test "in Just watch, a tap while the GPU is lost counts for the hint at once, and falls later" {
   set_time_limit(12m)
   tab = open_phone()
-  back(tab, "Just watch")
+  begin_paused(tab, "Just watch")
   tap_with_no_gpu(tab)
   expect text_of(tab, ".hint") == "Drag the parasol to cool the stone."
   expect figure(tab, ".left") == 6643

@@ -1,7 +1,11 @@
 // Page tests that the scout who's followed can be seen while she runs.
 import shading { Vec2, direction, vec2 }
 import test_tabs { BoundingBox, BrowserTab, css, wait }
-import ./looking { brightness, figure, land, open_phone, open_square, slide, upright_point }
+import ./helpers/games { open_phone, open_square }
+import ./helpers/looking { brightness }
+import ./helpers/pointing { land, slide }
+import ./helpers/reading { figure }
+import ./helpers/windows { upright_point }
 import ./sim/game
 import ./sim/world { World }
 import ./ui/thoughts

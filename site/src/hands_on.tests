@@ -1,10 +1,13 @@
 // Page tests of the wheel, fingers and keys.
 import shading { Vec2, vec2 }
 import test_tabs { BrowserTab, css, open_tab, wait }
-import ./looking {
-  back, tap, text_of, wait_small, brightness, color_of, drag, fast_forward, hue_of, open_paused,
-  open_square, point_to, skip_ahead, upright_fit, world_after,
+import ./helpers/games {
+  begin_paused, fast_forward, open_paused, open_square, skip_ahead, wait_small, world_after,
 }
+import ./helpers/looking { brightness, color_of, hue_of }
+import ./helpers/pointing { click_place, drag_place, hover_place }
+import ./helpers/reading { text_of }
+import ./helpers/windows { upright_fit }
 import ./rules/species { Species }
 import ./sim/ant { Ant }
 import ./sim/dice { Dice }
@@ -53,7 +56,7 @@ test "a pinch zooms and a drag pans, and neither drops cake or moves the parasol
   tab.finger_up(finger: 2)
   expect is_showing(tab, 1.5, about: pinched)
 
-  drag(tab, middle, middle + vec2(20, 10))
+  drag_place(tab, middle, middle + vec2(20, 10))
   expect is_showing(tab, 1.5, about: pinched, shift: vec2(20, 10))
   expect tab.is_visible(untried)
 
@@ -75,7 +78,7 @@ test "a pinch and a drag work through the scoreboard" {
   pinched = vec2(68, F32(y / 5))
   expect is_showing(tab, 1.25, about: pinched)
 
-  drag(tab, pinched, pinched + vec2(10, -5))
+  drag_place(tab, pinched, pinched + vec2(10, -5))
   expect is_showing(tab, 1.25, about: pinched, shift: vec2(10, -5))
 }
 
@@ -139,7 +142,7 @@ const full = "The square is full. Let the ants clear some of it."
 test "a full square says so, and takes no more cake" {
   set_time_limit(12m)
   tab = open_paused()
-  point_to(tab, middle)  // A toast stays for as long as the pointer is over it.
+  hover_place(tab, middle)  // A toast stays for as long as the pointer is over it.
   tab.press("1")
   for _ in 0..(700 - world_after(0s).commons.crumbs.pieces.size).ceil_div(12) { tab.press("d") }
   tab.press("left")
@@ -159,9 +162,9 @@ test "in Just watch, a handful that a full square refuses still changes how the 
   (clicks, scores) =
     each((70, "2,469 mg | 2,125 mg | 1,472 mg"), (71, "2,508 mg | 2,041 mg | 1,550 mg"))
   tab = open_paused()
-  back(tab, "Just watch")
+  begin_paused(tab, "Just watch")
   tab.click("Crumbs")
-  for _ in 0..clicks { tap(tab, vec2(88, 70)) }
+  for _ in 0..clicks { click_place(tab, vec2(88, 70)) }
   wait(100ms)
   expect tab.is_visible(full)
 
@@ -309,7 +312,7 @@ test "only a drag with one finger or the mouse stops following, and no pinch dro
     if not is_following(tab) and dice.chance(0.8) { tab.press("s") }
     if touch_at_random(tab, edit dice) { pinches += 1 }
     if dice.chance(0.2) {
-      drag(tab, vec2(20, 30), vec2(40, 30))
+      drag_place(tab, vec2(20, 30), vec2(40, 30))
       expect not is_following(tab)
     }
   }

@@ -1,10 +1,9 @@
 // Page tests that nothing hides what the viewer needs to see or press.
 import shading { Vec2, vec2 }
 import test_tabs { BoundingBox, BrowserTab, becomes_true, css, open_tab, wait }
-import ./looking {
-  back, brightness, is_inside, is_shown_upright, open_paused, open_phone, open_square, skip_ahead,
-  windows,
-}
+import ./helpers/games { begin_paused, open_paused, open_phone, open_square, skip_ahead }
+import ./helpers/looking { brightness, is_shown_upright }
+import ./helpers/windows { is_inside, windows }
 import ./rules/species { Species }
 
 with test_tabs
@@ -104,7 +103,7 @@ test "a narrow phone's cards have room for what each colony is doing" {
 test "in any window, every panel is inside it and has room for its words" {
   set_time_limit(12m)
   tab = open_paused()
-  back(tab, each("Just watch", "Strong ants"))
+  begin_paused(tab, each("Just watch", "Strong ants"))
   tab.press("s")
   wait(100ms)
   expect windows.filter(((width, height)) => not does_all_fit(tab, width, height)) == []
@@ -120,7 +119,7 @@ test "in any window, with a mouse or a touch screen, the buttons are in one row 
   set_time_limit(12m)
   tab = open_square(has_touch_screen: each(false, true))
   tab.set_gpu_drawing(false)
-  back(tab, "Strong ants")
+  begin_paused(tab, "Strong ants")
   expect windows.filter(((width, height)) => not are_buttons_in_reach(tab, width, height)) == []
 }
 
@@ -152,7 +151,7 @@ test "in any window, the guide opens at its beginning" {
 test "in any upright window, the whole square is shown clear of the title, the plate and the cards" {
   set_time_limit(12m)
   tab = open_paused()
-  back(tab, "Strong ants")
+  begin_paused(tab, "Strong ants")
   for (width, height) in windows.filter(((width, height)) => height > width) {
     tab.resize(width, height)
     expect is_shown_upright(tab)
@@ -201,7 +200,7 @@ test "when a game begins on a sideways phone, no panel covers a nest or the para
   for (width, height) in [(568, 320), (667, 375), (844, 390)] {
     tab.resize(width, height)
     tab.press("+")
-    back(tab, choice)
+    begin_paused(tab, choice)
     expect is_shown_sideways(tab) and are_nests_and_parasol_clear(tab)
   }
 }
@@ -225,7 +224,7 @@ test "in any window, a touch screen's dialogs have room for their buttons and fi
   tab = open_square(has_touch_screen: true)
   tab.set_gpu_drawing(false)
   tab.resize(320, 568)
-  back(tab, "Strong ants")
+  begin_paused(tab, "Strong ants")
   tab.press("f")
   wait(54s)
   expect tab.is_visible("You won")

@@ -1,10 +1,10 @@
 // Page tests that a pinch changes nothing but the camera, wherever its fingers land.
 import shading { Vec2, vec2 }
 import test_tabs { BrowserTab, css, wait }
-import ./looking {
-  back, figure, is_inside, land, middle_of, move_mouse, open_phone, sides_of, slide, text_of,
-  upright_fit, upright_point,
-}
+import ./helpers/games { begin_paused, open_phone }
+import ./helpers/pointing { land, move_mouse, slide }
+import ./helpers/reading { figure, text_of }
+import ./helpers/windows { is_inside, middle_of, sides_of, upright_fit, upright_point }
 import ./rules/species { Species }
 
 with test_tabs
@@ -253,7 +253,7 @@ test "no pinch moves the parasol or drops cake, wherever its other finger lands 
 
 fn are_pinches_harmless(tab: BrowserTab, other: Str) -> Bool {
   // The parasol goes to the middle of a new game, with the caption up and the whole square shown.
-  back(tab, "Strong ants")
+  begin_paused(tab, "Strong ants")
   for key in ["s", "-"] { tab.press(key) }
   var parasol = vec2(88, 50)
   land(tab, upright_point(tab, vec2(24, 24)))

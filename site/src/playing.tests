@@ -2,10 +2,13 @@
 import math
 import shading { Vec2, vec2 }
 import test_tabs { BrowserTab, css, open_tab, wait }
-import ./looking {
-  back, brightness, color_of, drag, figure, hue_of, is_inside, is_shown_upright, open_paused,
-  open_square, run_to_midnight, shows_sponge, skip_ahead, tap, text_of, wait_small,
+import ./helpers/games {
+  begin_paused, open_match, open_paused, open_square, run_to_midnight, skip_ahead, wait_small,
 }
+import ./helpers/looking { brightness, color_of, hue_of, is_shown_upright, shows_sponge }
+import ./helpers/pointing { click_place, drag_place }
+import ./helpers/reading { figure, text_of }
+import ./helpers/windows { is_inside }
 import ./rules/species { Species }
 import ./sim/world { World }
 
@@ -65,47 +68,47 @@ test "a match shows its morning, its colony and a plate that each piece comes of
   set_time_limit(12m)
   tab = open_paused()
   expect tab.count(css(".plate")) == 0
-  back(tab, "Strong ants")
+  begin_paused(tab, "Strong ants")
   expect text_of(tab, ".wager") == "Morning 1 · backing Strong ants"
   expect text_of(tab, ".plate") == "3,000 mg on the plate"
   before = World(1).weight_in_square()
   expect text_of(tab, ".title p") == "06:50 · stone 26 °C · {before.with_commas()} mg left"
 
   tab.click("Slice")
-  tap(tab, vec2(88, 70))
+  click_place(tab, vec2(88, 70))
   wait(100ms)
   slice = figure(tab, ".left") - before
   expect 1800 <= slice <= 2600 and figure(tab, ".plate") == 3000 - slice
-  tap(tab, vec2(88, 70))
+  click_place(tab, vec2(88, 70))
   wait(100ms)
   expect figure(tab, ".plate") == 0 and figure(tab, ".left") == before + 3000
 
   tab.press("f")
   wait(2s)
   expect tab.is_disabled("Send another cake")
-  back(tab, "Just watch")
+  begin_paused(tab, "Just watch")
   expect tab.count(css(".plate")) == 0 and tab.is_visible("Back a colony")
 }
 
 test "a drop that comes to nothing gets one reason, which is always the latest" {
   set_time_limit(12m)
   tab = open_paused()
-  back(tab, "Strong ants")
+  begin_paused(tab, "Strong ants")
   left = figure(tab, ".left")
-  tap(tab, vec2(57, 68))
+  click_place(tab, vec2(57, 68))
   wait(100ms)
   expect reasons(tab) == ["That would land inside a nest's ring."]
   expect figure(tab, ".plate") == 3000 and figure(tab, ".left") == left
   expect tab.has_text(css(".hint"), "Tap to drop cake.")
 
-  tap(tab, vec2(58, 68))
+  click_place(tab, vec2(58, 68))
   wait(100ms)
   expect 150 <= figure(tab, ".left") - left <= 380
     and not tab.has_text(css(".hint"), "Tap to drop cake.")
 
   tab.press("3")
-  for _ in 0..2 { tap(tab, vec2(88, 70)) }
-  tap(tab, vec2(38, 68))
+  for _ in 0..2 { click_place(tab, vec2(88, 70)) }
+  click_place(tab, vec2(38, 68))
   wait(100ms)
   expect reasons(tab) == ["Your plate is empty."]
   wait(3s)
@@ -114,7 +117,7 @@ test "a drop that comes to nothing gets one reason, which is always the latest" 
   wait(100ms)
   expect reasons(tab) == ["Your plate is empty."] and figure(tab, ".left") == left + 3000
 
-  back(tab, "Strong ants")
+  begin_paused(tab, "Strong ants")
   expect reasons(tab) == []
 }
 
@@ -135,7 +138,7 @@ test "in a match each nest has a ring of 20 cm, and otherwise it has none" {
   tab = open_square()
   expect not Species.all.any(species => is_circled(tab, species, 20))
   tab.set_gpu_drawing(false)
-  back(tab, "Sun ants")
+  begin_paused(tab, "Sun ants")
   skip_ahead(tab, 200ms)
   for species in Species.all {
     expect [F32(19), 20, 21].map(radius => is_circled(tab, species, radius)) == [false, true, false]
@@ -145,11 +148,11 @@ test "in a match each nest has a ring of 20 cm, and otherwise it has none" {
 test "a game that's chosen while the GPU is lost shows none of the last one, and begins later" {
   set_time_limit(12m)
   tab = open_paused()
-  back(tab, "Sun ants")
+  begin_paused(tab, "Sun ants")
   tab.lose_gpu(missing_for: 1s)
   wait(200ms)
   expect tab.count(css(".plate")) == 1
-  back(tab, "Quick ants")
+  begin_paused(tab, "Quick ants")
   expect tab.count(css(".plate, .colony, .weather")) == 0
   wait(3s)
   expect text_of(tab, ".wager") == "Morning 1 · backing Quick ants"
@@ -170,7 +173,7 @@ const left_alone: List<Text> = [
 test "a match that's left alone ends at 00:00, and nothing that the viewer does then changes it" {
   set_time_limit(20m)
   tab = open_paused()
-  back(tab, "Quick ants")
+  begin_paused(tab, "Quick ants")
   tab.press("f")
   wait_small(tab, 53s)
   tab.press("f")
@@ -184,9 +187,9 @@ test "a match that's left alone ends at 00:00, and nothing that the viewer does 
   expect text_of(tab, ".title p") == "00:00 · stone 17 °C · 7,883 mg left"
   expect text_of(tab, ".score") == "6,691 mg | 7,702 mg | 6,851 mg"
   (figures, at_midnight) = (text_of(tab, "main > header"), picture(tab))
-  tap(tab, vec2(88, 50))
+  click_place(tab, vec2(88, 50))
   for key in ["d", "c", "right", "right", "down", "f"] { tab.press(key) }
-  drag(tab, vec2(24, 24), vec2(66, 30))
+  drag_place(tab, vec2(24, 24), vec2(66, 30))
   wait_small(tab, 15s)
   expect text_of(tab, "main > header") == figures and picture(tab) == at_midnight
 
@@ -201,12 +204,12 @@ test "a match that's left alone ends at 00:00, and nothing that the viewer does 
 test "drops in a ring, the key for a cake, following and the pace change no score" {
   set_time_limit(20m)
   tab = open_paused()
-  back(tab, "Strong ants")
+  begin_paused(tab, "Strong ants")
   tab.resize(880, 600)  // This shows 10 cm above the square.
   wait(100ms)
-  tap(tab, vec2(57, 78))
+  click_place(tab, vec2(57, 78))
   tab.press("3")
-  tap(tab, vec2(92, 1))
+  click_place(tab, vec2(92, 1))
   wait(100ms)
   expect reasons(tab) == ["That would land inside a nest's ring."] and figure(tab, ".plate") == 3000
 
@@ -234,9 +237,9 @@ fn column(tab: BrowserTab, number: Int) -> List<Text> {
 test "the result tells the difference that was made, and leads to the same morning or the next" {
   set_time_limit(20m)
   tab = open_paused()
-  back(tab, "Sun ants")
+  begin_paused(tab, "Sun ants")
   tab.press("3")
-  for _ in 0..2 { tap(tab, vec2(88, 70)) }
+  for _ in 0..2 { click_place(tab, vec2(88, 70)) }
   run_to_midnight(tab)
   expect text_of(tab, ".summary") == "Morning 1 · backing Sun ants. You used 3,000 mg of cake."
   expect column(tab, 1).map(score => "{score} mg") == tab.texts(css(".score"))
@@ -272,7 +275,7 @@ test "a slice at (88, 70) helps the strong ants to 10,057 mg" {
   set_time_limit(20m)
   tab = open_match()
   tab.click("Slice")
-  tap(tab, vec2(88, 70))
+  click_place(tab, vec2(88, 70))
   wait(100ms)
   expect figure(tab, ".plate") == 921
   run_to_midnight(tab)
@@ -284,7 +287,7 @@ test "a slice at (88, 70) helps the strong ants to 10,057 mg" {
 test "a finger that's on the parasol at midnight doesn't spoil the next game's first tap" {
   set_time_limit(20m)
   tab = open_paused()
-  back(tab, "Quick ants")
+  begin_paused(tab, "Quick ants")
   tab.finger_down(css("canvas"), 120.0, 130.0)
   tab.finger_move(css("canvas"), 140.0, 150.0)
   run_to_midnight(tab)
@@ -352,16 +355,10 @@ test "with no WebGPU, the same keys show no plate, morning or result" {
 
 // ## Taking back
 
-fn open_match() -> BrowserTab {
-  tab = open_paused()
-  back(tab, "Strong ants")
-  tab
-}
-
 // The key chooses the serving.
 fn drop(tab: BrowserTab, key: Str, place: Vec2) {
   tab.press(key)
-  tap(tab, place)
+  click_place(tab, place)
   wait(100ms)
 }
 
@@ -455,7 +452,7 @@ test "Z passes over a try of which nothing fell, and leaves the parasol where it
   drop(tab, "1", vec2(58, 68))
   drop(tab, "2", vec2(57, 68))
   expect figure(tab, ".plate") < 3000 and reasons(tab) == ["That would land inside a nest's ring."]
-  drag(tab, vec2(24, 24), vec2(150, 40))
+  drag_place(tab, vec2(24, 24), vec2(150, 40))
   press_z(tab)
   expect weights(tab) == (3000, before)
   skip_ahead(tab, 200ms)
@@ -465,7 +462,7 @@ test "Z passes over a try of which nothing fell, and leaves the parasol where it
 test "in Just watch, Z makes room for one more on a full square" {
   set_time_limit(12m)
   tab = open_paused()
-  back(tab, "Just watch")
+  begin_paused(tab, "Just watch")
   room = 699 - World(1).commons.crumbs.pieces.size
   for (key, times) in [("1", room / 12), ("2", room % 12)] {
     tab.press(key)
@@ -489,7 +486,7 @@ test "a new game has nothing to take back, and ends as an untouched one does" {
   tab = open_match()
   drop(tab, "3", vec2(88, 70))
   expect tab.is_enabled("Take back")
-  back(tab, "Strong ants")
+  begin_paused(tab, "Strong ants")
   expect_nothing_to_take_back(tab)
   run_to_midnight(tab)
   expect rows(tab) == left_alone

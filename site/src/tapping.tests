@@ -1,25 +1,13 @@
 // Page tests that cake falls only for a tap or a click that's meant for the square.
 import shading { Vec2, vec2 }
 import test_tabs { BoundingBox, BrowserTab, becomes_true, css, wait }
-import ./looking {
-  back, figure, land, middle_of, move_mouse, open_paused, open_phone, run_to_midnight, shows_sponge,
-  sides_of, skip_ahead, slide, tap, text_of, upright_point, windows,
-}
+import ./helpers/games { begin_paused, open_paused, open_phone, run_to_midnight, skip_ahead }
+import ./helpers/looking { shows_sponge }
+import ./helpers/pointing { click_place, click_point, land, slide, tap_point }
+import ./helpers/reading { figure, text_of }
+import ./helpers/windows { middle_of, sides_of, upright_point, windows }
 
 with test_tabs
-
-// Touches a point of the window, and lets a tenth of a second pass.
-fn touch(tab: BrowserTab, point: Vec2) {
-  land(tab, point)
-  tab.finger_up()
-  wait(100ms)
-}
-
-fn click(tab: BrowserTab, point: Vec2) {
-  move_mouse(tab, point)
-  tab.pointer_down()
-  tab.pointer_up()
-}
 
 // Whether cake has fallen or been refused since this was last asked. It takes back any that fell.
 fn has_dropped(tab: BrowserTab) -> Bool {
@@ -35,19 +23,19 @@ fn has_dropped(tab: BrowserTab) -> Bool {
 test "a tap on the title, the plate or a card does nothing, and one on the hint drops cake" {
   set_time_limit(12m)
   tab = open_phone()
-  touch(tab, upright_point(tab, vec2(88, 70)))
+  tap_point(tab, upright_point(tab, vec2(88, 70)))
   left = figure(tab, ".plate")
   expect 150 <= 3000 - left <= 380
   tab.tap("Slice")
   for box in tab.bounding_boxes(css(".title, .plate, .colony")) {
-    touch(tab, middle_of(box))
+    tap_point(tab, middle_of(box))
     expect figure(tab, ".plate") == left and tab.count(css(".toast")) == 0
   }
 
   tab.tap("Take back")
   wait(100ms)
   expect figure(tab, ".plate") == 3000
-  touch(tab, middle_of(tab.bounding_box(css(".hint"))))
+  tap_point(tab, middle_of(tab.bounding_box(css(".hint"))))
   expect 1800 <= 3000 - figure(tab, ".plate") <= 2600
 }
 
@@ -66,14 +54,14 @@ test "in any window, a click on a panel does nothing in a match" {
 
 fn expect_panels_solid(choice: Str) {
   tab = open_paused()
-  back(tab, choice)
+  begin_paused(tab, choice)
   tab.press("s")
   for (width, height) in windows {
     tab.resize(width, height)
     wait(100ms)
     before = tab.screen()
     for box in tab.bounding_boxes(solid_panels) {
-      for point in sides_of(box, 1.5) { click(tab, point) }
+      for point in sides_of(box, 1.5) { click_point(tab, point) }
     }
 
     wait(100ms)
@@ -99,14 +87,14 @@ test "a tap on a disabled button drops no cake, and one on the news does" {
   set_time_limit(12m)
   tab = open_phone()
   for button in ["Take back", "Send another cake"] {
-    touch(tab, middle_of(tab.bounding_box(button)))
+    tap_point(tab, middle_of(tab.bounding_box(button)))
     expect not has_dropped(tab)
   }
 
   tab.press("f")
   expect becomes_true(20s, () => tab.count(css(".headlines li")) > 0)
   tab.press("p")
-  touch(tab, middle_of(tab.bounding_box(css(".headlines li"))))
+  tap_point(tab, middle_of(tab.bounding_box(css(".headlines li"))))
   expect has_dropped(tab)
 }
 
@@ -124,7 +112,7 @@ test "a double tap on Close drops no cake" {
   tab = open_phone()
   tab.tap("Slice")
   close = find_choice(tab, "Close")
-  for _ in 0..2 { touch(tab, close) }
+  for _ in 0..2 { tap_point(tab, close) }
   expect tab.count(css("dialog")) == 0 and text_of(tab, ".plate") == "3,000 mg on the plate"
   expect tab.count(css(".toast")) == 0
 }
@@ -133,12 +121,12 @@ test "a double click on a colony drops no cake, and a click there a second later
   set_time_limit(12m)
   tab = open_paused()
   choice = find_choice(tab, "Sun ants")
-  click(tab, choice)
+  click_point(tab, choice)
   wait(100ms)
-  click(tab, choice)
+  click_point(tab, choice)
   wait(1s)
   expect figure(tab, ".plate") == 3000 and tab.is_disabled("Take back")
-  click(tab, choice)
+  click_point(tab, choice)
   wait(100ms)
   expect 150 <= 3000 - figure(tab, ".plate") <= 380
 }
@@ -146,16 +134,16 @@ test "a double click on a colony drops no cake, and a click there a second later
 test "just after a colony is chosen, a click elsewhere drops a morsel there" {
   set_time_limit(12m)
   tab = open_paused()
-  click(tab, find_choice(tab, "Sun ants"))
+  click_point(tab, find_choice(tab, "Sun ants"))
   wait(100ms)
-  tap(tab, vec2(170, 95))
+  click_place(tab, vec2(170, 95))
   skip_ahead(tab, 700ms)
   expect 150 <= 3000 - figure(tab, ".plate") <= 380 and shows_sponge(tab, vec2(170, 95), 1)
 }
 
 // Whether a click at each side of a box drops cake, this many pixels inside it.
 fn drops_at_sides(tab: BrowserTab, box: BoundingBox, depth: F32) -> Bool {
-  for point in sides_of(box, depth) { click(tab, point) }
+  for point in sides_of(box, depth) { click_point(tab, point) }
   has_dropped(tab)
 }
 
@@ -192,7 +180,7 @@ test "the place of any button that closes a dialog drops no cake for half a seco
   }
 
   // Nothing falls after midnight, so only the result's buttons that begin a game are tried.
-  back(tab, "Strong ants")
+  begin_paused(tab, "Strong ants")
   for label in ["Same morning", "Next morning"] {
     run_to_midnight(tab)
     seen.push((label, drops_after(tab, label)))

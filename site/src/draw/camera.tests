@@ -1,4 +1,4 @@
-import ../looking { windows }
+import ../helpers/windows { windows }
 import ../sim/dice { Dice }
 
 fn camera_for(width: F32, height: F32) -> Camera {
