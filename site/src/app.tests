@@ -8,7 +8,7 @@ import ./helpers/games {
   begin_paused, fast_forward, open_phone, open_square, skip_ahead, world_after,
 }
 import ./helpers/looking { brightness, color_of, hue_of, is_shown_upright, shows_sponge }
-import ./helpers/pointing { click_place, drag_place, hover_place, land }
+import ./helpers/pointing { click_place, drag_place, hover_place, tap_point }
 import ./helpers/reading { figure, text_of }
 import ./rules/species { Species }
 import ./sim/ant { Ant }
@@ -500,9 +500,7 @@ test "the game goes on from where it was after the GPU is lost" {
 fn tap_with_no_gpu(tab: BrowserTab) {
   tab.lose_gpu(missing_for: 1s)
   wait(200ms)
-  land(tab, vec2(250, 380))
-  tab.finger_up()
-  wait(100ms)
+  tap_point(tab, vec2(250, 380))
 }
 
 test "in a match, a tap while the GPU is lost counts for the hint only once its cake has fallen" {

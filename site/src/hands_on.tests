@@ -4,10 +4,10 @@ import test_tabs { BrowserTab, css, open_tab, wait }
 import ./helpers/games {
   begin_paused, fast_forward, open_paused, open_square, skip_ahead, wait_small, world_after,
 }
-import ./helpers/looking { brightness, color_of, hue_of }
-import ./helpers/pointing { click_place, drag_place, hover_place }
+import ./helpers/looking { hue_of, is_zoomed, shows_hole }
+import ./helpers/pointing { click_place, drag_place, hover_place, land, slide, tap_point }
 import ./helpers/reading { text_of }
-import ./helpers/windows { upright_fit }
+import ./helpers/windows { left_edge, middle_of, point_of, upright_fit }
 import ./rules/species { Species }
 import ./sim/ant { Ant }
 import ./sim/dice { Dice }
@@ -17,18 +17,6 @@ with test_tabs
 
 const middle = square.size / 2
 
-// A nest's hole is the only black in the picture.
-fn shows_hole(tab: BrowserTab, place: Vec2) -> Bool { brightness(color_of(tab, place)) < 30 }
-
-// Whether two nests are where they'd be after a zoom about a place, and then a shift.
-fn is_showing(tab: BrowserTab, zoom: F32, about: Vec2 = middle, shift: Vec2 = Vec2.zero()) -> Bool {
-  skip_ahead(tab, 200ms)
-  tab.set_gpu_drawing(false)
-  [Species.quick, :sun].all(
-    species => shows_hole(tab, about + (species.nest() - about) * zoom + shift)
-  )
-}
-
 const untried = "Tap to drop cake. Drag the parasol to cool the stone."
 
 // A test turns the wheel over the middle of the canvas, and each turn zooms by 1.35 at the most.
@@ -36,10 +24,10 @@ test "the wheel zooms in, and out no farther than the whole square" {
   set_time_limit(12m)
   tab = open_paused()
   tab.scroll_by(css("canvas"), 0.0, -500.0)
-  expect is_showing(tab, 1.35) and not shows_hole(tab, Species.quick.nest())
+  expect is_zoomed(tab, 1.35) and not shows_hole(tab, point_of(Species.quick.nest()))
 
   for _ in 0..3 { tab.scroll_by(css("canvas"), 0.0, 500.0) }
-  expect is_showing(tab, 1)
+  expect is_zoomed(tab, 1)
 }
 
 test "a pinch zooms and a drag pans, and neither drops cake or moves the parasol" {
@@ -48,64 +36,63 @@ test "a pinch zooms and a drag pans, and neither drops cake or moves the parasol
 
   // The fingers go from 200 to 300 pixels apart, on each side of this place.
   pinched = vec2(68, 54)
-  tab.finger_down(css("canvas"), 240.0, 270.0)
-  tab.finger_down(css("canvas"), 440.0, 270.0, finger: 2)
-  tab.finger_move(css("canvas"), 190.0, 270.0)
-  tab.finger_move(css("canvas"), 490.0, 270.0, finger: 2)
+  land(tab, vec2(240, 270))
+  land(tab, vec2(440, 270), finger: 2)
+  slide(tab, vec2(190, 270))
+  slide(tab, vec2(490, 270), finger: 2)
   tab.finger_up()
   tab.finger_up(finger: 2)
-  expect is_showing(tab, 1.5, about: pinched)
+  expect is_zoomed(tab, 1.5, about: pinched)
 
   drag_place(tab, middle, middle + vec2(20, 10))
-  expect is_showing(tab, 1.5, about: pinched, shift: vec2(20, 10))
+  expect is_zoomed(tab, 1.5, about: pinched, shift: vec2(20, 10))
   expect tab.is_visible(untried)
 
   tab.press("0")
   wait(2s)
-  expect is_showing(tab, 1)
+  expect is_zoomed(tab, 1)
 }
 
 test "a pinch and a drag work through the scoreboard" {
   set_time_limit(12m)
   tab = open_paused()
-  cards = tab.bounding_box(css(".colonies"))
-  y = cards.y + cards.height / 2
-  tab.finger_down(css("canvas"), 240.0, y)
-  tab.finger_down(css("canvas"), 440.0, y, finger: 2)
-  tab.finger_move(css("canvas"), 215.0, y)
-  tab.finger_move(css("canvas"), 465.0, y, finger: 2)
+  y = middle_of(tab.bounding_box(css(".colonies"))).y
+  land(tab, vec2(240, y))
+  land(tab, vec2(440, y), finger: 2)
+  slide(tab, vec2(215, y))
+  slide(tab, vec2(465, y), finger: 2)
   for finger in 1..=2 { tab.finger_up(finger: finger) }
-  pinched = vec2(68, F32(y / 5))
-  expect is_showing(tab, 1.25, about: pinched)
+  pinched = vec2(68, y / 5)
+  expect is_zoomed(tab, 1.25, about: pinched)
 
   drag_place(tab, pinched, pinched + vec2(10, -5))
-  expect is_showing(tab, 1.25, about: pinched, shift: vec2(10, -5))
+  expect is_zoomed(tab, 1.25, about: pinched, shift: vec2(10, -5))
 }
 
 test "the keys zoom and look around, as the wheel and a drag do" {
   set_time_limit(12m)
   tab = open_paused()
   tab.press("+")
-  expect is_showing(tab, 1.35)
+  expect is_zoomed(tab, 1.35)
 
   // A step is a tenth of the window's shorter side.
   for key in ["shift+left", "shift+left", "shift+up"] { tab.press(key) }
-  expect is_showing(tab, 1.35, shift: vec2(20, 10))
+  expect is_zoomed(tab, 1.35, shift: vec2(20, 10))
   for key in ["shift+right", "shift+down"] { tab.press(key) }
-  expect is_showing(tab, 1.35, shift: vec2(10, 0)) and tab.is_visible(untried)
+  expect is_zoomed(tab, 1.35, shift: vec2(10, 0)) and tab.is_visible(untried)
 
   tab.press("-")
-  expect is_showing(tab, 1)
+  expect is_zoomed(tab, 1)
 }
 
 // Presses one key or the other to look this many pixels along, and returns those that are left.
-fn look_along(tab: BrowserTab, pixels: F32, back: Str, forward: Str) -> F64 {
+fn look_along(tab: BrowserTab, pixels: F32, back: Str, forward: Str) -> F32 {
   steps = (pixels / 50).round().to_int_clamped()
   for _ in 0..steps.abs() {
     tab.press(if steps < 0 { back } else { forward })
   }
 
-  F64(pixels - F32(steps) * 50)
+  pixels - F32(steps) * 50
 }
 
 test "a keyboard alone gets a close look at each nest, in a wide window or a tall one" {
@@ -122,10 +109,10 @@ test "a keyboard alone gets a close look at each nest, in a wide window or a tal
     closer = F32(1.35).powi(3)
     away = (species.nest() - middle) * pixels * closer + vec2(whole.y - F32(height / 2), 0) * closer
     (across, down) = if width > height { (away.x, away.y) } else { (away.y, away.x) }
-    x = F64(width / 2) + look_along(tab, across, "shift+left", "shift+right")
-    y = F64(height / 2) + look_along(tab, down, "shift+up", "shift+down")
+    x = F32(width / 2) + look_along(tab, across, "shift+left", "shift+right")
+    y = F32(height / 2) + look_along(tab, down, "shift+up", "shift+down")
     skip_ahead(tab, 200ms)
-    expect brightness(tab.color_at(css("canvas"), x, y)) < 30
+    expect shows_hole(tab, vec2(x, y))
   }
 }
 
@@ -239,19 +226,19 @@ test "on a phone, a pinch brings the followed scout closer, and then a drag leav
   (caption, left) = (tab.texts(css(".thought")), tab.texts(css(".left")))
   expect shows_tail(tab, scout, 3.5) and not shows_tail(tab, scout, 5)
 
-  tab.finger_down(css("canvas"), 100.0, 220.0)
-  tab.finger_down(css("canvas"), 170.0, 220.0, finger: 2)
-  tab.finger_move(css("canvas"), 85.0, 220.0)
-  tab.finger_move(css("canvas"), 185.0, 220.0, finger: 2)
+  land(tab, vec2(100, 220))
+  land(tab, vec2(170, 220), finger: 2)
+  slide(tab, vec2(85, 220))
+  slide(tab, vec2(185, 220), finger: 2)
   tab.finger_up()
-  tab.finger_move(css("canvas"), 225.0, 220.0, finger: 2)
+  slide(tab, vec2(225, 220), finger: 2)
   tab.finger_up(finger: 2)
   expect tab.attribute("Follow a scout", "aria-pressed") == "true"
   expect shows_tail(tab, scout, 5)
   expect tab.texts(css(".thought")) == caption and tab.texts(css(".left")) == left
 
-  tab.finger_down(css("canvas"), 100.0, 220.0)
-  tab.finger_move(css("canvas"), 140.0, 220.0)
+  land(tab, vec2(100, 220))
+  slide(tab, vec2(140, 220))
   tab.finger_up()
   expect tab.attribute("Follow a scout", "aria-pressed") == "false"
   expect tab.count(css(".thought")) == 0
@@ -260,17 +247,9 @@ test "on a phone, a pinch brings the followed scout closer, and then a drag leav
 fn is_following(tab: BrowserTab) -> Bool { tab.count(css(".caption")) == 1 }
 
 // The third finger misses the ground, as one easily does on a phone, and lands on a panel.
-fn put_down(tab: BrowserTab, finger: Int) {
-  if finger < 3 {
-    return tab.finger_down(css("canvas"), F64(finger) * 120, 150.0, finger: finger)
-  }
-
-  tab.finger_down(
-    css(if is_following(tab) { ".caption" } else { ".toolbar" }),
-    4.0,
-    20.0,
-    finger: 3,
-  )
+fn landing_point(tab: BrowserTab, finger: Int) -> Vec2 {
+  if finger < 3 { return vec2(F32(finger) * 120, 150) }
+  left_edge(tab, if is_following(tab) { ".caption" } else { ".toolbar" })
 }
 
 // Up to three fingers come, move and go at random, until none is left. It's never just a tap.
@@ -281,14 +260,14 @@ fn touch_at_random(tab: BrowserTab, edit dice: Dice) -> Bool {
   loop {
     finger = dice.whole(1, 3)
     if not down.has(finger) {
-      put_down(tab, finger)
+      land(tab, landing_point(tab, finger), finger: finger)
       down.add(finger)
       has_pinched = has_pinched or down.size > 1
     } else if finger == 3 and not has_pinched {
       continue  // The browser would take this for scrolling.
     } else if not (has_pinched or has_dragged) or dice.chance(0.35) {
-      (x, y) = (F64(dice.whole(10, 365)), F64(dice.whole(200, 730)))
-      tab.finger_move(css("canvas"), x, y, finger: finger)
+      (x, y) = (F32(dice.whole(10, 365)), F32(dice.whole(200, 730)))
+      slide(tab, vec2(x, y), finger: finger)
       has_dragged = has_dragged or not has_pinched
     } else if dice.chance(0.1) {
       tab.cancel_touch()
@@ -325,12 +304,11 @@ test "a pinch whose other finger is on a panel drops no cake, and a tap after it
   (first, second) = each((1, 3), (3, 1))
   tab = open_tab("/")
   tab.resize(375, 740)
-  for finger in [first, second] { put_down(tab, finger) }
-  tab.finger_move(css("canvas"), 10.0, 600.0, finger: 3)
+  for finger in [first, second] { land(tab, landing_point(tab, finger), finger: finger) }
+  slide(tab, vec2(10, 600), finger: 3)
   for finger in [first, second] { tab.finger_up(finger: finger) }
   expect tab.is_visible(untried)
 
-  put_down(tab, 1)
-  tab.finger_up()
+  tap_point(tab, landing_point(tab, 1))
   expect tab.is_visible("Drag the parasol to cool the stone.")
 }

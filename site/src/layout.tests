@@ -1,9 +1,11 @@
 // Page tests that nothing hides what the viewer needs to see or press.
 import shading { Vec2, vec2 }
 import test_tabs { BoundingBox, BrowserTab, becomes_true, css, open_tab, wait }
-import ./helpers/games { begin_paused, open_paused, open_phone, open_square, skip_ahead }
-import ./helpers/looking { brightness, is_shown_upright }
-import ./helpers/windows { is_inside, windows }
+import ./helpers/games {
+  begin_paused, open_match, open_paused, open_phone, open_square, run_to_midnight,
+}
+import ./helpers/looking { is_shown_upright, shows_nests }
+import ./helpers/windows { is_inside, middle_of, windows }
 import ./rules/species { Species }
 
 with test_tabs
@@ -150,8 +152,7 @@ test "in any window, the guide opens at its beginning" {
 
 test "in any upright window, the whole square is shown clear of the title, the plate and the cards" {
   set_time_limit(12m)
-  tab = open_paused()
-  begin_paused(tab, "Strong ants")
+  tab = open_match()
   for (width, height) in windows.filter(((width, height)) => height > width) {
     tab.resize(width, height)
     expect is_shown_upright(tab)
@@ -175,16 +176,6 @@ fn sideways_box(tab: BrowserTab, place: Vec2, reach: F64) -> BoundingBox {
   }
 }
 
-// Whether each nest's hole, which is the only black, is just where `sideways_box` puts it.
-fn is_shown_sideways(tab: BrowserTab) -> Bool {
-  skip_ahead(tab, 200ms)
-  tab.set_gpu_drawing(false)
-  Species.all.all(species => {
-    hole = sideways_box(tab, species.nest(), 0)
-    brightness(tab.color_at(css("canvas"), hole.x, hole.y)) < 40
-  })
-}
-
 // A nest's mound reaches 6.5 cm from its hole.
 fn are_nests_and_parasol_clear(tab: BrowserTab) -> Bool {
   mounds = Species.all.map(species => sideways_box(tab, species.nest(), 6.5))
@@ -201,7 +192,8 @@ test "when a game begins on a sideways phone, no panel covers a nest or the para
     tab.resize(width, height)
     tab.press("+")
     begin_paused(tab, choice)
-    expect is_shown_sideways(tab) and are_nests_and_parasol_clear(tab)
+    expect shows_nests(tab, place => middle_of(sideways_box(tab, place, 0)))
+    expect are_nests_and_parasol_clear(tab)
   }
 }
 
@@ -225,8 +217,7 @@ test "in any window, a touch screen's dialogs have room for their buttons and fi
   tab.set_gpu_drawing(false)
   tab.resize(320, 568)
   begin_paused(tab, "Strong ants")
-  tab.press("f")
-  wait(54s)
+  run_to_midnight(tab)
   expect tab.is_visible("You won")
   expect windows.filter(((width, height)) => not does_dialog_fit(tab, width, height)) == []
   tab.press("n")

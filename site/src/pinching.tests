@@ -1,10 +1,10 @@
 // Page tests that a pinch changes nothing but the camera, wherever its fingers land.
 import shading { Vec2, vec2 }
 import test_tabs { BrowserTab, css, wait }
-import ./helpers/games { begin_paused, open_phone }
+import ./helpers/games { begin_paused, open_phone, run_to_midnight }
 import ./helpers/pointing { land, move_mouse, slide }
 import ./helpers/reading { figure, text_of }
-import ./helpers/windows { is_inside, middle_of, sides_of, upright_fit, upright_point }
+import ./helpers/windows { is_inside, left_edge, middle_of, upright_fit, upright_point }
 import ./rules/species { Species }
 
 with test_tabs
@@ -95,8 +95,7 @@ test "no pinch magnifies the page, wherever it begins and whatever is showing" {
     if tab.count(css(dialog)) == 1 { tab.press("escape") }
   }
 
-  tab.press("f")
-  wait(54s)
+  run_to_midnight(tab)
   rows.push(magnifying_rows(tab, 5, () => keep_open(tab, ".result", "r")))
   expect rows == [[], [], [], []]
 }
@@ -112,10 +111,6 @@ fn is_parasol_at(tab: BrowserTab, place: Vec2) -> Bool {
   })
 }
 
-fn left_edge(tab: BrowserTab, selector: Str) -> Vec2 {
-  sides_of(tab.bounding_box(css(selector)), 3)[0]
-}
-
 test "a pinch on the parasol and the bar of buttons leaves the match untouched" {
   set_time_limit(20m)
   tab = open_phone()
@@ -129,8 +124,7 @@ test "a pinch on the parasol and the bar of buttons leaves the match untouched" 
     expect is_parasol_at(tab, vec2(24, 24)) and tab.has_text(css(".hint"), "Drag the parasol")
   }
 
-  tab.press("f")
-  wait(54s)
+  run_to_midnight(tab)
   expect text_of(tab, ".score") == "6,691 mg | 7,702 mg | 6,851 mg" and tab.is_visible("You won")
 }
 

@@ -6,7 +6,7 @@ import ./helpers/games {
   begin_paused, open_match, open_paused, open_square, run_to_midnight, skip_ahead, wait_small,
 }
 import ./helpers/looking { brightness, color_of, hue_of, is_shown_upright, shows_sponge }
-import ./helpers/pointing { click_place, drag_place }
+import ./helpers/pointing { click_place, drag_place, land, slide, tap_point }
 import ./helpers/reading { figure, text_of }
 import ./helpers/windows { is_inside }
 import ./rules/species { Species }
@@ -92,8 +92,7 @@ test "a match shows its morning, its colony and a plate that each piece comes of
 
 test "a drop that comes to nothing gets one reason, which is always the latest" {
   set_time_limit(12m)
-  tab = open_paused()
-  begin_paused(tab, "Strong ants")
+  tab = open_match()
   left = figure(tab, ".left")
   click_place(tab, vec2(57, 68))
   wait(100ms)
@@ -203,8 +202,7 @@ test "a match that's left alone ends at 00:00, and nothing that the viewer does 
 
 test "drops in a ring, the key for a cake, following and the pace change no score" {
   set_time_limit(20m)
-  tab = open_paused()
-  begin_paused(tab, "Strong ants")
+  tab = open_match()
   tab.resize(880, 600)  // This shows 10 cm above the square.
   wait(100ms)
   click_place(tab, vec2(57, 78))
@@ -288,15 +286,13 @@ test "a finger that's on the parasol at midnight doesn't spoil the next game's f
   set_time_limit(20m)
   tab = open_paused()
   begin_paused(tab, "Quick ants")
-  tab.finger_down(css("canvas"), 120.0, 130.0)
-  tab.finger_move(css("canvas"), 140.0, 150.0)
+  land(tab, vec2(120, 130))
+  slide(tab, vec2(140, 150))
   run_to_midnight(tab)
   tab.finger_up()
   tab.click("Same morning")
   wait(200ms)
-  tab.finger_down(css("canvas"), 440.0, 350.0)
-  tab.finger_up()
-  wait(100ms)
+  tap_point(tab, vec2(440, 350))
   expect figure(tab, ".plate") < 3000
 }
 
@@ -325,8 +321,8 @@ test "in the smallest window, keys alone play a match and go on to the next morn
   expect is_in_small_window(tab, css(".panel, button"))
     and not tab.overflows_horizontally(css(".panel"))
 
-  for key in ["d", "+", "f"] { tab.press(key) }
-  wait(54s)
+  tab.press("d")
+  run_to_midnight(tab)
   used = 3000 - figure(tab, ".plate")
   expect used >= 150 and tab.has_text(css(".summary"), "You used {used} mg of cake.")
   expect is_in_small_window(tab, css(".result :is(h2, p, th, td, button)"))
@@ -335,7 +331,7 @@ test "in the smallest window, keys alone play a match and go on to the next morn
   tab_to(tab, "See the square")
   tab.press("enter")
   expect not has_result(tab)
-  tab.press("r")
+  for key in ["+", "r"] { tab.press(key) }
   for button in ["Same morning", "New game", "Next morning"] { tab_to(tab, button) }
   tab.press("enter")
   expect is_shown_upright(tab)

@@ -67,15 +67,18 @@ pub fn fast_forward(tab: BrowserTab, time: Duration) {
 
 // A small window's frames cost less.
 pub fn wait_small(tab: BrowserTab, time: Duration) {
+  window = tab.bounding_box(css("canvas"))
   tab.resize(320, 200)
   wait(time - 100ms)
-  tab.resize(880, 500)
+  tab.resize(window.width.to_int_clamped(), window.height.to_int_clamped())
   wait(100ms)
 }
 
+// A match takes 53.5 seconds in fast forward, so its result opens in the test's own window.
 pub fn run_to_midnight(tab: BrowserTab) {
   tab.press("f")
-  wait_small(tab, 54s)
+  wait_small(tab, 53s)
+  wait(1s)
 }
 
 // The world that the page shows this long after `open_square`, which says where to look. It's

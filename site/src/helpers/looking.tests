@@ -2,6 +2,7 @@
 import shading { Vec2 }
 import test_tabs { BrowserTab, TestColor, css }
 import ../rules/species { Species }
+import ../sim/square
 import ./games { skip_ahead }
 import ./windows { point_of, upright_point }
 
@@ -28,12 +29,27 @@ pub fn hue_of(color: TestColor) -> Species? {
   if color.r > color.b + 70 and color.g > color.b + 35 { :sun } else { none }
 }
 
-// Whether each nest's hole, which is the only black, is just where `upright_fit` puts it.
-pub fn is_shown_upright(tab: BrowserTab) -> Bool {
+// A nest's hole is the only black in the picture.
+pub fn shows_hole(tab: BrowserTab, point: Vec2) -> Bool { brightness(color_at(tab, point)) < 30 }
+
+// Draws the picture, and says whether each of these colonies' nests is at the point that `fit`
+// gives for its place.
+pub fn shows_nests(tab: BrowserTab, fit: fn(Vec2) -> Vec2, of: [Species] = Species.all) -> Bool {
   skip_ahead(tab, 300ms)
   tab.set_gpu_drawing(false)
-  Species.all.all(species => {
-    hole = upright_point(tab, species.nest())
-    brightness(tab.color_at(css("canvas"), F64(hole.x), F64(hole.y))) < 40
-  })
+  of.all(species => shows_hole(tab, fit(species.nest())))
+}
+
+pub fn is_shown_upright(tab: BrowserTab) -> Bool {
+  shows_nests(tab, place => upright_point(tab, place))
+}
+
+// Whether two nests are where they'd be after a zoom about a place, and then a shift.
+pub fn is_zoomed(
+  tab: BrowserTab,
+  zoom: F32,
+  about: Vec2 = square.size / 2,
+  shift: Vec2 = Vec2.zero(),
+) -> Bool {
+  shows_nests(tab, place => point_of(about + (place - about) * zoom + shift), of: [:quick, :sun])
 }

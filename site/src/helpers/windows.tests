@@ -47,3 +47,7 @@ pub fn sides_of(box: BoundingBox, depth: F32) -> [Vec2; 2] {
   across = vec2(F32(box.width / 2) - depth, 0)
   [middle_of(box) - across, middle_of(box) + across]
 }
+
+pub fn left_edge(tab: BrowserTab, selector: Str) -> Vec2 {
+  sides_of(tab.bounding_box(css(selector)), 3)[0]
+}
