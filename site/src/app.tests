@@ -1,3 +1,4 @@
+// Page tests of the picture, the scoreboard, the guide and the hint, and of having no GPU.
 import shading { Vec2, vec2 }
 import test_tabs { BrowserTab, css, open_tab, wait }
 import ./draw/lanterns
@@ -19,7 +20,6 @@ import ./sim/world { World }
 import ./ui/controls
 import ./ui/headlines
 import ./ui/standings { Standings }
-import ./ui/thoughts
 
 with test_tabs
 
@@ -82,18 +82,6 @@ test "the cake is seen crossing, and its slices lie where they fell" {
     else panic("nothing fell")
   expect rose.r > 180 and rose.r > rose.b + 20
   expect shows_sponge(tab, slice.at, 1)
-}
-
-test "a tap drops the chosen size of cake where it lands" {
-  set_time_limit(12m)
-  tab = open_square()
-  click_place(tab, vec2(20, 90))
-  tab.click("Slice")
-  click_place(tab, vec2(160, 30))
-  skip_ahead(tab, 700ms)
-  expect shows_sponge(tab, vec2(20, 90), 1)
-  expect not shows_sponge(tab, vec2(20, 90), 3.3)
-  expect shows_sponge(tab, vec2(160, 30), 3.3)
 }
 
 test "dragging the parasol moves it and its shade" {
@@ -297,48 +285,6 @@ test "retreats and calls for help are marked, and the news is told" {
   tab.set_gpu_drawing(false)
   tab.resize(1280, 720)
   expect tab.texts(css(".headlines li")) == told
-}
-
-test "the camera follows a scout, and the page says what she's doing" {
-  set_time_limit(12m)
-  tab = open_square()
-  fast_forward(tab, 8s)  // By then the cake has gone, and can't hide her.
-  tab.set_gpu_drawing(false)
-  tab.click("Pause")
-  tab.click("Follow a scout")
-  tab.click("Strong ants")
-  skip_ahead(tab, 2s)
-  world = world_after(8s)
-  scout = world.nests[1].ants.first_where(ant => ant.is_scout()) else panic("no scouts")
-
-  // She's in the middle of the window, three and a half times her usual size.
-  gaster = square.size / 2 - scout.heading * (scout.habits().length * 0.3 * 3.5)
-  expect hue_of(color_of(tab, gaster)) == Species.strong
-  expect tab.texts(css(".thought")) == [thoughts.describe(scout, world.commons.crumbs)]
-  expect tab.texts(css(".odds")) == [thoughts.odds(scout)]
-
-  tab.press("0")
-  skip_ahead(tab, 2s)
-  expect tab.count(css(".thought")) == 0
-  expect brightness(color_of(tab, Species.quick.nest())) < 20
-}
-
-test "whenever the caption says that she's outmatched, the odds under it say so too" {
-  set_time_limit(12m)
-  tab = open_square()
-  tab.set_gpu_drawing(false)
-  tab.click("Follow a scout")
-  var retreats = 0
-  for _ in 0..600 {
-    wait(100ms)
-    if tab.texts(css(".thought")) != ["She's outmatched, and retreats."] { continue }
-    figures =
-      tab.texts(css(".odds"))[0].split_text(" ").filter_map(word => word.replace(",", "").to_int())
-    expect figures is [side, rivals] and rivals > side
-    retreats += 1
-  }
-
-  expect retreats >= 5
 }
 
 test "the cobbles glow at noon, and the lanterns light a blue square at night" {

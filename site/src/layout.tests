@@ -1,8 +1,8 @@
 // Page tests that nothing hides what the viewer needs to see or press.
 import shading { Vec2, vec2 }
-import test_tabs { BoundingBox, BrowserTab, becomes_true, css, open_tab, wait }
+import test_tabs { BoundingBox, BrowserTab, css, open_tab, wait }
 import ./helpers/games {
-  begin_paused, open_match, open_paused, open_phone, open_square, run_to_midnight,
+  begin_paused, open_busy, open_match, open_paused, open_square, run_to_midnight,
 }
 import ./helpers/looking { is_shown_upright, shows_nests }
 import ./helpers/windows { is_inside, middle_of, windows }
@@ -49,49 +49,6 @@ test "in any window, a message covers no button and no score" {
 
     wait(3s)
   }
-}
-
-// The game is paused with a scout followed, a headline showing and the hint still up.
-fn open_busy() -> BrowserTab {
-  tab = open_paused()
-  tab.press("f")
-  expect becomes_true(20s, () => tab.count(css(".headlines li")) > 0)
-  tab.press("p")
-  tab.press("s")
-  wait(100ms)
-  tab
-}
-
-// She's in the middle of the window, at a zoom of 3.5, and the largest ant is 3.4 cm long.
-fn is_ant_clear(tab: BrowserTab, width: Int, height: Int) -> Bool {
-  tab.resize(width, height)
-  length = 3.4 * 3.5 * min(F64(max(width, height)) / 176, F64(min(width, height)) / 100)
-  (x, y) = ((F64(width) - length) / 2, (F64(height) - length) / 2)
-  ant = BoundingBox { x, y, width: length, height: length }
-  tab.is_visible(css(".thought"))
-    and not tab.bounding_boxes(css(".panel")).any(box => box.overlaps(ant))
-}
-
-test "a phone on its side shows the scout that's being followed" {
-  set_time_limit(12m)
-  expect is_ant_clear(open_busy(), 667, 375)
-}
-
-test "in any window, no panel covers the scout that's being followed" {
-  set_time_limit(12m)
-  tab = open_busy()
-  expect windows.filter(((width, height)) => not is_ant_clear(tab, width, height)) == []
-}
-
-// A touch screen's words and buttons are larger, and a caption this long takes two lines on a
-// phone.
-test "in any window, no panel covers her on a touch screen, even under a long caption" {
-  set_time_limit(12m)
-  tab = open_phone()
-  for key in ["s", "f"] { tab.press(key) }
-  expect becomes_true(50s, () => tab.texts(css(".thought"))[0].size >= 48)
-  tab.press("p")
-  expect windows.filter(((width, height)) => not is_ant_clear(tab, width, height)) == []
 }
 
 test "a narrow phone's cards have room for what each colony is doing" {

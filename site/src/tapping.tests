@@ -1,10 +1,12 @@
 // Page tests that cake falls only for a tap or a click that's meant for the square.
 import shading { Vec2, vec2 }
-import test_tabs { BoundingBox, BrowserTab, becomes_true, css, wait }
-import ./helpers/games { begin_paused, open_paused, open_phone, run_to_midnight, skip_ahead }
+import test_tabs { BoundingBox, BrowserTab, becomes_true, css, open_tab, wait }
+import ./helpers/games {
+  begin_paused, open_paused, open_phone, open_square, run_to_midnight, skip_ahead,
+}
 import ./helpers/looking { shows_sponge }
-import ./helpers/pointing { click_place, click_point, land, slide, tap_point }
-import ./helpers/reading { figure, text_of }
+import ./helpers/pointing { click_place, click_point, is_parasol_at, land, slide, tap_point }
+import ./helpers/reading { figure, text_of, untried }
 import ./helpers/windows { middle_of, sides_of, upright_point, windows }
 
 with test_tabs
@@ -16,6 +18,37 @@ fn has_dropped(tab: BrowserTab) -> Bool {
   tab.press("z")
   wait(100ms)
   true
+}
+
+// ## The ground
+
+test "a tap drops the chosen size of cake where it lands" {
+  set_time_limit(12m)
+  tab = open_square()
+  click_place(tab, vec2(20, 90))
+  tab.click("Slice")
+  click_place(tab, vec2(160, 30))
+  skip_ahead(tab, 700ms)
+  expect shows_sponge(tab, vec2(20, 90), 1)
+  expect not shows_sponge(tab, vec2(20, 90), 3.3)
+  expect shows_sponge(tab, vec2(160, 30), 3.3)
+}
+
+test "a click of the right button drops no cake, and one of the left does" {
+  tab = open_tab("/")
+  tab.right_click(css("canvas"))
+  expect tab.is_visible(untried)
+  tab.click(css("canvas"))
+  expect tab.is_visible("Drag the parasol to cool the stone.")
+}
+
+test "a tap on the parasol drops cake, and doesn't count as moving it" {
+  set_time_limit(12m)
+  tab = open_phone()
+  land(tab, upright_point(tab, vec2(24, 24)))
+  tab.finger_up()
+  expect is_parasol_at(tab, vec2(24, 24)) and figure(tab, ".plate") == 3000 - 230
+  expect text_of(tab, ".hint") == "Drag the parasol to cool the stone."
 }
 
 // ## Panels

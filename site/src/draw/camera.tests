@@ -111,8 +111,8 @@ fn anywhere(edit dice: Dice) -> Vec2 {
   square.keep_inside(vec2(F32(dice.whole(-90, 266)), F32(dice.whole(-50, 150))), 1)
 }
 
-// layout.tests keeps every panel 1.7 cm from the middle. The speeds are a pause, and more than any
-// ant's at normal pace and in fast forward.
+// following.tests keeps every panel 1.7 cm from the middle. The speeds are a pause, and more than
+// any ant's at normal pace and in fast forward.
 test "in any window and at any pace, a followed scout stays within 1.7 cm of the middle" {
   (speed, frames_per_second) = (each(F32(0), 30, 120), each(10, 30, 60, 144))
   var dice = Dice(1)

@@ -1,5 +1,5 @@
 // Helpers that open the page, begin games and let time pass.
-import test_tabs { BrowserTab, css, open_blank_tab, wait }
+import test_tabs { BrowserTab, becomes_true, css, open_blank_tab, wait }
 import ../sim/day
 import ../sim/game
 import ../sim/world { World }
@@ -92,3 +92,14 @@ pub fn world_after(time: Duration, morsels: Int = 0) -> World {
 }
 
 fn ticks_in(time: Duration) -> Int { time.ms() * day.ticks_per_second / 1000 }
+
+// The game is paused with a scout followed, a headline showing and the hint still up.
+pub fn open_busy() -> BrowserTab {
+  tab = open_paused()
+  tab.press("f")
+  expect becomes_true(20s, () => tab.count(css(".headlines li")) > 0)
+  tab.press("p")
+  tab.press("s")
+  wait(100ms)
+  tab
+}

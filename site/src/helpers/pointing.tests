@@ -1,7 +1,7 @@
 // Helpers that work the mouse and fingers.
-import shading { Vec2 }
+import shading { Vec2, vec2 }
 import test_tabs { BrowserTab, css, wait }
-import ./windows { point_of }
+import ./windows { point_of, upright_point }
 
 // ## At a point of the window, whatever is there
 
@@ -60,4 +60,14 @@ pub fn drag_place(tab: BrowserTab, from: Vec2, to: Vec2) {
   tab.pointer_down()
   hover_place(tab, to)
   tab.pointer_up()
+}
+
+// Whether an upright window's parasol is within a centimeter of a place, going by where the mouse
+// may grab it.
+pub fn is_parasol_at(tab: BrowserTab, place: Vec2) -> Bool {
+  wait(100ms)
+  [vec2(13, 0), vec2(-13, 0), vec2(0, 13), vec2(0, -13)].all(away => {
+    move_mouse(tab, upright_point(tab, place + away))
+    tab.attribute(css("canvas"), "class") == "grab"
+  })
 }

@@ -7,3 +7,6 @@ pub fn text_of(tab: BrowserTab, selector: Str) -> Text { tab.texts(css(selector)
 pub fn figure(tab: BrowserTab, selector: Str) -> Int {
   text_of(tab, selector).cut(' ').0.replace(",", "").to_int() else panic("there's no figure")
 }
+
+// The hint, until the viewer has dropped cake or moved the parasol.
+pub const untried = "Tap to drop cake. Drag the parasol to cool the stone."
