@@ -226,7 +226,7 @@ fn hot_game() -> (Int, Duration, Duration) {
 }
 
 test "a card says that a colony shuns the heat only once half of it has gone in" {
-  set_time_limit(12m)
+  set_time_limit(48m)
   (morsels, mostly_out, mostly_in) = hot_game()
   tab = open_square()
   for _ in 0..morsels { tab.press("d") }

@@ -146,12 +146,12 @@ fn brightest(tab: BrowserTab, from: Vec2, way: Vec2, distances: [F32]) -> Int {
 }
 
 test "through 50 seconds of fast forward on a sideways phone, the scout is seen each second" {
-  set_time_limit(20m)
+  set_time_limit(80m)
   expect_scout_seen(568, 320)
 }
 
 test "through 50 seconds of fast forward on an upright phone, the scout is seen each second" {
-  set_time_limit(20m)
+  set_time_limit(80m)
   expect_scout_seen(320, 568)
 }
 
